@@ -1,0 +1,108 @@
+// How an item's discount and the shop's coupons stack at the checkout. Every amount is in fen.
+part proofs/pricing
+
+pub type Fen = Int where 0 <= it
+pub type PositiveFen = Int where 1 <= it
+pub type Percent = Int where 1 <= it <= 100
+
+pub type Discount = percent_off(Percent) | amount_off(PositiveFen)
+
+// What the shop asks for one item.
+pub data Offer { price: PositiveFen, discount: Discount? = none }
+
+// Takes `off` from any basket that comes to `min_spend` or more, after its items' own discounts.
+pub data Coupon { id: Text, min_spend: Fen, off: PositiveFen }
+
+// Returns the price after the item's own discount. A fraction of a fen goes to the buyer.
+pub fn Offer.sale_price(self) -> Fen {
+  claim match @discount {
+    none => result == @price
+    some(:amount_off(amount)) => result == max(@price - amount, 0)
+    some(:percent_off(percent)) => 0 <= @price * (100 - percent) - result * 100 < 100
+  }
+
+  match @discount {
+    none => @price
+    some(:amount_off(amount)) => max(@price - amount, 0)
+    some(:percent_off(percent)) => share(@price, 100 - percent, 100)
+  }
+}
+
+// What a basket with this total saves, if its buyer uses every coupon that it qualifies for.
+pub spec fn savings(coupons: [Coupon], basket: Int) -> Int {
+  claim result >= 0
+
+  coupons.sum(coupon => if coupon.min_spend <= basket { coupon.off } else { 0 })
+}
+
+// What the shop is paid for one item in a basket, whose items share its savings by their prices.
+pub spec fn checkout_price(sale_price: Int, basket: Int, saved: Int) -> Int {
+  if basket <= 0 { 0 } else { sale_price * max(basket - saved, 0) / basket }
+}
+
+// Returns the least that a buyer can pay for an item, by filling the basket as they like.
+pub fn lowest_price(sale_price: Fen, coupons: [Coupon]) -> Fen {
+  // No basket gets the item for less.
+  claim every basket: Fen {
+    if basket >= sale_price {
+      result <= checkout_price(sale_price, basket, savings(coupons, basket))
+    }
+  }
+
+  // Some basket gets it for exactly that.
+  claim any basket: Fen {
+    basket >= sale_price and result == checkout_price(sale_price, basket, savings(coupons, basket))
+  }
+
+  // More in the basket only dilutes the savings, unless it unlocks a coupon. So the best basket is
+  // the item alone, or one that just reaches a coupon's minimum.
+  var lowest = price_in_basket(sale_price, sale_price, coupons)
+  spec var best: Fen = sale_price
+  for at, coupon in coupons {
+    invariant best >= sale_price
+      and lowest == checkout_price(sale_price, best, savings(coupons, best))
+    invariant is_at_most_price_in(lowest, sale_price, sale_price, coupons)
+    invariant every seen in coupons[..at] {
+      if seen.min_spend > sale_price {
+        is_at_most_price_in(lowest, sale_price, seen.min_spend, coupons)
+      }
+    }
+
+    if coupon.min_spend <= sale_price { continue }
+    price = price_in_basket(sale_price, coupon.min_spend, coupons)
+    if price < lowest {
+      lowest = price
+      spec best = coupon.min_spend
+    }
+  }
+
+  prove every basket: Fen {
+    if basket >= sale_price { is_at_most_price_in(lowest, sale_price, basket, coupons) }
+  } by {
+    no_other_basket_is_better(lowest, sale_price, basket, coupons)
+  }
+
+  lowest
+}
+
+fn price_in_basket(sale_price: Fen, basket: Fen, coupons: [Coupon]) -> Fen {
+  claim result == checkout_price(sale_price, basket, savings(coupons, basket))
+  require sale_price <= basket
+
+  if basket == 0 { return 0 }
+  var to_pay = basket
+  for at, coupon in coupons {
+    invariant to_pay == max(basket - savings(coupons[..at], basket), 0)
+
+    if coupon.min_spend <= basket { to_pay = max(to_pay - coupon.off, 0) }
+  }
+
+  share(sale_price, to_pay, basket)
+}
+
+fn share(amount: Fen, part: Fen, whole: PositiveFen) -> Fen {
+  require part <= whole
+  claim result == amount * part / whole
+
+  amount.mul_div(part, whole, :floor) else never
+}
