@@ -106,3 +106,17 @@ fn share(amount: Fen, part: Fen, whole: PositiveFen) -> Fen {
 
   amount.mul_div(part, whole, :floor) else never
 }
+
+// A higher sale price or smaller savings never make an item cheaper.
+pub proof fn less_off_costs_more(low: Fen, more: [Coupon], high: Fen, fewer: [Coupon]) {
+  require low <= high, more.size <= 1 << 48, fewer.size <= 1 << 48
+  require every basket: Fen { savings(fewer, basket) <= savings(more, basket) }
+  claim lowest_price(low, more) <= lowest_price(high, fewer)
+
+  prove every basket: Fen {
+    checkout_price(low, basket, savings(more, basket))
+      <= checkout_price(high, basket, savings(fewer, basket))
+  } by {
+    share_grows(low, savings(more, basket), high, savings(fewer, basket), basket)
+  }
+}

@@ -38,3 +38,8 @@ proof fn no_other_basket_is_better(lowest: Int, sale_price: Int, basket: Int, co
   prove savings(coupons, small) == savings(coupons, basket)
   filler_dilutes_savings(sale_price, small, basket, savings(coupons, basket))
 }
+
+pub proof fn share_grows(low: Int, more: Int, high: Int, less: Int, basket: Int) {
+  require 0 <= low <= high, less <= more
+  claim checkout_price(low, basket, more) <= checkout_price(high, basket, less)
+}

@@ -1,0 +1,97 @@
+part of switchover
+
+spec fn possible_savings(coupons: [CouponSwitch], basket: Int) -> Int {
+  coupons.sum(each => if each.may_run() and each.coupon.min_spend <= basket {
+    each.coupon.off
+  } else {
+    0
+  })
+}
+
+proof fn running_savings(coupons: List<CouponSwitch>, basket: Int) {
+  claim pricing.savings(running(coupons), basket) == possible_savings(coupons, basket)
+}
+
+proof fn real_savings_are_counted(coupons: [CouponSwitch], is_new: [Bool], basket: Int) {
+  require is_new.size >= coupons.size
+  require every at in 0..coupons.size { could_be(coupons[at].progress, is_new[at]) }
+  claim real_savings(coupons, is_new, basket) <= possible_savings(coupons, basket)
+
+  if coupons.size > 0 {
+    real_savings_are_counted(coupons[..coupons.size - 1], is_new, basket)
+  }
+}
+
+spec fn runs_no_more(after: [CouponSwitch], before: [CouponSwitch]) -> Bool {
+  after.size == before.size and every at in 0..after.size {
+    after[at].coupon == before[at].coupon and (before[at].may_run() or not after[at].may_run())
+  }
+}
+
+proof fn fewer_coupons_save_less(before: [CouponSwitch], after: [CouponSwitch], basket: Int) {
+  require runs_no_more(after, before)
+  claim possible_savings(after, basket) <= possible_savings(before, basket)
+
+  if after.size > 0 {
+    fewer_coupons_save_less(before[..after.size - 1], after[..after.size - 1], basket)
+  }
+}
+
+proof fn item_costs_more(
+  cheap: Item,
+  before: List<CouponSwitch>,
+  dear: Item,
+  after: List<CouponSwitch>,
+) {
+  require runs_no_more(after, before), cheap.lowest_sale_price() <= dear.lowest_sale_price()
+  claim cheap.lowest_price(running(before)) <= dear.lowest_price(running(after))
+
+  prove every basket: Fen {
+    pricing.savings(running(after), basket) <= pricing.savings(running(before), basket)
+  } by {
+    fewer_coupons_save_less(before, after, basket)
+    running_savings(before, basket)
+    running_savings(after, basket)
+  }
+
+  pricing.less_off_costs_more(
+    cheap.lowest_sale_price(),
+    running(before),
+    dear.lowest_sale_price(),
+    running(after),
+  )
+}
+
+proof fn fewer_coupons_cost_more(
+  items: [Item],
+  before: List<CouponSwitch>,
+  after: List<CouponSwitch>,
+) {
+  claim if runs_no_more(after, before) {
+    every item in items {
+      item.lowest_price(running(before)) <= item.lowest_price(running(after))
+    }
+  }
+
+  if runs_no_more(after, before) {
+    prove every item in items {
+      item.lowest_price(running(before)) <= item.lowest_price(running(after))
+    } by {
+      item_costs_more(item, before, item, after)
+    }
+  }
+}
+
+proof fn knowing_more_costs_more(before: Switchover, after: Switchover) {
+  require runs_no_more(after.coupons, before.coupons), after.items.size == before.items.size
+  require every at in 0..after.items.size {
+    before.items[at].lowest_sale_price() <= after.items[at].lowest_sale_price()
+  }
+
+  claim every at in 0..after.items.size {
+    before.items[at].lowest_price(running(before.coupons))
+      <= after.items[at].lowest_price(running(after.coupons))
+  } by {
+    item_costs_more(before.items[at], before.coupons, after.items[at], after.coupons)
+  }
+}

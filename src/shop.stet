@@ -1,0 +1,13 @@
+// What a shop looks like from outside.
+import ./pricing { Coupon, Offer }
+
+pub type Count = Int where 0 <= it
+
+// `sold` is how many the marketplace says have been sold lately.
+pub data Listing { sku: Text, offer: Offer, sold: Count }
+
+// A shop as it was read from the marketplace.
+pub data Shop { id: Text, listings: List<Listing>, coupons: List<Coupon> }
+
+// What a shop should offer: an offer for each SKU, and all the coupons that run.
+pub data PriceList { offers: Map<Text, Offer>, coupons: List<Coupon> }

@@ -1,0 +1,253 @@
+// A shop on its way from one price list to another, and the guard that keeps it above its floors.
+//
+// Each price, discount and coupon changes at most once in a switchover, so it's always either the
+// old one or the new one. That's also why a repeated call that arrives late can do no harm.
+part proofs/switchover
+
+import ./pricing { Coupon, Fen, Offer }
+import ./shop { PriceList, Shop }
+
+// How far one change has come. What doesn't have to change is `done` from the start.
+pub type Progress =
+  | waiting
+  | unconfirmed(Text)  // It may be live, or become so at any moment.
+  | failed(Text)       // It isn't live, and won't be.
+  | done
+
+table may_be_live(progress: Progress, is_new: Bool) -> Bool {
+  :unconfirmed(_)        | _     => true
+  :done                  | true  => true
+  :waiting or :failed(_) | false => true
+  _                      | _     => false
+}
+
+// An item has no floor if the merchant never gave one.
+pub data Item {
+  sku: Text,
+  floor: Fen?,
+  from: Offer,
+  to: Offer,
+  price: Progress,
+  discount: Progress,
+}
+
+pub data CouponSwitch { coupon: Coupon, was_running: Bool, should_run: Bool, progress: Progress }
+
+// Each case holds a position in the switchover's `items` or `coupons`.
+pub type Change = price(Size) | discount(Size) | coupon(Size)
+
+// An item that a change could make too cheap, and how cheap.
+pub data Breach { sku: Text, lowest: Fen, floor: Fen? }
+
+// `items` has the best sellers first.
+pub type Switchover { pub readonly items: List<Item>, pub readonly coupons: List<CouponSwitch> }
+  // No step takes an item below its floor. One that's already there, or has none, gets no cheaper.
+  claim every method {
+    @items.size == (old @items).size and every at in 0..@items.size {
+      @items[at].floor == (old @items)[at].floor
+        and is_safe_step(
+          @items[at].floor,
+          (old @items)[at].lowest_price(running(old @coupons)),
+          @items[at].lowest_price(running(@coupons)),
+        )
+    }
+  }
+
+spec fn is_safe_step(floor: Fen?, before: Int, after: Int) -> Bool {
+  after >= before or (floor is some(least) and after >= least)
+}
+
+// An item that `goal` doesn't list stays as it is.
+pub fn Switchover.new(live: Shop, goal: PriceList, floors: Map<Text, Fen>) -> Switchover {
+  best_first = live.listings.sorted_by(listing => (-listing.sold, listing.sku[..]))
+  items = best_first.map(listing => {
+    (from, to) = (listing.offer, goal.offers.get(listing.sku) else listing.offer)
+    Item {
+      sku: listing.sku,
+      floor: floors.get(listing.sku),
+      from,
+      to,
+      price: first_progress(from.price == to.price),
+      discount: first_progress(from.discount == to.discount),
+    }
+  })
+
+  all_coupons = live.coupons + goal.coupons.filter(coupon => not live.coupons.has(coupon))
+  coupons = all_coupons.map(coupon => {
+    (was_running, should_run) = (live.coupons.has(coupon), goal.coupons.has(coupon))
+    progress = first_progress(was_running == should_run)
+    CouponSwitch { coupon, was_running, should_run, progress }
+  })
+
+  Switchover { items, coupons }
+}
+
+fn first_progress(is_unchanged: Bool) -> Progress {
+  if is_unchanged { :done } else { :waiting }
+}
+
+fn CouponSwitch.may_run(self) -> Bool {
+  (@was_running and may_be_live(@progress, false)) or (@should_run and may_be_live(@progress, true))
+}
+
+// Returns every coupon that may be running.
+pub fn running(coupons: [CouponSwitch]) -> List<Coupon> {
+  coupons.filter(each => each.may_run()).map(each => each.coupon)
+}
+
+fn Item.offer(self, has_new_price: Bool, has_new_discount: Bool) -> Offer {
+  Offer {
+    price: if has_new_price { @to.price } else { @from.price },
+    discount: if has_new_discount { @to.discount } else { @from.discount },
+  }
+}
+
+fn Item.lowest_sale_price(self) -> Fen {
+  lower_price = if not may_be_live(@price, true) {
+    @from.price
+  } else if not may_be_live(@price, false) {
+    @to.price
+  } else {
+    min(@from.price, @to.price)
+  }
+
+  with_old = Offer { price: lower_price, discount: @from.discount }.sale_price()
+  with_new = Offer { price: lower_price, discount: @to.discount }.sale_price()
+  if not may_be_live(@discount, true) { return with_old }
+  if not may_be_live(@discount, false) { return with_new }
+  min(with_old, with_new)
+}
+
+// Returns the least that a buyer may be able to pay, whichever unconfirmed changes are live.
+pub fn Item.lowest_price(self, coupons: [Coupon]) -> Fen {
+  pricing.lowest_price(@lowest_sale_price(), coupons)
+}
+
+pub fn Switchover.progress(self, change: Change) -> Progress {
+  match change {
+    :price(at) => @items[at].price
+    :discount(at) => @items[at].discount
+    :coupon(at) => @coupons[at].progress
+  }
+}
+
+const in_flight: Progress = :unconfirmed("no answer yet")
+
+// Returns an item that sending this change could take below its floor, or none if it's safe.
+pub fn Switchover.breach(self, change: Change) -> Breach? {
+  match change {
+    :price(at) => @item_breach(@items[at], Item { ..@items[at], price: in_flight })
+    :discount(at) => @item_breach(@items[at], Item { ..@items[at], discount: in_flight })
+    :coupon(at) => if @coupons[at].may_run() { none } else { @new_coupon_breach(at) }
+  }
+}
+
+// An item that's already below its floor may still be made dearer, since that's the way back up.
+fn Switchover.item_breach(self, before: Item, after: Item) -> Breach? {
+  coupons = running(@coupons)
+  breach = try after.breach(coupons)
+  if breach.lowest < before.lowest_price(coupons) { breach } else { none }
+}
+
+fn Switchover.new_coupon_breach(self, at: Size) -> Breach? {
+  var after = @coupons
+  after[at].progress = in_flight
+  coupons = running(after)
+
+  // The worst sellers switch last, so they're the likeliest to be in the way.
+  for item in reverse @items {
+    if item.breach(coupons) is some(breach) { return breach }
+  }
+
+  none
+}
+
+fn Item.breach(self, coupons: [Coupon]) -> Breach? {
+  lowest = @lowest_price(coupons)
+  if @floor is some(floor) and lowest >= floor { return none }
+  Breach { sku: @sku, lowest, floor: @floor }
+}
+
+// Marks a change as unconfirmed, so that it may be sent. Returns false if that wouldn't be safe.
+pub fn Switchover.begin(edit self, change: Change) -> Bool {
+  require @progress(change) is :waiting
+  claim result == ((old self).breach(change) is none)
+  claim if result { @progress(change) is :unconfirmed(_) } else { identical(self, old self) }
+
+  if @breach(change) is not none { return false }
+  spec before = @coupons
+  set_progress(edit @items, edit @coupons, change, in_flight)
+  prove if change is :coupon(at) and before[at].may_run() { runs_no_more(@coupons, before) }
+  proof fewer_coupons_cost_more(@items, before, @coupons)
+  true
+}
+
+// Records what became of a change that was sent, or that a waiting one is given up.
+pub fn Switchover.record(edit self, change: Change, outcome: Progress) {
+  require @progress(change) is :unconfirmed(_)
+    or (@progress(change) is :waiting and outcome is :failed(_))
+  claim @progress(change) == outcome
+
+  spec before = self
+  set_progress(edit @items, edit @coupons, change, outcome)
+  proof knowing_more_costs_more(before, self)
+}
+
+fn set_progress(
+  edit items: List<Item>,
+  edit coupons: List<CouponSwitch>,
+  change: Change,
+  progress: Progress,
+) {
+  match change {
+    :price(at) => items[at].price = progress
+    :discount(at) => items[at].discount = progress
+    :coupon(at) => coupons[at].progress = progress
+  }
+}
+
+// Whichever unconfirmed changes are really live, and whatever is in the basket, nobody pays less
+// than `lowest_price` says. `is_new` says which of the coupons have really been switched.
+pub proof fn no_buyer_pays_less(
+  item: Item,
+  has_new_price: Bool,
+  has_new_discount: Bool,
+  coupons: List<CouponSwitch>,
+  is_new: [Bool],
+  basket: Fen,
+) {
+  require could_be(item.price, has_new_price), could_be(item.discount, has_new_discount)
+  require is_new.size == coupons.size
+  require every at in 0..coupons.size { could_be(coupons[at].progress, is_new[at]) }
+  require basket >= item.offer(has_new_price, has_new_discount).sale_price()
+  claim item.lowest_price(running(coupons)) <= pricing.checkout_price(
+    item.offer(has_new_price, has_new_discount).sale_price(),
+    basket,
+    real_savings(coupons, is_new, basket),
+  )
+
+  sale_price = item.offer(has_new_price, has_new_discount).sale_price()
+  prove item.lowest_sale_price() <= sale_price
+  real_savings_are_counted(coupons, is_new, basket)
+  running_savings(coupons, basket)
+  pricing.share_grows(
+    item.lowest_sale_price(),
+    pricing.savings(running(coupons), basket),
+    sale_price,
+    real_savings(coupons, is_new, basket),
+    basket,
+  )
+}
+
+// Only a confirmation rules out the old value, and only a change that was sent can be live.
+spec fn could_be(progress: Progress, is_new: Bool) -> Bool {
+  if is_new { progress is :unconfirmed(_) | :done } else { progress is not :done }
+}
+
+spec fn real_savings(coupons: [CouponSwitch], is_new: [Bool], basket: Int) -> Int {
+  last = coupons.last() else return 0
+  at = coupons.size - 1
+  is_running = if is_new.get(at) == true { last.should_run } else { last.was_running }
+  saved = if is_running and last.coupon.min_spend <= basket { last.coupon.off } else { 0 }
+  real_savings(coupons[..at], is_new, basket) + saved
+}

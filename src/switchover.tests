@@ -1,0 +1,53 @@
+const old_coupon = Coupon { id: "old", min_spend: 0, off: 30 }
+const new_coupon = Coupon { id: "new", min_spend: 0, off: 20 }
+
+// A shop with one item and the old coupon, on its way to the new coupon.
+fn one_item(from: Offer, to: Offer, floor: Fen?) -> Switchover {
+  listing = shop.Listing { sku: "tea", offer: from, sold: 0 }
+  live = Shop { id: "shop", listings: [listing], coupons: [old_coupon] }
+  var floors = Map<Text, Fen>()
+  if floor is some(least) { floors["tea"] = least }
+  Switchover.new(
+    live,
+    PriceList { offers: Map.of_pairs([("tea", to)]), coupons: [new_coupon] },
+    floors,
+  )
+}
+
+test "a price cut waits until the old coupon's removal is confirmed" {
+  var switch = one_item(Offer { price: 100 }, Offer { price: 80 }, 60)
+  expect switch.breach(:price(0)) == Breach { sku: "tea", lowest: 50, floor: 60 }
+  expect switch.begin(:coupon(0))
+
+  switch.record(:coupon(0), :unconfirmed("timed out"))
+  expect not switch.begin(:price(0)) and not switch.begin(:coupon(1))
+
+  switch.record(:coupon(0), :done)
+  expect switch.begin(:price(0)) and switch.begin(:coupon(1))
+  expect switch.items[0].lowest_price(running(switch.coupons)) == 60
+}
+
+test "an unconfirmed change counts, and a failed one doesn't" {
+  var switch = one_item(Offer { price: 100 }, Offer { price: 100, discount: :amount_off(15) }, 40)
+  expect switch.begin(:coupon(1))
+  expect not switch.begin(:discount(0))
+
+  switch.record(:coupon(1), :failed("refused"))
+  expect switch.begin(:discount(0))
+}
+
+test "the floor itself is allowed, and one fen less isn't" {
+  expect one_item(Offer { price: 100 }, Offer { price: 90 }, 60).breach(:price(0)) is none
+  expect one_item(Offer { price: 100 }, Offer { price: 89 }, 60).breach(:price(0)) is not none
+}
+
+test "an item that's below its floor may get dearer, but not cheaper" {
+  expect one_item(Offer { price: 50 }, Offer { price: 60 }, 90).breach(:price(0)) is none
+  expect one_item(Offer { price: 50 }, Offer { price: 49 }, 90).breach(:price(0)) is not none
+}
+
+test "no coupon starts while an item has no floor" {
+  switch = one_item(Offer { price: 100 }, Offer { price: 100 }, none)
+  expect switch.breach(:coupon(0)) is none
+  expect switch.breach(:coupon(1)) == Breach { sku: "tea", lowest: 50, floor: none }
+}
