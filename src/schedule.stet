@@ -1,0 +1,113 @@
+// Chooses which changes to send next. The switchover's guard has the last word on each of them.
+import ./pricing { Offer }
+import ./switchover { Breach, Change, Switchover }
+
+pub type BatchSize = Int where 1 <= it
+
+// Each kind of change has its own call. A call for a coupon takes only one.
+pub type Kind = stop_coupon | start_coupon | set_prices | set_discounts
+pub data Batch { kind: Kind, changes: List<Change> }
+
+// Why a change can't be sent yet.
+pub type Hold = waits_for(Change) | too_cheap(Breach)
+
+pub fn kind_of(switch: Switchover, change: Change) -> Kind {
+  match change {
+    :price(_) => :set_prices
+    :discount(_) => :set_discounts
+    :coupon(at) => if switch.coupons[at].should_run { :start_coupon } else { :stop_coupon }
+  }
+}
+
+// A price goes up before the discount changes, and comes down after it.
+fn is_price_first(from: Offer, to: Offer) -> Bool { to.price > from.price }
+
+// Between its two changes, an item costs at least as much as it does before or after them.
+pub proof fn halfway_is_no_cheaper(from: Offer, to: Offer) {
+  spec halfway = if is_price_first(from, to) {
+    Offer { price: to.price, discount: from.discount }
+  } else {
+    Offer { price: from.price, discount: to.discount }
+  }
+
+  claim halfway.sale_price() >= min(from.sale_price(), to.sale_price())
+}
+
+// Returns a change that has to be confirmed before this one, and hasn't been.
+fn prerequisite(switch: Switchover, change: Change) -> Change? {
+  first: Change = match change {
+    :price(at) => if is_price_first(switch.items[at].from, switch.items[at].to) {
+      return none
+    } else {
+      :discount(at)
+    }
+    :discount(at) => if is_price_first(switch.items[at].from, switch.items[at].to) {
+      :price(at)
+    } else {
+      return none
+    }
+    // A coupon gets new terms by being stopped and started again.
+    :coupon(at) => {
+      if not switch.coupons[at].should_run { return none }
+      id = switch.coupons[at].coupon.id
+      :coupon(
+        try switch.coupons.find_where(other => other.coupon.id == id and not other.should_run)
+      )
+    }
+  }
+
+  if switch.progress(first) is :done { none } else { first }
+}
+
+pub fn hold(switch: Switchover, change: Change) -> Hold? {
+  if prerequisite(switch, change) is some(first) { return :waits_for(first) }
+  :too_cheap(try switch.breach(change))
+}
+
+// Picks the next call, and marks its changes as unconfirmed. Returns none if all that's left is
+// held back. Old coupons stop first, since that only raises prices, and a new one starts as soon as
+// every item can bear it.
+pub fn begin_batch(edit switch: Switchover, max_size: BatchSize) -> Batch? {
+  // Whatever is sent has passed the guard, and counts as possibly live from now on.
+  claim if result is some(batch) {
+    every change in batch.changes { switch.progress(change) is :unconfirmed(_) }
+  }
+
+  for kind in [Kind.stop_coupon, Kind.start_coupon] {
+    for at in 0..switch.coupons.size {
+      change = Change.coupon(at)
+      if kind_of(switch, change) == kind and begin_if_ready(edit switch, change) {
+        return Batch { kind, changes: [change] }
+      }
+    }
+  }
+
+  begin_item_batch(edit switch, max_size)
+}
+
+// The best seller that's ready decides the kind of call, and the next best fill it.
+fn begin_item_batch(edit switch: Switchover, max_size: BatchSize) -> Batch? {
+  claim if result is some(batch) {
+    every change in batch.changes { switch.progress(change) is :unconfirmed(_) }
+  }
+
+  var chosen: Kind? = none, changes = List<Change>()
+  for at in 0..switch.items.size {
+    if changes.size == max_size { break }
+    for change in [Change.price(at), Change.discount(at)] {
+      kind = kind_of(switch, change)
+      if (chosen else kind) == kind and begin_if_ready(edit switch, change) {
+        chosen = kind
+        changes.push(change)
+      }
+    }
+  }
+
+  Batch { kind: try chosen, changes }
+}
+
+fn begin_if_ready(edit switch: Switchover, change: Change) -> Bool {
+  switch.progress(change) is :waiting
+    and prerequisite(switch, change) is none
+    and switch.begin(change)
+}

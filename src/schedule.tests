@@ -1,0 +1,107 @@
+import ./pricing { Coupon, Fen }
+import ./shop { Listing, PriceList, Shop }
+
+data Row { from: Offer, to: Offer, floor: Fen = 0, sold: shop.Count = 0 }
+
+// The rows' SKUs are their positions.
+fn switchover_of(rows: [Row], before: List<Coupon> = [], after: List<Coupon> = []) -> Switchover {
+  var live = Shop { id: "shop", listings: [], coupons: before }
+  var goal = PriceList { offers: Map(), coupons: after }, floors = Map<Text, Fen>()
+  for at, row in rows {
+    live.listings.push(Listing { sku: "{at}", offer: row.from, sold: row.sold })
+    goal.offers["{at}"] = row.to
+    floors["{at}"] = row.floor
+  }
+
+  Switchover.new(live, goal, floors)
+}
+
+// Confirms every call that can be made, and lists them.
+fn calls(edit switch: Switchover, max_size: BatchSize) -> Text {
+  var lines = List<Text>()
+  while begin_batch(edit switch, max_size) is some(batch) {
+    names = batch.changes.map(change => match change {
+      :price(at) | :discount(at) => switch.items[at].sku
+      :coupon(at) => switch.coupons[at].coupon.id
+    })
+
+    lines.push("{batch.kind.name} {names.join(" ")}")
+    for change in batch.changes { switch.record(change, :done) }
+  }
+
+  lines.join(", ")
+}
+
+const cut = Row { from: Offer { price: 100 }, to: Offer { price: 90, discount: :amount_off(10) } }
+const member = Coupon { id: "member", min_spend: 0, off: 30 }
+const midnight = Coupon { id: "midnight", min_spend: 0, off: 20 }
+
+test "the best sellers are finished before the rest begin" {
+  var switch =
+    switchover_of([Row { ..cut, sold: 1 }, Row { ..cut, sold: 9 }, cut, Row { ..cut, sold: 9 }])
+  expect calls(edit switch, 2)
+    == "set_discounts 1 3, set_prices 1 3, set_discounts 0 2, set_prices 0 2"
+}
+
+test "a price goes up before its discount deepens" {
+  marked_up = Row { ..cut, to: Offer { price: 180, discount: :percent_off(50) }, floor: 90 }
+  var switch = switchover_of([marked_up])
+  expect calls(edit switch, 50) == "set_prices 0, set_discounts 0"
+}
+
+test "a new coupon starts as soon as every item can bear it" {
+  raised = Row { from: Offer { price: 100 }, to: Offer { price: 110 }, floor: 90, sold: 5 }
+  var switch = switchover_of([raised, cut], after: [midnight])
+  expect calls(edit switch, 1)
+    == "set_prices 0, start_coupon midnight, set_discounts 1, set_prices 1"
+}
+
+test "an unconfirmed removal holds back just what it would take below a floor" {
+  var switch = switchover_of([Row { ..cut, floor: 60 }, cut], [member], [midnight])
+  expect begin_batch(edit switch, 50) == Batch { kind: :stop_coupon, changes: [:coupon(0)] }
+  expect calls(edit switch, 50) == "set_discounts 0 1, set_prices 1"
+  expect hold(switch, :price(0)) == :too_cheap(Breach { sku: "0", lowest: 50, floor: 60 })
+}
+
+test "an item's second change waits for its first" {
+  var switch = switchover_of([cut])
+  switch.record(:discount(0), :failed("locked"))
+  expect calls(edit switch, 50) == "" and hold(switch, :price(0)) == :waits_for(:discount(0))
+}
+
+test "a coupon with new terms waits for its old ones to stop" {
+  var switch = switchover_of([cut], [member], [Coupon { ..member, off: 5 }])
+  switch.record(:coupon(0), :failed("locked"))
+  expect hold(switch, :coupon(1)) == :waits_for(:coupon(0))
+  expect not calls(edit switch, 50).contains("coupon")
+}
+
+fn coupons_of(terms: [(u8, u8)]) -> List<Coupon> {
+  var coupons = List<Coupon>()
+  for at, (min_spend, off) in terms {
+    coupons.push(Coupon { id: "{at}", min_spend: Int(min_spend) * 4, off: Int(off) / 8 + 1 })
+  }
+
+  coupons
+}
+
+test "with the tightest floors that both ends allow, every change is still made" (
+  offers: List<(Offer, Offer)>,
+  old_terms: List<(u8, u8)>,
+  new_terms: List<(u8, u8)>,
+  max_size: u8,
+) {
+  (before, after) = (coupons_of(old_terms), coupons_of(new_terms))
+  rows = offers.map(((from, to)) => {
+    floor = min(
+      pricing.lowest_price(from.sale_price(), before),
+      pricing.lowest_price(to.sale_price(), after),
+    )
+    Row { from, to, floor }
+  })
+
+  var switch = switchover_of(rows, before, after)
+  _ = calls(edit switch, Int(max_size) % 4 + 1)
+  expect switch.items.all(item => item.price is :done and item.discount is :done)
+  expect switch.coupons.all(coupon => coupon.progress is :done)
+}
