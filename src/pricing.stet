@@ -1,6 +1,8 @@
 // How an item's discount and the shop's coupons stack at the checkout. Every amount is in fen.
 part proofs/pricing
 
+import json { Json }
+
 pub type Fen = Int where 0 <= it
 pub type PositiveFen = Int where 1 <= it
 pub type Percent = Int where 1 <= it <= 100
@@ -12,6 +14,15 @@ pub data Offer { price: PositiveFen, discount: Discount? = none }
 
 // Takes `off` from any basket that comes to `min_spend` or more, after its items' own discounts.
 pub data Coupon { id: Text, min_spend: Fen, off: PositiveFen }
+
+pub Discount is Json
+pub Offer is Json
+pub Coupon is Json
+
+// People read and write amounts in yuan.
+pub type Yuan = Decimal(2)
+
+pub fn yuan(amount: Fen) -> Text { Yuan.units(amount).text() }
 
 // Returns the price after the item's own discount. A fraction of a fen goes to the buyer.
 pub fn Offer.sale_price(self) -> Fen {

@@ -9,5 +9,9 @@ pub data Listing { sku: Text, offer: Offer, sold: Count }
 // A shop as it was read from the marketplace.
 pub data Shop { id: Text, listings: List<Listing>, coupons: List<Coupon> }
 
+pub fn Shop.best_sellers_first(self) -> List<Listing> {
+  @listings.sorted_by(listing => (-listing.sold, listing.sku[..]))
+}
+
 // What a shop should offer: an offer for each SKU, and all the coupons that run.
 pub data PriceList { offers: Map<Text, Offer>, coupons: List<Coupon> }

@@ -59,8 +59,7 @@ spec fn is_safe_step(floor: Fen?, before: Int, after: Int) -> Bool {
 
 // An item that `goal` doesn't list stays as it is.
 pub fn Switchover.new(live: Shop, goal: PriceList, floors: Map<Text, Fen>) -> Switchover {
-  best_first = live.listings.sorted_by(listing => (-listing.sold, listing.sku[..]))
-  items = best_first.map(listing => {
+  items = live.best_sellers_first().map(listing => {
     (from, to) = (listing.offer, goal.offers.get(listing.sku) else listing.offer)
     Item {
       sku: listing.sku,
