@@ -1,0 +1,111 @@
+// The merchant's two CSV files, which describe the festival in yuan.
+import csv
+import ./pricing { Coupon, Discount, Fen, Offer, Percent, PositiveFen, Yuan }
+
+// What the festival does to one item. With no `price`, it keeps its normal one.
+pub data Wish { floor: Fen, price: PositiveFen?, discount: DiscountWish }
+pub type DiscountWish = keep | remove | set(Discount)
+
+pub data Invalid { line: Int, problem: Text }
+
+pub Invalid is Shown {
+  fn text(self) -> Text { "line {@line}: {@problem}" }
+}
+
+pub fn Wish.offer(self, normal: Offer) -> Offer {
+  discount: Discount? = match @discount {
+    :keep => normal.discount
+    :remove => none
+    :set(wanted) => wanted
+  }
+
+  Offer { price: @price else normal.price, discount }
+}
+
+// Returns each SKU's row.
+pub fn read_items(text: Str) -> Map<Text, Wish> {
+  var wishes = Map<Text, Wish>()
+  each_row(text, ["sku", "floor", "price", "discount"], row => {
+    sku = row.name("sku")
+    if wishes.has(sku) { fail row.invalid("{sku} already has a row") }
+
+    price: PositiveFen? = if row.cell("price").is_empty() {
+      none
+    } else {
+      row.positive_amount("price")
+    }
+
+    wishes[sku] = Wish { floor: row.amount("floor"), price, discount: row.discount() }
+  })
+
+  wishes
+}
+
+pub fn read_coupons(text: Str) -> List<Coupon> {
+  var coupons = List<Coupon>()
+  each_row(text, ["id", "min_spend", "off"], row => {
+    id = row.name("id")
+    if coupons.any(coupon => coupon.id == id) { fail row.invalid("{id} already has a row") }
+
+    coupons.push(Coupon { id, min_spend: row.amount("min_spend"), off: row.positive_amount("off") })
+  })
+
+  coupons
+}
+
+type Row { reader: read csv.Reader }
+
+// Other columns are ignored, and so are the empty rows that spreadsheets leave.
+fn each_row(text: Str, columns: [Str], handle: fn(Row) fails Invalid) {
+  var reader = csv.named_reader(text, ',')
+  for column in columns {
+    if not reader.names.has(column) {
+      fail Invalid { line: 1, problem: "there's no column {column}" }
+    }
+  }
+
+  while reader.next() {
+    if not reader.row.all(cell => cell.is_blank()) { handle(Row { reader }) }
+  }
+}
+
+fn Row.invalid(self, problem: Str) -> Invalid { Invalid { line: @reader.line, problem } }
+
+fn Row.cell(self, column: Str) -> Text {
+  (@reader.get(column) else panic("each_row checked the columns")).trim()
+}
+
+fn Row.name(self, column: Str) -> Text {
+  name = @cell(column)
+  if name.is_empty() { fail @invalid("{column} can't be blank") }
+  name
+}
+
+fn parse_yuan(text: Str) -> Fen? { Fen.of((try Yuan.read(text)).units) }
+
+fn Row.amount(self, column: Str) -> Fen {
+  parse_yuan(@cell(column)) else fail @invalid("{column} must be an amount in yuan, such as 99.90")
+}
+
+fn Row.positive_amount(self, column: Str) -> PositiveFen {
+  PositiveFen.of(@amount(column)) else fail @invalid("{column} can't be 0")
+}
+
+fn Row.discount(self) -> DiscountWish {
+  match @cell("discount") {
+    "" => :keep
+    "none" => :remove
+    text => :set(
+      parse_discount(text)
+        else fail @invalid("discount must be 1% to 100%, an amount above 0, none or blank")
+    )
+  }
+}
+
+fn parse_discount(text: Str) -> Discount? {
+  if text.strip_suffix("%") is some(digits) {
+    return :percent_off(try Percent.of(try digits.to_int()))
+  }
+
+  :amount_off(try PositiveFen.of(try parse_yuan(text)))
+}
