@@ -1,4 +1,5 @@
 // What a shop looks like from outside.
+import json { Json }
 import ./pricing { Coupon, Offer }
 
 pub type Count = Int where 0 <= it
@@ -15,3 +16,16 @@ pub fn Shop.best_sellers_first(self) -> List<Listing> {
 
 // What a shop should offer: an offer for each SKU, and all the coupons that run.
 pub data PriceList { offers: Map<Text, Offer>, coupons: List<Coupon> }
+pub PriceList is Json
+
+pub fn Shop.price_list(self) -> PriceList {
+  claim result.coupons == @coupons
+  claim every listing in @listings { result.offers.has(listing.sku) }
+  claim every sku, offer in result.offers {
+    any listing in @listings { listing.sku == sku and listing.offer == offer }
+  }
+
+  var offers = Map<Text, Offer>()
+  for listing in @listings { offers[listing.sku] = listing.offer }
+  PriceList { offers, coupons: @coupons }
+}

@@ -1,0 +1,77 @@
+// A festival's prices, the normal ones that it goes back to, and the floors that hold for both.
+import json { Json }
+import ./pricing { Coupon, Fen, Offer }
+import ./sheets { Wish }
+import ./shop { PriceList, Shop }
+
+pub type Festival {
+  pub readonly shop_id: Text,
+  pub readonly saved_at: Moment,
+  pub readonly floors: Map<Text, Fen>,
+  pub readonly normal: PriceList,
+  pub readonly special: PriceList,
+}
+
+pub Festival is Json
+
+pub type Season = normal | festival
+
+// A reason not to start.
+pub type Objection = no_floor(sku: Text) | below_floor(sku: Text, Season, lowest: Fen, floor: Fen)
+pub data Unsafe { objections: List<Objection> }
+
+// Takes the shop's live prices as its normal ones. Nothing is on special offer yet.
+pub fn Festival.new(live: Shop, now: Moment) -> Festival {
+  claim identical(result.normal, live.price_list())
+
+  normal = live.price_list()
+  Festival { shop_id: live.id, saved_at: now, floors: Map(), normal, special: normal }
+}
+
+// Returns this festival with the sheets' prices and floors. Fails unless every item in the shop has
+// a floor, and clears it both during the festival and after it.
+pub fn Festival.with_sheets(
+  self,
+  live: Shop,
+  wishes: Map<Text, Wish>,
+  coupons: [Coupon],
+) -> Festival {
+  // By now the live prices may be the festival's, so they never replace any that were saved.
+  claim if succeeds {
+    result.normal.coupons == @normal.coupons
+      and every sku, offer in @normal.offers { result.normal.offers.get(sku) == offer }
+  }
+
+  var floors = @floors, normal = @normal, special = PriceList { offers: Map(), coupons }
+  var objections = List<Objection>()
+  for sku, wish in wishes { floors[sku] = wish.floor }
+
+  for listing in live.listings {
+    sku = listing.sku
+    wish = wishes.get(sku) else {
+      objections.push(:no_floor(sku))
+      continue
+    }
+
+    usual = normal.offers.get(sku) else listing.offer
+    normal.offers[sku] = usual
+    special.offers[sku] = wish.offer(usual)
+    check_floor(edit objections, sku, wish.floor, :normal, usual, normal.coupons)
+    check_floor(edit objections, sku, wish.floor, :festival, wish.offer(usual), coupons)
+  }
+
+  if not objections.is_empty() { fail Unsafe { objections } }
+  Festival { ..self, floors, normal, special }
+}
+
+fn check_floor(
+  edit objections: List<Objection>,
+  sku: Str,
+  floor: Fen,
+  season: Season,
+  offer: Offer,
+  coupons: [Coupon],
+) {
+  lowest = pricing.lowest_price(offer.sale_price(), coupons)
+  if lowest < floor { objections.push(:below_floor(sku, season, lowest, floor)) }
+}
