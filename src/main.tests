@@ -1,14 +1,28 @@
 // These tests run the real main against the fake marketplace, on a simulated disk and clock.
 import server/scenarios {
   Behavior, CommandResult, Peers, peer_address, run_command, set_peer, set_peer_behavior,
+  checkpoint, write_file,
 }
 import ./fake_market { Market }
 
 with scenarios, Peers = Market {}
 
+// Tea's cut would break its floor under the member coupon. Pot's deeper discount would at its
+// normal price, and so would the two coupons together.
+const items_sheet = """
+  sku,floor,price,discount
+  tea,60,80,10%
+  pot,150,260,30%
+  cup,25,35,
+  tray,30,,
+
+  """
+const coupons_sheet = "id,min_spend,off\nmidnight,300,45\n"
+
 fn with_shop(story: fn()) {
   settings: [Str] = ["MARKET_URL={peer_address("market")}", "MARKET_TOKEN=placeholder-token"]
-  scenarios.run(main, autostart: false, settings: settings, story)
+  files: [(Str, [u8])] = [("items.csv", items_sheet), ("coupons.csv", coupons_sheet)]
+  scenarios.run(main, autostart: false, settings: settings, files: files, story)
 }
 
 // ## Reading the shop
@@ -46,5 +60,55 @@ test "a rejected token is reported" {
     set_peer("market", :status(401))
     run = run_command("status")
     expect run.exit_code == 2 and run.stderr.contains("401")
+  })
+}
+
+// ## Planning
+
+test "a plan shows the lowest prices after each call, and sends nothing" {
+  with_shop(() => {
+    since = checkpoint()
+    expected = """
+      Call 1:
+        stop coupon member (20.00 off 100.00): cup is nearest its floor, lowest 40.00, floor 25.00
+      Call 2:
+        start coupon midnight (45.00 off 300.00): pot is nearest its floor, lowest 157.25, floor 150.00
+      Call 3:
+        tea's discount none -> 10%: lowest 76.50, floor 60.00
+      Call 4:
+        tea's price 100.00 -> 80.00: lowest 61.20, floor 60.00
+        pot's price 200.00 -> 260.00: lowest 208.25, floor 150.00
+        cup's price 40.00 -> 35.00: lowest 29.75, floor 25.00
+      Call 5:
+        pot's discount 15.00 -> 30%: lowest 154.70, floor 150.00
+      That's 5 calls. Nothing was changed.
+
+      """
+    expect run_command("plan-start items.csv coupons.csv") == CommandResult { stdout: expected }
+    expect since.outgoing_calls("POST").is_empty()
+  })
+}
+
+test "a festival that would break a floor is refused, with every reason" {
+  with_shop(() => {
+    write_file("items.csv", "sku,floor,price,discount\ntea,60,78,10%\npot,170,300,\ncup,1,,\n")
+    stderr = """
+      price-switch: these prices aren't safe:
+        at its normal price, pot could sell for 165.00, under its floor of 170.00
+        at its festival price, tea could sell for 59.67, under its floor of 60.00
+        tray has no row, so it has no floor
+
+      """
+    expect run_command("plan-start items.csv coupons.csv") == CommandResult { exit_code: 2, stderr }
+  })
+}
+
+test "a mistake in a sheet is reported with its file and line" {
+  with_shop(() => {
+    write_file("coupons.csv", "id,min_spend,off\nmidnight,300,0\n")
+    expect run_command("plan-start items.csv coupons.csv") == CommandResult {
+      exit_code: 2,
+      stderr: "price-switch: coupons.csv: line 2: off can't be 0\n",
+    }
   })
 }
