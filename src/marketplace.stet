@@ -5,13 +5,18 @@ import rate_limit
 import web
 import ./pricing { Coupon, Discount, Offer, PositiveFen }
 import ./shop { Listing, Shop }
+import ./switchover { Progress }
+
+// The marketplace carries out a call within 30 s of its being sent, or never. This adds a margin.
+pub const settle_time: Duration = 31s
+
+const retry = web.Retry { max_attempts: 5, statuses: [429, 500, 502, 503, 504], first_delay: 250ms }
 
 pub type CallsPerSecond = Int where 1 <= it <= 0x7fff_ffff  // The top is the rate limiter's.
 pub type Marketplace { api: web.Client }
 
 pub fn connect(rate: CallsPerSecond) -> Marketplace {
   api = web.from_env(url: "MARKET_URL", bearer: "MARKET_TOKEN")
-  retry = web.Retry { max_attempts: 5, statuses: [429, 500, 502, 503, 504], first_delay: 250ms }
   Marketplace {
     api: web.Client { ..api, retry, max_rate: rate_limit.WindowLimit { n: rate, per: 1s } },
   }
@@ -50,4 +55,64 @@ pub fn Marketplace.read_shop(self) -> Shop {
       listings.push(Listing { sku: item.sku, offer, sold: item.sold })
     }
   }
+}
+
+pub data NewPrice is Json { sku: Text, price: PositiveFen }
+pub data NewDiscount { sku: Text, discount: Discount? }
+pub NewDiscount is Json { writes_null = true }
+
+pub type Call =
+  | stop_coupon(id: Text)
+  | start_coupon(Coupon)
+  | set_prices(List<NewPrice>)
+  | set_discounts(List<NewDiscount>)
+
+// `refused` has a reason for each SKU or coupon id.
+pub data Results is Json { done: Set<Text>, refused: Map<Text, Text> }
+
+pub type Answer =
+  | results(Results, is_repeat: Bool)  // A repeat's results say nothing of the earlier attempts.
+  | not_carried_out(Text)
+  | unknown(Text)
+
+// Returns what became of the change to this SKU or coupon.
+pub fn Answer.outcome(self, id: Str) -> Progress {
+  // Silence is never taken for a yes or for a no.
+  claim (result is :done)
+    == (self is :results(said, _) and said.done.has(id) and not said.refused.has(id))
+  claim (result is :failed(_))
+    == (self is :not_carried_out(_)
+      or (self is :results(said, false) and said.refused.has(id) and not said.done.has(id)))
+  claim result is not :waiting
+
+  match self {
+    :not_carried_out(why) => :failed(why)
+    :unknown(why) => :unconfirmed(why)
+    :results(said, is_repeat) => match (said.done.has(id), said.refused.get(id)) {
+      (true, none) => :done
+      (false, some(why)) => if is_repeat { :unconfirmed(why) } else { :failed(why) }
+      else => :unconfirmed("the reply didn't say")
+    }
+  }
+}
+
+// Every call sets a value outright, so the client may repeat one that got no reply.
+pub fn Marketplace.send(self, call: Call) -> Answer {
+  sent = match call {
+    :stop_coupon(id) => @post("/coupons/stop", json.object().put("id", id).finish())
+    :start_coupon(coupon) => @post("/coupons/start", json.encode(coupon))
+    :set_prices(prices) => @post("/prices", json.object().put("items", prices).finish())
+    :set_discounts(discounts) => @post("/discounts", json.object().put("items", discounts).finish())
+  }
+
+  if sent.shows_not_done() { return :not_carried_out(sent.describe()) }
+  :response(response) = sent else return :unknown(sent.describe())
+  if response.status != 200 { return :unknown(sent.describe()) }
+
+  results = response.parse_json<Results>() catch _ { return :unknown("the reply can't be read") }
+  :results(results, response.maybe_duplicate)
+}
+
+fn Marketplace.post(self, path: Url, body: Str) -> web.SendResult {
+  @api.send(path, web.Request { method: "POST", body: :json(body), effect: :repeatable })
 }
