@@ -1,4 +1,5 @@
 // A marketplace for the tests, written from README.md. It shares no code with the program.
+// It applies a batch one entry at a time, and tries to buy below a floor after each.
 import json { Json }
 import server/scenarios { FakeResponse, PeerRequest, Peers }
 
@@ -16,10 +17,96 @@ pub const normal_items: List<Item> = [
 
 pub const member = Coupon { id: "member", min_spend: 100_00, off: 20_00 }
 
+data Entry is Json { sku: Text, price: Int? = none, discount: Discount? = none }
+data Entries is Json { items: List<Entry> }
+data Results is Json { done: List<Text> = [], refused: Map<Text, Text> = Map() }
+
 pub shared type Market {
   pub shop_id: Text = "teahouse",
   pub items: List<Item> = normal_items,  // in the order of their SKUs
   pub coupons: List<Coupon> = [member],
+  pub floors: Map<Text, Int> =
+    Map.of_pairs([("cup", 25_00), ("pot", 150_00), ("tea", 60_00), ("tray", 30_00)]),
+  pub locked: List<Text> = [],   // the SKUs and coupons whose changes are refused
+  pub ignored: List<Text> = [],  // those whose changes are confirmed, but not made
+  pub changed: List<Text> = [],  // the SKUs and coupons that were changed, in order
+}
+
+// Tries the item alone, and in a basket of each whole number of yuan that could matter.
+fn Market.cheapest(self, item: Item) -> Int {
+  price = match item.discount {
+    none => item.price
+    some(:percent_off(percent)) => item.price * (100 - percent) / 100
+    some(:amount_off(amount)) => item.price - amount
+  }
+
+  var cheapest = price
+  for yuan in 0..=400 {
+    basket = max(yuan * 100, max(price, 1))
+    saved = @coupons.sum(coupon => if basket >= coupon.min_spend { coupon.off } else { 0 })
+    cheapest = min(cheapest, price * (basket - saved) / basket)
+  }
+
+  cheapest
+}
+
+fn Market.apply(
+  edit self,
+  id: Str,
+  edit results: Results,
+  change: fn(edit List<Item>, edit List<Coupon>) -> Bool,
+) {
+  if @ignored.has(id) { return results.done.push(id) }
+
+  before = @items.map(item => @cheapest(item))
+  if @locked.has(id) or not change(edit @items, edit @coupons) {
+    results.refused[id] = "it's locked"
+    return
+  }
+
+  results.done.push(id)
+  @changed.push(id)
+  for at, item in @items {
+    expect @cheapest(item) >= min(@floors.get(item.sku) else before[at], before[at])
+  }
+}
+
+fn Market.write(edit self, request: PeerRequest) -> FakeResponse {
+  var results = Results {}
+  match request.route {
+    ["POST", "coupons", "stop"] => {
+      id = request.text_at("id")
+      @apply(id, edit results, (edit _items, edit coupons) => {
+        coupons.retain(coupon => coupon.id != id)
+        true
+      })
+    }
+    ["POST", "coupons", "start"] => {
+      new = json.try_decode<Coupon>(request.body) else panic("that isn't a coupon")
+      @apply(new.id, edit results, (edit _items, edit coupons) => {
+        if not coupons.any(coupon => coupon.id == new.id) { coupons.push(new) }
+        coupons.has(new)
+      })
+    }
+    ["POST", field] => {
+      entries = json.try_decode<Entries>(request.body) else panic("that isn't a batch")
+      for entry in entries.items {
+        @apply(entry.sku, edit results, (edit items, edit _coupons) => {
+          edit item = items.first_where(each => each.sku == entry.sku) else return false
+          match field {
+            "prices" => item.price = entry.price else panic("there's no price")
+            "discounts" => item.discount = entry.discount
+            else => panic("there's no such call")
+          }
+
+          true
+        })
+      }
+    }
+    else => return FakeResponse { status: 404 }
+  }
+
+  FakeResponse { body: json.encode(results) }
 }
 
 pub Market is Peers {
@@ -38,7 +125,7 @@ pub Market is Peers {
         page.truncate(3)
         FakeResponse { body: json.object().put("items", page).finish() }
       }
-      else => FakeResponse { status: 404 }
+      else => @write(request)
     }
   }
 }

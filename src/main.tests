@@ -3,7 +3,7 @@ import server/scenarios {
   Behavior, CommandResult, Peers, peer_address, run_command, set_peer, set_peer_behavior,
   checkpoint, write_file,
 }
-import ./fake_market { Market }
+import ./fake_market { Item, Market, member, normal_items }
 
 with scenarios, Peers = Market {}
 
@@ -18,6 +18,22 @@ const items_sheet = """
 
   """
 const coupons_sheet = "id,min_spend,off\nmidnight,300,45\n"
+
+const festival_items: List<Item> = [
+  Item { sku: "cup", price: 35_00, sold: 100 },
+  Item { sku: "pot", price: 260_00, discount: :percent_off(30), sold: 500 },
+  Item { sku: "tea", price: 80_00, discount: :percent_off(10), sold: 900 },
+  Item { sku: "tray", price: 60_00, sold: 10 },
+]
+
+const midnight = fake_market.Coupon { id: "midnight", min_spend: 300_00, off: 45_00 }
+const start_festival = "start items.csv coupons.csv"
+
+fn is_festive() -> Bool {
+  Peers.items == festival_items and Peers.coupons == [midnight]
+}
+
+fn is_normal() -> Bool { Peers.items == normal_items and Peers.coupons == [member] }
 
 fn with_shop(story: fn()) {
   settings: [Str] = ["MARKET_URL={peer_address("market")}", "MARKET_TOKEN=placeholder-token"]
@@ -110,5 +126,65 @@ test "a mistake in a sheet is reported with its file and line" {
       exit_code: 2,
       stderr: "price-switch: coupons.csv: line 2: off can't be 0\n",
     }
+  })
+}
+
+// ## Starting
+
+test "start switches the whole shop, best sellers first" {
+  with_shop(() => {
+    run = run_command("--batch 1 {start_festival}")
+    expect run.exit_code == 0 and is_festive()
+    expect Peers.changed == ["member", "midnight", "tea", "tea", "pot", "pot", "cup"]
+    expect run.stdout == """
+      Items at their festival prices: 4 of 4
+      Coupons: midnight (45.00 off 300.00)
+      The switch is complete.
+
+      """
+  })
+}
+
+test "what depends on a refused change is held back, until a later run" {
+  with_shop(() => {
+    Peers.locked = ["member", "pot"]
+    run = run_command(start_festival)
+    expect run.exit_code == 1 and run.stdout == """
+      Failed: stop coupon member (20.00 off 100.00): it's locked
+      Held back: start coupon midnight (45.00 off 300.00): pot could sell for 144.91, under its floor of 150.00
+      Held back: tea's price 100.00 -> 80.00: tea could sell for 57.60, under its floor of 60.00
+      Failed: pot's price 200.00 -> 260.00: it's locked
+      Held back: pot's discount 15.00 -> 30%: it waits for pot's price 200.00 -> 260.00
+      Items at their festival prices: 2 of 4
+      Coupons: member (20.00 off 100.00)
+      The switch isn't complete. Run this again to go on.
+
+      """
+
+    Peers.locked = []
+    expect run_command(start_festival).exit_code == 0 and is_festive()
+  })
+}
+
+test "a marketplace that confirms a change without making it is found out" {
+  with_shop(() => {
+    Peers.ignored = ["cup"]
+    run = run_command(start_festival)
+    expect run.exit_code == 1 and run.stdout.contains("Failed: cup's price 40.00 -> 35.00")
+  })
+}
+
+test "nothing is sent if the saved prices are damaged, or are another shop's" {
+  with_shop(() => {
+    Peers.locked = ["member", "midnight", "tea", "pot", "cup"]
+    _ = run_command(start_festival)
+    Peers.locked = []
+    if each(true, false) {
+      write_file("price-switch-state/festival.json", "[")
+    } else {
+      Peers.shop_id = "cafe"
+    }
+
+    expect run_command(start_festival).exit_code == 2 and is_normal()
   })
 }

@@ -1,9 +1,10 @@
 // The text that the merchant reads. Amounts are in yuan, as they are in the sheets.
 import printf
 import unicode
-import ./festival { Objection }
+import ./festival { Objection, Season }
 import ./pricing { Coupon, Discount, Fen, yuan }
-import ./schedule { BatchSize, Kind }
+import ./runner { Outcome }
+import ./schedule { BatchSize }
 import ./shop { Shop }
 import ./switchover { Change, Item, Switchover }
 
@@ -22,6 +23,10 @@ fn coupon_text(coupon: Coupon) -> Text {
   "{coupon.id} ({yuan(coupon.off)} off {yuan(coupon.min_spend)})"
 }
 
+fn coupons_text(coupons: [Coupon]) -> Text {
+  if coupons.is_empty() { "none" } else { coupons.map(each => coupon_text(each)).join(", ") }
+}
+
 pub fn status(live: Shop) -> Text {
   var rows: List<List<Text>> = [["sku", "price", "discount", "lowest"]]
   for listing in live.best_sellers_first() {
@@ -30,13 +35,8 @@ pub fn status(live: Shop) -> Text {
     rows.push([listing.sku, yuan(offer.price), discount_text(offer.discount), yuan(lowest)])
   }
 
-  coupons = if live.coupons.is_empty() {
-    "none"
-  } else {
-    live.coupons.map(each => coupon_text(each)).join(", ")
-  }
-
-  line("Coupons: {coupons}") + unicode.format_table(rows, [:left, :right, :right, :right])
+  line("Coupons: {coupons_text(live.coupons)}")
+    + unicode.format_table(rows, [:left, :right, :right, :right])
 }
 
 pub fn objection_text(objection: Objection) -> Text {
@@ -46,13 +46,6 @@ pub fn objection_text(objection: Objection) -> Text {
       "at its {season.name} price, {sku} could sell for {yuan(lowest)}, under its floor of {yuan(floor)}"
     }
   }
-}
-
-pub table call_name(kind: Kind) -> Str {
-  :stop_coupon   => "stop coupon"
-  :start_coupon  => "start coupon"
-  :set_prices    => "set prices"
-  :set_discounts => "set discounts"
 }
 
 fn change_text(switch: Switchover, change: Change) -> Text {
@@ -66,7 +59,7 @@ fn change_text(switch: Switchover, change: Change) -> Text {
       "{item.sku}'s discount {discount_text(item.from.discount)} -> {discount_text(item.to.discount)}"
     }
     :coupon(at) => {
-      "{call_name(schedule.kind_of(switch, change))} {coupon_text(switch.coupons[at].coupon)}"
+      "{schedule.kind_of(switch, change).title} {coupon_text(switch.coupons[at].coupon)}"
     }
   }
 }
@@ -105,4 +98,60 @@ pub fn rehearse(edit switch: Switchover, batch_size: BatchSize) -> Text {
   }
 
   text + line("That's {count.with_noun("call", "calls")}. Nothing was changed.")
+}
+
+fn hold_text(switch: Switchover, hold: schedule.Hold) -> Text {
+  match hold {
+    :waits_for(first) => "it waits for {change_text(switch, first)}"
+    :too_cheap(breach) => {
+      limit = if breach.floor is some(floor) {
+        "under its floor of {yuan(floor)}"
+      } else {
+        "and has no floor"
+      }
+
+      "{breach.sku} could sell for {yuan(breach.lowest)}, {limit}"
+    }
+  }
+}
+
+// Gives a line to each change that isn't known to be live.
+fn unfinished(switch: Switchover) -> Text {
+  var text = ""
+  for change in switch.changes() {
+    (label, reason) = match switch.progress(change) {
+      :done => continue
+      :failed(why) => ("Failed", why)
+      :unconfirmed(why) => ("Unconfirmed", why)
+      :waiting => match schedule.hold(switch, change) {
+        some(hold) => ("Held back", hold_text(switch, hold))
+        none => ("Not sent", "it's safe to send now")
+      }
+    }
+
+    text += line("{label}: {change_text(switch, change)}: {reason}")
+  }
+
+  text
+}
+
+pub fn outcome(ended: Outcome, season: Season) -> Text {
+  switch = ended.switch
+  var text = unfinished(switch)
+  if ended.interruption is some(why) { text += line("Interrupted: {why}") }
+
+  done = switch.items.count(item => item.is_done())
+  is_sure = switch.coupons.all(each => each.progress is not :unconfirmed(_))
+  coupons = coupons_text(switchover.running(switch.coupons))
+  text += line("Items at their {season.name} prices: {done} of {switch.items.size}")
+  text += line(
+    if is_sure { "Coupons: {coupons}" } else { "Coupons that may be running: {coupons}" }
+  )
+  text + line(
+    if ended.is_complete() {
+      "The switch is complete."
+    } else {
+      "The switch isn't complete. Run this again to go on."
+    }
+  )
 }

@@ -5,7 +5,13 @@ import ./switchover { Breach, Change, Switchover }
 pub type BatchSize = Int where 1 <= it
 
 // Each kind of change has its own call. A call for a coupon takes only one.
-pub type Kind = stop_coupon | start_coupon | set_prices | set_discounts
+pub table Kind  | title: Literal {
+  stop_coupon   | "stop coupon"
+  start_coupon  | "start coupon"
+  set_prices    | "set prices"
+  set_discounts | "set discounts"
+}
+
 pub data Batch { kind: Kind, changes: List<Change> }
 
 // Why a change can't be sent yet.

@@ -20,10 +20,7 @@ fn switchover_of(rows: [Row], before: List<Coupon> = [], after: List<Coupon> = [
 fn calls(edit switch: Switchover, max_size: BatchSize) -> Text {
   var lines = List<Text>()
   while begin_batch(edit switch, max_size) is some(batch) {
-    names = batch.changes.map(change => match change {
-      :price(at) | :discount(at) => switch.items[at].sku
-      :coupon(at) => switch.coupons[at].coupon.id
-    })
+    names = batch.changes.map(change => switch.id_of(change))
 
     lines.push("{batch.kind.name} {names.join(" ")}")
     for change in batch.changes { switch.record(change, :done) }

@@ -36,6 +36,12 @@ pub data CouponSwitch { coupon: Coupon, was_running: Bool, should_run: Bool, pro
 // Each case holds a position in the switchover's `items` or `coupons`.
 pub type Change = price(Size) | discount(Size) | coupon(Size)
 
+pub fn Change.position(self) -> Size {
+  match self {
+    :price(at) | :discount(at) | :coupon(at) => at
+  }
+}
+
 // An item that a change could make too cheap, and how cheap.
 pub data Breach { sku: Text, lowest: Fen, floor: Fen? }
 
@@ -128,6 +134,27 @@ pub fn Switchover.progress(self, change: Change) -> Progress {
     :discount(at) => @items[at].discount
     :coupon(at) => @coupons[at].progress
   }
+}
+
+// Returns the SKU or the coupon's id.
+pub fn Switchover.id_of(self, change: Change) -> Text {
+  match change {
+    :price(at) | :discount(at) => @items[at].sku
+    :coupon(at) => @coupons[at].coupon.id
+  }
+}
+
+// Lists every change, even those that are done.
+pub fn Switchover.changes(self) -> List<Change> {
+  var changes = List.filled_by(@coupons.size, at => Change.coupon(at))
+  for at in 0..@items.size { changes.extend([:price(at), :discount(at)]) }
+  changes
+}
+
+pub fn Item.is_done(self) -> Bool { @price is :done and @discount is :done }
+
+pub fn Switchover.is_complete(self) -> Bool {
+  @items.all(item => item.is_done()) and @coupons.all(each => each.progress is :done)
 }
 
 const in_flight: Progress = :unconfirmed("no answer yet")
