@@ -29,6 +29,8 @@ pub shared type Market {
     Map.of_pairs([("cup", 25_00), ("pot", 150_00), ("tea", 60_00), ("tray", 30_00)]),
   pub locked: List<Text> = [],   // the SKUs and coupons whose changes are refused
   pub ignored: List<Text> = [],  // those whose changes are confirmed, but not made
+  pub busy_calls: Int = 0,       // this many calls are told to come back in 20 s
+  pub call_times: List<Moment> = [],
   pub changed: List<Text> = [],  // the SKUs and coupons that were changed, in order
 }
 
@@ -113,6 +115,11 @@ pub Market is Peers {
   fn respond(edit self, request: PeerRequest) -> FakeResponse {
     if request.header("authorization") != "Bearer placeholder-token" {
       return FakeResponse { status: 401 }
+    }
+
+    @call_times.push(request.at)
+    if @call_times.size <= @busy_calls {
+      return FakeResponse { status: 429, headers: [("retry-after", "20")] }
     }
 
     match request.route {

@@ -3,6 +3,7 @@ import json { Json }
 import ./pricing { Coupon, Fen, Offer }
 import ./sheets { Wish }
 import ./shop { PriceList, Shop }
+import ./switchover { Switchover }
 
 pub type Festival {
   pub readonly shop_id: Text,
@@ -75,3 +76,31 @@ fn check_floor(
   lowest = pricing.lowest_price(offer.sale_price(), coupons)
   if lowest < floor { objections.push(:below_floor(sku, season, lowest, floor)) }
 }
+
+// Where one switch is headed, and the floors on its way.
+pub data Goal { season: Season, prices: PriceList, floors: Map<Text, Fen> }
+
+pub fn Festival.opening(self) -> Goal {
+  Goal { season: :festival, prices: @special, floors: @floors }
+}
+
+// `wishes` gives floors to the items that have none, because they were listed during the festival.
+pub fn Festival.closing(self, wishes: Map<Text, Wish>) -> Goal {
+  claim identical(result.prices, @normal)
+  claim every sku, floor in @floors { result.floors.get(sku) == floor }
+
+  var floors = @floors
+  for sku, wish in wishes {
+    if not floors.has(sku) { floors[sku] = wish.floor }
+  }
+
+  Goal { season: :normal, prices: @normal, floors }
+}
+
+// Returns the items that have a price here, but aren't in the shop.
+pub fn Goal.missing_from(self, live: Shop) -> List<Text> {
+  listed = live.price_list().offers
+  @prices.offers.keys().filter(sku => not listed.has(sku))
+}
+
+pub fn Goal.switchover(self, live: Shop) -> Switchover { Switchover.new(live, @prices, @floors) }

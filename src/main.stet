@@ -1,9 +1,9 @@
-// price-switch status | plan-start ITEMS COUPONS | start ITEMS COUPONS
+// price-switch plan-start ITEMS COUPONS | start ITEMS COUPONS | status | plan-end | end
 //
 // MARKET_URL says where the marketplace is, and MARKET_TOKEN is the shop's token.
 import cli
 import io
-import ./festival { Festival }
+import ./festival { Festival, Goal }
 import ./marketplace { CallsPerSecond }
 import ./pricing { Coupon }
 import ./report
@@ -12,7 +12,6 @@ import ./schedule { BatchSize }
 import ./sheets { Wish }
 import ./shop { Shop }
 import ./state { State }
-import ./switchover { Switchover }
 
 // Switches a shop's prices and promotions for a festival, and never sells below a floor.
 data Options {
@@ -26,7 +25,14 @@ type Command =
   | plan_start(items: cli.File, coupons: cli.File)  // show the calls that would start the festival
   // save the normal prices, and switch to the festival's
   | start(items: cli.File, coupons: cli.File)
-  | status  // show what's live
+  | status            // show what's live
+  | plan_end(Ending)  // show the calls that would restore the normal prices
+  | end(Ending)       // restore the normal prices
+
+data Ending is cli.Cli {
+  floors: cli.File?,   // an items sheet, with floors for items that were listed during the festival
+  skip_missing: Bool,  // finish without the saved items that are no longer in the shop
+}
 
 Options is cli.Cli { state as "--state FOLDER", command as "COMMAND" }
 
@@ -37,11 +43,15 @@ fn refusal(message: Str) -> Refusal { Refusal { lines: report.line(message) } }
 
 data Sheets { wishes: Map<Text, Wish>, coupons: List<Coupon> }
 
+fn read_sheet<T: Owned, E: Shown>(file: cli.File, parse: fn(Str) -> T fails E) -> T {
+  text = io.read_text(file.path())
+  parse(text) catch e { fail refusal("{file.text()}: {e}") }
+}
+
 fn read_sheets(items: cli.File, coupons: cli.File) -> Sheets {
-  (items_text, coupons_text) = (io.read_text(items.path()), io.read_text(coupons.path()))
   Sheets {
-    wishes: sheets.read_items(items_text) catch e { fail refusal("{items.text()}: {e}") },
-    coupons: sheets.read_coupons(coupons_text) catch e { fail refusal("{coupons.text()}: {e}") },
+    wishes: read_sheet(items, sheets.read_items),
+    coupons: read_sheet(coupons, sheets.read_coupons),
   }
 }
 
@@ -49,6 +59,11 @@ fn lock(tool: Runner) -> io.Lock {
   state.lock(tool.folder) catch io.Error { reason: :busy, .. } {
     fail refusal("another run is switching this shop's prices")
   }
+}
+
+fn load_if_on(tool: Runner) -> State? {
+  saved = try state.load(tool.folder)
+  if saved.is_on() { saved } else { none }
 }
 
 // Reads the shop, once any calls from a run that was cut off have landed.
@@ -75,21 +90,63 @@ fn prepare(saved: State?, live: Shop, wanted: Sheets) -> Festival {
 
 data Finished { report: Text, is_complete: Bool = true }
 
+fn switch(tool: Runner, planned: Festival, live: Shop, goal: Goal) -> Finished {
+  outcome = tool.switch(planned, live, goal)
+  Finished { report: report.outcome(outcome, goal), is_complete: outcome.is_complete() }
+}
+
 fn plan_start(tool: Runner, wanted: Sheets) -> Finished {
-  saved = state.load(tool.folder)
+  saved = load_if_on(tool)
   live = read_shop(tool, saved)
-  planned = prepare(saved, live, wanted)
-  var switch = Switchover.new(live, planned.special, planned.floors)
-  Finished { report: report.rehearse(edit switch, tool.batch_size) }
+  Finished {
+    report: report.rehearse(live, prepare(saved, live, wanted).opening(), tool.batch_size),
+  }
 }
 
 fn start(tool: Runner, wanted: Sheets) -> Finished {
   _lock = lock(tool)
-  saved = state.load(tool.folder)
+  saved = load_if_on(tool)
   live = read_shop(tool, saved)
   planned = prepare(saved, live, wanted)
-  outcome = tool.switch(planned, live, planned.special)
-  Finished { report: report.outcome(outcome, :festival), is_complete: outcome.is_complete() }
+  switch(tool, planned, live, planned.opening())
+}
+
+// Finding no file is an error, since the prices may have been saved in another folder.
+fn load_to_end(tool: Runner) -> State? {
+  saved = state.load(tool.folder) else fail refusal("no prices were saved in the state folder")
+  if saved.is_on() { saved } else { none }
+}
+
+const already_over = Finished { report: "The festival has already ended. Nothing was changed.\n" }
+
+fn way_back(planned: Festival, live: Shop, ending: Ending) -> Goal {
+  wishes = if ending.floors is some(file) {
+    read_sheet(file, sheets.read_items)
+  } else {
+    Map<Text, Wish>()
+  }
+
+  var goal = planned.closing(wishes)
+  if ending.skip_missing {
+    for sku in goal.missing_from(live) { _ = goal.prices.offers.swap_remove(sku) }
+  }
+
+  goal
+}
+
+fn plan_end(tool: Runner, ending: Ending) -> Finished {
+  saved = load_to_end(tool) else return already_over
+  live = read_shop(tool, saved)
+  Finished {
+    report: report.rehearse(live, way_back(saved.festival, live, ending), tool.batch_size),
+  }
+}
+
+fn end(tool: Runner, ending: Ending) -> Finished {
+  _lock = lock(tool)
+  saved = load_to_end(tool) else return already_over
+  live = read_shop(tool, saved)
+  switch(tool, saved.festival, live, way_back(saved.festival, live, ending))
 }
 
 fn run(options: Options) -> Finished {
@@ -103,6 +160,8 @@ fn run(options: Options) -> Finished {
     :plan_start(items, coupons) => plan_start(tool, read_sheets(items, coupons))
     :start(items, coupons) => start(tool, read_sheets(items, coupons))
     :status => Finished { report: report.status(read_shop(tool, none)) }
+    :plan_end(ending) => plan_end(tool, ending)
+    :end(ending) => end(tool, ending)
   }
 }
 

@@ -1,7 +1,8 @@
 // These tests run the real main against the fake marketplace, on a simulated disk and clock.
+import tasks
 import server/scenarios {
   Behavior, CommandResult, Peers, peer_address, run_command, set_peer, set_peer_behavior,
-  checkpoint, write_file,
+  checkpoint, write_file, start_command, becomes_true, wait,
 }
 import ./fake_market { Item, Market, member, normal_items }
 
@@ -151,7 +152,7 @@ test "what depends on a refused change is held back, until a later run" {
     run = run_command(start_festival)
     expect run.exit_code == 1 and run.stdout == """
       Failed: stop coupon member (20.00 off 100.00): it's locked
-      Held back: start coupon midnight (45.00 off 300.00): pot could sell for 144.91, under its floor of 150.00
+      Held back: start coupon midnight (45.00 off 300.00): it waits for stop coupon member (20.00 off 100.00)
       Held back: tea's price 100.00 -> 80.00: tea could sell for 57.60, under its floor of 60.00
       Failed: pot's price 200.00 -> 260.00: it's locked
       Held back: pot's discount 15.00 -> 30%: it waits for pot's price 200.00 -> 260.00
@@ -186,5 +187,221 @@ test "nothing is sent if the saved prices are damaged, or are another shop's" {
     }
 
     expect run_command(start_festival).exit_code == 2 and is_normal()
+  })
+}
+
+// ## Ending
+
+test "the return is planned, and then restores the exact saved prices" {
+  with_shop(() => {
+    expect run_command(start_festival).exit_code == 0
+    expected = """
+      Call 1:
+        stop coupon midnight (45.00 off 300.00): cup is nearest its floor, lowest 35.00, floor 25.00
+      Call 2:
+        tea's price 80.00 -> 100.00: lowest 90.00, floor 60.00
+        cup's price 35.00 -> 40.00: lowest 40.00, floor 25.00
+      Call 3:
+        start coupon member (20.00 off 100.00): cup is nearest its floor, lowest 32.00, floor 25.00
+      Call 4:
+        tea's discount 10% -> none: lowest 80.00, floor 60.00
+        pot's discount 30% -> 15.00: lowest 225.00, floor 150.00
+      Call 5:
+        pot's price 260.00 -> 200.00: lowest 165.00, floor 150.00
+      That's 5 calls. Nothing was changed.
+
+      """
+    expect run_command("plan-end") == CommandResult { stdout: expected } and is_festive()
+    expect run_command("end").exit_code == 0 and is_normal()
+  })
+}
+
+test "a second start with other prices doesn't change what's restored" {
+  with_shop(() => {
+    expect run_command(start_festival).exit_code == 0
+    write_file("items.csv", items_sheet.replace("tray,30,,", "tray,30,50,5"))
+    write_file("coupons.csv", "id,min_spend,off\nmember,100,5\n")
+    expect run_command(start_festival).exit_code == 0 and Peers.items[3].price == 50_00
+    expect run_command("end").exit_code == 0 and is_normal()
+  })
+}
+
+test "once it's over, later prices are left alone, and the next festival saves them" {
+  with_shop(() => {
+    expect run_command(start_festival).exit_code == 0 and run_command("end").exit_code == 0
+    Peers.items[0].price = 44_00
+    expect run_command("end").stdout.contains("already ended") and Peers.items[0].price == 44_00
+    expect run_command("--state elsewhere end").exit_code == 2
+
+    expect run_command(start_festival).exit_code == 0 and run_command("end").exit_code == 0
+    expect Peers.items[0].price == 44_00
+  })
+}
+
+test "a coupon isn't restored onto a new item until that has a floor" {
+  with_shop(() => {
+    expect run_command(start_festival).exit_code == 0
+    Peers.items.push(Item { sku: "whisk", price: 10_00 })
+    run = run_command("end")
+    expect run.exit_code == 1 and run.stdout.contains("whisk could sell for 8.00, and has no floor")
+
+    Peers.floors["whisk"] = 8_00
+    write_file("new.csv", "sku,floor,price,discount\nwhisk,8,1,\n")
+    expect run_command("end --floors new.csv").exit_code == 0
+    expect Peers.items.pop() == Item { sku: "whisk", price: 10_00 } and is_normal()
+  })
+}
+
+test "a delisted item keeps the festival open, until it's back or is skipped" {
+  with_shop(() => {
+    expect run_command(start_festival).exit_code == 0
+    cup = Peers.items.remove(0)
+    run = run_command("end")
+    expect run.exit_code == 1
+      and run.stdout.contains("Not in the shop: cup, whose normal price is 40.00")
+
+    if each(true, false) {
+      Peers.items.insert(0, cup)
+      expect run_command("end").exit_code == 0 and is_normal()
+    } else {
+      expect run_command("end --skip-missing").exit_code == 0 and Peers.items == normal_items[1..]
+    }
+  })
+}
+
+// ## When things fail
+
+test "an unconfirmed removal is treated as a coupon that's still running" {
+  with_shop(() => {
+    set_peer_behavior("market", Behavior {
+      path: "/coupons/stop",
+      response: each(:stall, :drop, :status(500)),
+    })
+
+    run = run_command(start_festival)
+    expect run.exit_code == 1 and Peers.coupons.has(member)
+    expect run.stdout.contains("Held back: tea's price 100.00 -> 80.00: tea could sell for 57.60")
+    expect run.stdout.contains("Items at their festival prices: 3 of 4")
+  })
+}
+
+test "a removal whose replies were lost is found by reading back, and the switch goes on" {
+  with_shop(() => {
+    set_peer_behavior("market", Behavior { path: "/coupons/stop", response: :late(20s) })
+    expect run_command(start_festival).exit_code == 0 and is_festive()
+  })
+}
+
+test "if the shop can't be read back, the report says what may be live" {
+  with_shop(() => {
+    set_peer_behavior("market", Behavior { path: "/coupons/stop", response: :stall })
+    process = start_command(start_festival)
+    expect becomes_true(2m, () => process.stderr().contains("to settle"))
+    set_peer("market", :down)
+
+    expect process.wait_for_exit(5m) == 1
+    expect process.stdout().contains("Unconfirmed: stop coupon member")
+    expect process.stdout().contains("Coupons that may be running: member")
+  })
+}
+
+test "a kind of call that keeps failing is given up, and the others go on" {
+  with_shop(() => {
+    var sheet: Text = items_sheet
+    for n in 0..10 {
+      Peers.items.push(Item { sku: "z{n}", price: 100_00 })
+      Peers.floors["z{n}"] = 1_00
+      sheet += "z{n},1,90,\n"
+    }
+
+    write_file("items.csv", sheet)
+    set_peer_behavior("market", Behavior { path: "/prices", response: :status(403) })
+    since = checkpoint()
+    expect run_command("--batch 1 {start_festival}").exit_code == 1
+    expect since.outgoing_calls("POST /prices").size == 3 * 3 and Peers.coupons == [midnight]
+  })
+}
+
+test "a call from a killed run can't land behind the next run's back" {
+  with_shop(() => {
+    set_peer_behavior("market", Behavior { path: "/coupons/start", response: :slow(25s) })
+    process = start_command(start_festival)
+    wait(2s)
+    process.signal(:kill)
+    set_peer("market", :ok)
+
+    expect run_command("end").exit_code == 0
+    wait(1m)
+    expect Peers.changed.has("midnight") and is_normal()
+  })
+}
+
+test "it keeps to the rate, and waits as long as a 429 asks" {
+  with_shop(() => {
+    Peers.busy_calls = 1
+    expect run_command("--rate 2 --batch 1 {start_festival}").exit_code == 0 and is_festive()
+
+    times = Peers.call_times
+    expect times[1] - times[0] >= 20s
+    for at in 2..times.size { expect times[at] - times[at - 2] >= 990ms }
+  })
+}
+
+test "a start and an end at once leave one or the other" {
+  with_shop(() => {
+    Peers.locked = ["tea"]
+    _ = run_command(start_festival)
+    Peers.locked = []
+
+    runs =
+      simulate(only: [], () => tasks.map([start_festival, "end"], command => run_command(command)))
+    expect runs.any(run => run.exit_code == 0) and (is_festive() or is_normal())
+    expect runs.all(run => run.exit_code == 0 or run.stderr.contains("another run"))
+  })
+}
+
+// In these, the fake also checks the floors after every entry that it applies.
+
+test "whatever fails during the start, the end restores the saved prices" {
+  set_time_limit(120s)
+  with_shop(() => {
+    is_complete = simulate(() => {
+      run = run_command(start_festival)
+      if run.exit_code == 0 { expect is_festive() }
+      if run.exit_code == 2 { expect Peers.changed.is_empty() }
+      ended = run_command("end")
+      ended.exit_code == 0
+    })
+
+    if not is_complete and not is_normal() { expect run_command("end").exit_code == 0 }
+    expect is_normal()
+  })
+}
+
+test "whatever fails, starting again finishes the switch and keeps the saved prices" {
+  set_time_limit(120s)
+  with_shop(() => {
+    _ = simulate(() => run_command(start_festival))
+    expect run_command(start_festival).exit_code == 0 and is_festive()
+    expect run_command("end").exit_code == 0 and is_normal()
+  })
+}
+
+test "a flaky marketplace never gets a floor broken, or a false report" {
+  set_time_limit(120s)
+  with_shop(() => {
+    set_peer("market", :flaky(each(30, 60)))
+    simulate(
+      only: [],
+      () => for _ in 0..2 {
+        if run_command("--batch 1 {start_festival}").exit_code == 0 { expect is_festive() }
+        if run_command("--batch 1 end").exit_code == 0 { expect is_normal() }
+      },
+    )
+
+    set_peer("market", :ok)
+    if not is_normal() { expect run_command("end").exit_code == 0 }
+    wait(1m)
+    expect is_normal()
   })
 }

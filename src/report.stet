@@ -1,7 +1,7 @@
 // The text that the merchant reads. Amounts are in yuan, as they are in the sheets.
 import printf
 import unicode
-import ./festival { Objection, Season }
+import ./festival { Goal, Objection }
 import ./pricing { Coupon, Discount, Fen, yuan }
 import ./runner { Outcome }
 import ./schedule { BatchSize }
@@ -86,8 +86,8 @@ fn effect_text(switch: Switchover, change: Change) -> Text {
 }
 
 // Lists the calls that would be made if each were confirmed, and the lowest prices after each.
-pub fn rehearse(edit switch: Switchover, batch_size: BatchSize) -> Text {
-  var text = "", count = 0
+pub fn rehearse(live: Shop, goal: Goal, batch_size: BatchSize) -> Text {
+  var switch = goal.switchover(live), text = "", count = 0
   while schedule.begin_batch(edit switch, batch_size) is some(batch) {
     count += 1
     text += line("Call {count}:")
@@ -97,6 +97,7 @@ pub fn rehearse(edit switch: Switchover, batch_size: BatchSize) -> Text {
     }
   }
 
+  text += unfinished(switch) + missing(goal.missing_from(live), goal)
   text + line("That's {count.with_noun("call", "calls")}. Nothing was changed.")
 }
 
@@ -135,15 +136,26 @@ fn unfinished(switch: Switchover) -> Text {
   text
 }
 
-pub fn outcome(ended: Outcome, season: Season) -> Text {
+pub fn missing(skus: [Text], goal: Goal) -> Text {
+  lines = skus.map(sku => {
+    offer = goal.prices.offers[sku]
+    line(
+      "Not in the shop: {sku}, whose {goal.season.name} price is {yuan(offer.price)}, with discount {discount_text(offer.discount)}"
+    )
+  })
+
+  lines.join("")
+}
+
+pub fn outcome(ended: Outcome, goal: Goal) -> Text {
   switch = ended.switch
-  var text = unfinished(switch)
+  var text = unfinished(switch) + missing(ended.missing, goal)
   if ended.interruption is some(why) { text += line("Interrupted: {why}") }
 
   done = switch.items.count(item => item.is_done())
   is_sure = switch.coupons.all(each => each.progress is not :unconfirmed(_))
   coupons = coupons_text(switchover.running(switch.coupons))
-  text += line("Items at their {season.name} prices: {done} of {switch.items.size}")
+  text += line("Items at their {goal.season.name} prices: {done} of {switch.items.size}")
   text += line(
     if is_sure { "Coupons: {coupons}" } else { "Coupons that may be running: {coupons}" }
   )

@@ -1,18 +1,27 @@
 // Carries out a switch: makes the calls, and reads back what they did.
 import tasks
-import ./festival { Festival }
+import ./festival { Festival, Goal }
 import ./marketplace { Call, Marketplace, NewDiscount, NewPrice }
-import ./schedule { Batch, BatchSize }
-import ./shop { PriceList, Shop }
+import ./schedule { Batch, BatchSize, Kind }
+import ./shop { Shop }
 import ./state { State }
 import ./switchover { Switchover }
 
+const max_rounds = 3
+
+// After this many, a round makes no more calls of that kind. Otherwise a dead endpoint would cost a
+// minute of timeouts for each of hundreds of batches.
+const max_failures_in_a_row = 3
+
 pub data Runner { market: Marketplace, folder: Path, batch_size: BatchSize }
 
-// How a switch ended. `interruption` says what kept it from being checked or recorded.
-pub data Outcome { switch: Switchover, interruption: Text? = none }
+// How a switch ended. `missing` has the goal's items that aren't in the shop, and `interruption`
+// says what kept the switch from being checked or recorded.
+pub data Outcome { switch: Switchover, missing: List<Text> = [], interruption: Text? = none }
 
-pub fn Outcome.is_complete(self) -> Bool { @interruption is none and @switch.is_complete() }
+pub fn Outcome.is_complete(self) -> Bool {
+  @interruption is none and @missing.is_empty() and @switch.is_complete()
+}
 
 // Waits until no call that has been made can still take effect.
 pub fn settle() {
@@ -21,32 +30,70 @@ pub fn settle() {
 }
 
 // Takes the shop from `live` to `goal`. It only fails if nothing has been sent.
-pub fn Runner.switch(self, festival: Festival, live: Shop, goal: PriceList) -> Outcome {
+pub fn Runner.switch(self, festival: Festival, live: Shop, goal: Goal) -> Outcome {
   // Every run saves again, since what it loaded may not have reached the disk.
   state.save(@folder, State { phase: :sending, festival })
 
-  var switch = Switchover.new(live, goal, festival.floors)
-  if @send_all(edit switch).may_land_late { settle() }
-
-  after = @market.read_shop() catch e {
-    return Outcome { switch, interruption: "can't read the shop back: {e.operator_message()}" }
+  var outcome = @run_rounds(live, goal)
+  phase: state.Phase = if goal.season is :normal and outcome.is_complete() {
+    :over
+  } else {
+    :running
   }
 
-  switch = found_after(switch, Switchover.new(after, goal, festival.floors))
-  state.save(@folder, State { phase: :running, festival }) catch e {
-    return Outcome { switch, interruption: "can't record the outcome: {e}" }
+  state.save(@folder, State { phase, festival }) catch e {
+    outcome.interruption = "can't record the outcome: {e}"
   }
 
-  Outcome { switch }
+  outcome
 }
 
-data Round { may_land_late: Bool = false }
+// A round sends all that it safely can, and reads the shop back. That reading clears up whatever
+// was unconfirmed, so the next round can send what was held back.
+fn Runner.run_rounds(self, live: Shop, goal: Goal) -> Outcome {
+  var switch = goal.switchover(live), rounds = 0
+  loop {
+    rounds += 1
+    round = @send_all(edit switch)
+    if round.may_land_late { settle() }
+
+    after = @market.read_shop() catch e {
+      return Outcome { switch, interruption: "can't read the shop back: {e.operator_message()}" }
+    }
+
+    fresh = goal.switchover(after)
+    if fresh.is_complete() or not round.had_trouble() or rounds == max_rounds {
+      return Outcome { switch: found_after(switch, fresh), missing: goal.missing_from(after) }
+    }
+
+    switch = fresh
+  }
+}
+
+data Round { may_land_late: Bool = false, had_failed_call: Bool = false }
+
+fn Round.had_trouble(self) -> Bool { @may_land_late or @had_failed_call }
 
 fn Runner.send_all(self, edit switch: Switchover) -> Round {
-  var round = Round {}
+  var round = Round {}, failures_in_a_row = Map<Kind, Int>()
   while schedule.begin_batch(edit switch, @batch_size) is some(batch) {
+    edit failures = failures_in_a_row.get_or_insert(batch.kind, 0)
+    if failures == max_failures_in_a_row {
+      for change in batch.changes {
+        switch.record(change, :failed("the calls before it kept failing"))
+      }
+
+      continue
+    }
+
     answer = @market.send(call_for(switch, batch))
-    if answer is :results(_, true) { round.may_land_late = true }
+    if answer is :results(_, is_repeat) {
+      failures = 0
+      if is_repeat { round.may_land_late = true }
+    } else {
+      failures += 1
+      round.had_failed_call = true
+    }
 
     for change in batch.changes {
       outcome = answer.outcome(switch.id_of(change))

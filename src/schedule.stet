@@ -52,12 +52,12 @@ fn prerequisite(switch: Switchover, change: Change) -> Change? {
     } else {
       return none
     }
-    // A coupon gets new terms by being stopped and started again.
+    // A new coupon never stacks on an old one, even where the floors would allow it. That would use
+    // up the margin that the items' own changes need. An id is also free again by then.
     :coupon(at) => {
       if not switch.coupons[at].should_run { return none }
-      id = switch.coupons[at].coupon.id
       :coupon(
-        try switch.coupons.find_where(other => other.coupon.id == id and not other.should_run)
+        try switch.coupons.find_where(other => not other.should_run and other.progress is not :done)
       )
     }
   }

@@ -6,9 +6,12 @@ import ./festival { Festival }
 pub type Phase =
   | sending  // Calls may be on their way. If a run finds this, the last one was cut off.
   | running
+  | over  // The normal prices were seen to be live again. They're only kept for reference.
 
 pub data State { phase: Phase, festival: Festival }
 pub State is Json { is_saved = true }
+
+pub fn State.is_on(self) -> Bool { @phase is not :over }
 
 pub data Damaged { problem: Text }
 
