@@ -67,8 +67,12 @@ fn load_if_on(tool: Runner) -> State? {
 }
 
 // Reads the shop, once any calls from a run that was cut off have landed.
-fn read_shop(tool: Runner, saved: State?) -> Shop {
+fn read_settled_shop(tool: Runner, saved: State?) -> Shop {
   if saved?.phase == :sending { runner.settle() }
+  read_shop(tool, saved)
+}
+
+fn read_shop(tool: Runner, saved: State?) -> Shop {
   live = tool.market.read_shop() catch e {
     fail refusal("can't read the shop: {e.operator_message()}")
   }
@@ -97,18 +101,25 @@ fn switch(tool: Runner, planned: Festival, live: Shop, goal: Goal) -> Finished {
 
 fn plan_start(tool: Runner, wanted: Sheets) -> Finished {
   saved = load_if_on(tool)
-  live = read_shop(tool, saved)
-  Finished {
-    report: report.rehearse(live, prepare(saved, live, wanted).opening(), tool.batch_size),
-  }
+  live = read_settled_shop(tool, saved)
+  goal = prepare(saved, live, wanted).opening()
+  skipped = report.skipped_rows(wanted.wishes.keys(), goal)
+  Finished { report: skipped + report.rehearse(live, goal, tool.batch_size) }
 }
 
 fn start(tool: Runner, wanted: Sheets) -> Finished {
   _lock = lock(tool)
   saved = load_if_on(tool)
-  live = read_shop(tool, saved)
+  live = read_settled_shop(tool, saved)
   planned = prepare(saved, live, wanted)
-  switch(tool, planned, live, planned.opening())
+  goal = planned.opening()
+  finished = switch(tool, planned, live, goal)
+  Finished { ..finished, report: report.skipped_rows(wanted.wishes.keys(), goal) + finished.report }
+}
+
+fn status(tool: Runner) -> Finished {
+  saved = load_if_on(tool)
+  Finished { report: report.status(read_shop(tool, saved), saved) }
 }
 
 // Finding no file is an error, since the prices may have been saved in another folder.
@@ -136,7 +147,7 @@ fn way_back(planned: Festival, live: Shop, ending: Ending) -> Goal {
 
 fn plan_end(tool: Runner, ending: Ending) -> Finished {
   saved = load_to_end(tool) else return already_over
-  live = read_shop(tool, saved)
+  live = read_settled_shop(tool, saved)
   Finished {
     report: report.rehearse(live, way_back(saved.festival, live, ending), tool.batch_size),
   }
@@ -145,7 +156,7 @@ fn plan_end(tool: Runner, ending: Ending) -> Finished {
 fn end(tool: Runner, ending: Ending) -> Finished {
   _lock = lock(tool)
   saved = load_to_end(tool) else return already_over
-  live = read_shop(tool, saved)
+  live = read_settled_shop(tool, saved)
   switch(tool, saved.festival, live, way_back(saved.festival, live, ending))
 }
 
@@ -159,7 +170,7 @@ fn run(options: Options) -> Finished {
   match options.command {
     :plan_start(items, coupons) => plan_start(tool, read_sheets(items, coupons))
     :start(items, coupons) => start(tool, read_sheets(items, coupons))
-    :status => Finished { report: report.status(read_shop(tool, none)) }
+    :status => status(tool)
     :plan_end(ending) => plan_end(tool, ending)
     :end(ending) => end(tool, ending)
   }

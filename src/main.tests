@@ -47,6 +47,7 @@ fn with_shop(story: fn()) {
 test "status shows every page of the shop, best sellers first" {
   with_shop(() => {
     expected = """
+      No festival is on.
       Coupons: member (20.00 off 100.00)
       sku    price  discount  lowest
       tea   100.00      none   80.00
@@ -56,6 +57,25 @@ test "status shows every page of the shop, best sellers first" {
 
       """
     expect run_command("status") == CommandResult { stdout: expected }
+  })
+}
+
+test "during a festival, status shows how far each item has come, and any that's too cheap" {
+  with_shop(() => {
+    Peers.locked = ["pot"]
+    _ = run_command(start_festival)
+    Peers.items[0].price = 29_00
+    expected = """
+      Coupons: midnight (45.00 off 300.00)
+      sku    price  discount  lowest   floor  offer
+      tea    80.00       10%   61.20   60.00  festival
+      pot   200.00     15.00  157.25  150.00  normal
+      cup    29.00      none   24.65   25.00  neither   BELOW ITS FLOOR
+      tray   60.00      none   51.00   30.00  both
+
+      """
+    stdout = run_command("status").stdout
+    expect stdout.starts_with("A festival is on.") and stdout.cut('\n').1 == expected
   })
 }
 
@@ -143,6 +163,14 @@ test "start switches the whole shop, best sellers first" {
       The switch is complete.
 
       """
+  })
+}
+
+test "a row for an item that isn't in the shop is skipped, and named" {
+  with_shop(() => {
+    write_file("items.csv", items_sheet + "kettle,1,2,\n")
+    run = run_command("{each("plan-start", "start")} items.csv coupons.csv")
+    expect run.exit_code == 0 and run.stdout.starts_with("Skipped: kettle isn't in the shop\n")
   })
 }
 

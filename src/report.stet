@@ -1,11 +1,12 @@
 // The text that the merchant reads. Amounts are in yuan, as they are in the sheets.
 import printf
 import unicode
-import ./festival { Goal, Objection }
+import ./festival { Festival, Goal, Objection }
 import ./pricing { Coupon, Discount, Fen, yuan }
 import ./runner { Outcome }
 import ./schedule { BatchSize }
-import ./shop { Shop }
+import ./shop { Listing, Shop }
+import ./state { State }
 import ./switchover { Change, Item, Switchover }
 
 // SKUs, ids and reasons may come from the marketplace, so they can't be trusted with the terminal.
@@ -27,16 +28,55 @@ fn coupons_text(coupons: [Coupon]) -> Text {
   if coupons.is_empty() { "none" } else { coupons.map(each => coupon_text(each)).join(", ") }
 }
 
-pub fn status(live: Shop) -> Text {
+fn season_text(listing: Listing, planned: Festival) -> Str {
+  is_normal = planned.normal.offers.get(listing.sku) == listing.offer
+  is_special = planned.special.offers.get(listing.sku) == listing.offer
+  match (is_normal, is_special) {
+    (true, true) => "both"
+    (true, false) => "normal"
+    (false, true) => "festival"
+    (false, false) => "neither"
+  }
+}
+
+// `saved` is the festival that's on, if there is one.
+pub fn status(live: Shop, saved: State?) -> Text {
   var rows: List<List<Text>> = [["sku", "price", "discount", "lowest"]]
+  if saved is not none { rows[0].extend(["floor", "offer"]) }
+
   for listing in live.best_sellers_first() {
     offer = listing.offer
     lowest = pricing.lowest_price(offer.sale_price(), live.coupons)
-    rows.push([listing.sku, yuan(offer.price), discount_text(offer.discount), yuan(lowest)])
+    var row: List<Text> = [
+      listing.sku,
+      yuan(offer.price),
+      discount_text(offer.discount),
+      yuan(lowest),
+    ]
+    if saved is some(state) {
+      floor = state.festival.floors.get(listing.sku)
+      row.extend([floor_text(floor), season_text(listing, state.festival)])
+      if floor is some(least) and lowest < least { row.push("BELOW ITS FLOOR") }
+    }
+
+    rows.push(row)
   }
 
-  line("Coupons: {coupons_text(live.coupons)}")
-    + unicode.format_table(rows, [:left, :right, :right, :right])
+  table_text = unicode.format_table(rows, [:left, :right, :right, :right, :right])
+  phase_text(saved) + line("Coupons: {coupons_text(live.coupons)}") + table_text
+}
+
+fn phase_text(saved: State?) -> Text {
+  state = saved else return line("No festival is on.")
+  text = line("A festival is on. The normal prices were saved at {state.festival.saved_at}.")
+  if state.phase is not :sending { return text }
+  text + line("A switch is under way or was cut off, so more changes may land.")
+}
+
+// Lists the sheet's rows that name no item in the shop.
+pub fn skipped_rows(skus: [Text], goal: Goal) -> Text {
+  skipped = skus.filter(sku => not goal.prices.offers.has(sku))
+  skipped.map(sku => line("Skipped: {sku} isn't in the shop")).join("")
 }
 
 pub fn objection_text(objection: Objection) -> Text {
@@ -136,7 +176,7 @@ fn unfinished(switch: Switchover) -> Text {
   text
 }
 
-pub fn missing(skus: [Text], goal: Goal) -> Text {
+fn missing(skus: [Text], goal: Goal) -> Text {
   lines = skus.map(sku => {
     offer = goal.prices.offers[sku]
     line(
