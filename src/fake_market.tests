@@ -124,7 +124,8 @@ pub Market is Peers {
 
     match request.route {
       ["GET", "shop"] => {
-        FakeResponse { body: json.object().put("id", @shop_id).put("coupons", @coupons).finish() }
+        about = json.object().put("id", @shop_id).put("item_count", @items.size)
+        FakeResponse { body: about.put("coupons", @coupons).finish() }
       }
       ["GET", "items"] => {
         after = request.query.get("after") else ""

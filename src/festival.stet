@@ -99,6 +99,12 @@ pub fn Festival.closing(self, wishes: Map<Text, Wish>) -> Goal {
 
 // Returns the items that have a price here, but aren't in the shop.
 pub fn Goal.missing_from(self, live: Shop) -> List<Text> {
+  claim if result.is_empty() {
+    every sku, _ in @prices.offers {
+      any listing in live.listings { listing.sku == sku }
+    }
+  }
+
   listed = live.price_list().offers
   @prices.offers.keys().filter(sku => not listed.has(sku))
 }

@@ -4,7 +4,7 @@
 import cli
 import io
 import ./festival { Festival, Goal }
-import ./marketplace { CallsPerSecond }
+import ./marketplace { CallsPerSecond, Marketplace }
 import ./pricing { Coupon }
 import ./report
 import ./runner { Runner }
@@ -35,6 +35,12 @@ data Ending is cli.Cli {
 }
 
 Options is cli.Cli { state as "--state FOLDER", command as "COMMAND" }
+
+// Every call that changes the shop, and every save, is made under `Runner.switch`'s claims.
+claim never uses Marketplace.send except [Runner.switch]
+claim never uses state.save except [Runner.switch]
+claim never uses network except [Marketplace.read_shop, Marketplace.send]
+claim never uses files except [files.read, state.lock, state.save]
 
 // A reason not to go ahead, in one or more lines that are safe to print.
 data Refusal { lines: Text }
@@ -100,6 +106,8 @@ fn switch(tool: Runner, planned: Festival, live: Shop, goal: Goal) -> Finished {
 }
 
 fn plan_start(tool: Runner, wanted: Sheets) -> Finished {
+  claim Marketplace.send never called and state.save never called
+
   saved = load_if_on(tool)
   live = read_settled_shop(tool, saved)
   goal = prepare(saved, live, wanted).opening()
@@ -118,6 +126,8 @@ fn start(tool: Runner, wanted: Sheets) -> Finished {
 }
 
 fn status(tool: Runner) -> Finished {
+  claim Marketplace.send never called and state.save never called
+
   saved = load_if_on(tool)
   Finished { report: report.status(read_shop(tool, saved), saved) }
 }
@@ -146,6 +156,8 @@ fn way_back(planned: Festival, live: Shop, ending: Ending) -> Goal {
 }
 
 fn plan_end(tool: Runner, ending: Ending) -> Finished {
+  claim Marketplace.send never called and state.save never called
+
   saved = load_to_end(tool) else return already_over
   live = read_settled_shop(tool, saved)
   Finished {

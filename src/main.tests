@@ -83,6 +83,7 @@ test "a listing that can't be trusted is refused" {
   with_shop(() => {
     (body, problem) = each(
       (`{"items":[{"sku":"tea","price":1,"sold":0}]}`, "twice"),
+      (`{"items":[]}`, "0 of 4"),
       (`{"items":[{"sku":"tea","price":-1,"sold":0}]}`, "price"),
       (`{"items":[{"sku":"tea","price":1,"discount":{"two_for":1},"sold":0}]}`, "discount"),
     )

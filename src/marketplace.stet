@@ -22,7 +22,7 @@ pub fn connect(rate: CallsPerSecond) -> Marketplace {
   }
 }
 
-data ShopReply is Json { id: Text, coupons: List<Coupon> }
+data ShopReply is Json { id: Text, item_count: shop.Count, coupons: List<Coupon> }
 data ItemsReply is Json { items: List<ItemReply> }
 data ItemReply is Json { sku: Sku, price: PositiveFen, discount: Discount?, sold: shop.Count }
 type Sku = Text where not it.is_empty(), "can't be blank"
@@ -41,9 +41,7 @@ pub fn Marketplace.read_shop(self) -> Shop {
       some(last) => @api.get_json<ItemsReply>("/items?after={last.sku}")
     }
 
-    if page.items.is_empty() {
-      return Shop { id: about.id, listings, coupons: about.coupons }
-    }
+    if page.items.is_empty() { break }
 
     for item in page.items {
       if seen.has(item.sku) {
@@ -55,6 +53,13 @@ pub fn Marketplace.read_shop(self) -> Shop {
       listings.push(Listing { sku: item.sku, offer, sold: item.sold })
     }
   }
+
+  // A coupon would apply to any item that was left out, and nobody would have checked its floor.
+  if listings.size != about.item_count {
+    fail error.other("the marketplace listed {listings.size} of {about.item_count} items")
+  }
+
+  Shop { id: about.id, listings, coupons: about.coupons }
 }
 
 pub data NewPrice is Json { sku: Text, price: PositiveFen }

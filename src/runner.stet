@@ -31,6 +31,25 @@ pub fn settle() {
 
 // Takes the shop from `live` to `goal`. It only fails if nothing has been sent.
 pub fn Runner.switch(self, festival: Festival, live: Shop, goal: Goal) -> Outcome {
+  // No call is made until the normal prices are on the disk, with a mark that calls may be out.
+  claim before Marketplace.send(_, _) {
+    last state.save(_, saved) returned _
+      and saved.phase is :sending
+      and identical(saved.festival, festival)
+  }
+
+  // A switch only counts as complete, and a festival as over, once the shop shows the goal.
+  claim if succeeds and result.is_complete() {
+    last Marketplace.read_shop(_) returned seen and shop.shows(seen, goal.prices)
+  }
+
+  claim before state.save(_, saved) {
+    saved.phase is not :over
+      or (goal.season is :normal
+        and last Marketplace.read_shop(_) returned seen
+        and shop.shows(seen, goal.prices))
+  }
+
   // Every run saves again, since what it loaded may not have reached the disk.
   state.save(@folder, State { phase: :sending, festival })
 
@@ -51,6 +70,10 @@ pub fn Runner.switch(self, festival: Festival, live: Shop, goal: Goal) -> Outcom
 // A round sends all that it safely can, and reads the shop back. That reading clears up whatever
 // was unconfirmed, so the next round can send what was held back.
 fn Runner.run_rounds(self, live: Shop, goal: Goal) -> Outcome {
+  claim if result.is_complete() {
+    last Marketplace.read_shop(_) returned seen and shop.shows(seen, goal.prices)
+  }
+
   var switch = goal.switchover(live), rounds = 0
   loop {
     rounds += 1
@@ -62,8 +85,10 @@ fn Runner.run_rounds(self, live: Shop, goal: Goal) -> Outcome {
     }
 
     fresh = goal.switchover(after)
-    if fresh.is_complete() or not round.had_trouble() or rounds == max_rounds {
-      return Outcome { switch: found_after(switch, fresh), missing: goal.missing_from(after) }
+    missing = goal.missing_from(after)
+    if fresh.is_complete() { return Outcome { switch: fresh, missing } }
+    if not round.had_trouble() or rounds == max_rounds {
+      return Outcome { switch: found_after(switch, fresh), missing }
     }
 
     switch = fresh
@@ -125,6 +150,8 @@ fn call_for(switch: Switchover, batch: Batch) -> Call {
 // Returns `fresh`, which was made from a later reading, with the reason why each change that `sent`
 // tried still isn't live.
 fn found_after(sent: Switchover, take fresh: Switchover) -> Switchover {
+  claim if result.is_complete() { (old fresh).is_complete() }
+
   tried = Map.of(sent.changes(), change => {
     ((schedule.kind_of(sent, change), sent.id_of(change)), sent.progress(change))
   })

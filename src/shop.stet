@@ -11,6 +11,9 @@ pub data Listing { sku: Text, offer: Offer, sold: Count }
 pub data Shop { id: Text, listings: List<Listing>, coupons: List<Coupon> }
 
 pub fn Shop.best_sellers_first(self) -> List<Listing> {
+  claim is_permutation(result, @listings)
+  claim every at in 1..result.size { result[at - 1].sold >= result[at].sold }
+
   @listings.sorted_by(listing => (-listing.sold, listing.sku[..]))
 }
 
@@ -28,4 +31,20 @@ pub fn Shop.price_list(self) -> PriceList {
   var offers = Map<Text, Offer>()
   for listing in @listings { offers[listing.sku] = listing.offer }
   PriceList { offers, coupons: @coupons }
+}
+
+// Whether the shop runs exactly these coupons, and has each of these items at exactly its offer.
+pub spec fn shows(live: Shop, prices: PriceList) -> Bool {
+  agrees(live, prices) and every sku, _ in prices.offers {
+    any listing in live.listings { listing.sku == sku }
+  }
+}
+
+// The same, but leaving out the items that aren't in the shop.
+pub spec fn agrees(live: Shop, prices: PriceList) -> Bool {
+  (every coupon in live.coupons { prices.coupons.has(coupon) })
+    and (every coupon in prices.coupons { live.coupons.has(coupon) })
+    and every listing in live.listings {
+      if prices.offers.get(listing.sku) is some(offer) { listing.offer == offer }
+    }
 }

@@ -65,6 +65,8 @@ spec fn is_safe_step(floor: Fen?, before: Int, after: Int) -> Bool {
 
 // An item that `goal` doesn't list stays as it is.
 pub fn Switchover.new(live: Shop, goal: PriceList, floors: Map<Text, Fen>) -> Switchover {
+  claim if result.is_complete() { shop.agrees(live, goal) }
+
   items = live.best_sellers_first().map(listing => {
     (from, to) = (listing.offer, goal.offers.get(listing.sku) else listing.offer)
     Item {
