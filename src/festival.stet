@@ -43,11 +43,29 @@ pub fn Festival.with_sheets(
       and every sku, offer in @normal.offers { result.normal.offers.get(sku) == offer }
   }
 
+  // A festival is only accepted if its prices, and the ones that it returns to, clear every floor.
+  claim if succeeds {
+    every listing in live.listings {
+      wishes.get(listing.sku) is some(wish)
+        and result.floors.get(listing.sku) == wish.floor
+        and clears(result.normal, listing.sku, wish.floor)
+        and clears(result.special, listing.sku, wish.floor)
+    }
+  }
+
   var floors = @floors, normal = @normal, special = PriceList { offers: Map(), coupons }
   var objections = List<Objection>()
   for sku, wish in wishes { floors[sku] = wish.floor }
 
-  for listing in live.listings {
+  for at, listing in live.listings {
+    invariant if objections.is_empty() {
+      every seen in live.listings[..at] {
+        wishes.get(seen.sku) is some(row)
+          and clears(normal, seen.sku, row.floor)
+          and clears(special, seen.sku, row.floor)
+      }
+    }
+
     sku = listing.sku
     wish = wishes.get(sku) else {
       objections.push(:no_floor(sku))
@@ -63,6 +81,11 @@ pub fn Festival.with_sheets(
 
   if not objections.is_empty() { fail Unsafe { objections } }
   Festival { ..self, floors, normal, special }
+}
+
+spec fn clears(prices: PriceList, sku: Text, floor: Int) -> Bool {
+  prices.offers.get(sku) is some(offer)
+    and pricing.lowest_price(offer.sale_price(), prices.coupons) >= floor
 }
 
 fn check_floor(

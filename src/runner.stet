@@ -33,10 +33,11 @@ pub fn settle() {
 pub fn Runner.switch(self, festival: Festival, live: Shop, goal: Goal) -> Outcome {
   // No call is made until the normal prices are on the disk, with a mark that calls may be out.
   claim before Marketplace.send(_, _) {
-    last state.save(_, saved) returned _
-      and saved.phase is :sending
-      and identical(saved.festival, festival)
+    last state.save(_, saved) returned _ and saved.phase is :sending
   }
+
+  claim before state.save(_, saved) { identical(saved.festival, festival) }
+  claim if fails { Marketplace.send never called }
 
   // A switch only counts as complete, and a festival as over, once the shop shows the goal.
   claim if succeeds and result.is_complete() {
@@ -100,6 +101,11 @@ data Round { may_land_late: Bool = false, had_failed_call: Bool = false }
 fn Round.had_trouble(self) -> Bool { @may_land_late or @had_failed_call }
 
 fn Runner.send_all(self, edit switch: Switchover) -> Round {
+  // Only what the schedule has passed through the guard is sent.
+  claim before Marketplace.send(_, call) {
+    last schedule.begin_batch(_, _) returned some(batch) and last call_for(_, batch) returned call
+  }
+
   var round = Round {}, failures_in_a_row = Map<Kind, Int>()
   while schedule.begin_batch(edit switch, @batch_size) is some(batch) {
     edit failures = failures_in_a_row.get_or_insert(batch.kind, 0)
