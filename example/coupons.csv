@@ -1,0 +1,2 @@
+id,min_spend,off
+midnight,300,45
