@@ -3,15 +3,18 @@
 ## Open questions
 SPEC.md is a brief, so these were decided without the owner.
 
-1. **Which marketplace?** None is named, so the program speaks a small API of its own. It relies on
-   the marketplace to carry out a call within 30 seconds or never. Without some such limit, a lost
-   call could start a coupon at any later time, and no order of calls would be safe.
+1. **Which marketplace?** None is named, so the program speaks a small API of its own, which
+   README.md gives. It relies on the marketplace to carry out a call within 30 seconds or never.
+   Without some such limit, a lost call could start a coupon at any later time, and no order of
+   calls would be safe.
 2. **How do discounts stack?** The item's one discount comes off first. Then every coupon whose
    minimum spend the basket reaches comes off the basket, and the basket's items share that in
    proportion to their prices. A buyer may fill the basket with anything. Fractions of a fen go to
    the buyer. Percentage coupons, and subsidies that the marketplace pays for, aren't modeled.
 3. **What if an item's normal price is below its floor?** Restoring it would break the floor, and
    not restoring it would break the promise of exact prices. So the festival is refused.
+4. **Should the end undo changes made by hand during the festival?** It does: a saved item gets its
+   saved offer, and a coupon that wasn't saved is stopped.
 
 ## Rules that must always hold
 1. No step takes an item below its floor, in whole fen, whatever else is in the buyer's basket and
@@ -22,4 +25,30 @@ SPEC.md is a brief, so these were decided without the owner.
 4. Ending the festival restores exactly the prices, discounts and coupons that were saved.
 5. My best sellers switch first.
 6. I'm only told that a switch is complete when the marketplace shows that it is.
-7. A dry run changes nothing.
+7. Looking at a plan or the status changes nothing.
+
+## Other rules
+- Old coupons stop first. A new one starts once they've all stopped and every item can bear it.
+- A price goes up before its discount changes, and comes down after. The second change waits for the
+  first to be confirmed, even if the floor would allow it.
+- The best seller that's ready decides each batch's kind, and the next best fill it. The marketplace's
+  `sold` ranks them, and the SKU breaks a tie.
+- An item that someone else has put below its floor may be made dearer, but no cheaper. No coupon
+  starts until it's back at its floor.
+- A call is tried up to five times. After three calls of one kind fail in a row, the round makes no
+  more of that kind.
+- After a round with an unconfirmed or repeated call, or a run that was cut off, the program waits 31
+  seconds before it reads the shop. `status` doesn't wait, and says that more changes may land.
+- A round in which a call failed or was repeated is followed by another, up to three in all. A change
+  that's simply refused doesn't cause one.
+- `start` during a festival applies the new sheets and floors, and keeps the saved prices. An item
+  that was listed since is saved at its present offer.
+- A row for an item that isn't in the shop is named and skipped.
+- `end` leaves an item that was listed during the festival as it is. No coupon is restored until that
+  item has a floor, which `end --floors ITEMS` can give.
+- A saved item that's no longer in the shop keeps the festival open, so that it can be restored when
+  it's back. `end --skip-missing` ends the festival without it.
+- `end` after the festival is over changes nothing and exits with 0. The saved prices stay in the
+  state folder until the next `start`.
+- A second `start` or `end` is refused while one is running. So are saved prices that are damaged or
+  belong to another shop, and a listing with an item missing or repeated.
