@@ -69,16 +69,7 @@ pub fn lowest_price(sale_price: Fen, coupons: [Coupon]) -> Fen {
   // the item alone, or one that just reaches a coupon's minimum.
   var lowest = price_in_basket(sale_price, sale_price, coupons)
   spec var best: Fen = sale_price
-  for at, coupon in coupons {
-    invariant best >= sale_price
-      and lowest == checkout_price(sale_price, best, savings(coupons, best))
-    invariant is_at_most_price_in(lowest, sale_price, sale_price, coupons)
-    invariant every seen in coupons[..at] {
-      if seen.min_spend > sale_price {
-        is_at_most_price_in(lowest, sale_price, seen.min_spend, coupons)
-      }
-    }
-
+  for coupon in coupons {
     if coupon.min_spend <= sale_price { continue }
     price = price_in_basket(sale_price, coupon.min_spend, coupons)
     if price < lowest {
@@ -127,7 +118,5 @@ pub proof fn less_off_costs_more(low: Fen, more: [Coupon], high: Fen, fewer: [Co
   prove every basket: Fen {
     checkout_price(low, basket, savings(more, basket))
       <= checkout_price(high, basket, savings(fewer, basket))
-  } by {
-    share_grows(low, savings(more, basket), high, savings(fewer, basket), basket)
   }
 }

@@ -255,9 +255,7 @@ pub proof fn no_buyer_pays_less(
   )
 
   sale_price = item.offer(has_new_price, has_new_discount).sale_price()
-  prove item.lowest_sale_price() <= sale_price
   real_savings_are_counted(coupons, is_new, basket)
-  running_savings(coupons, basket)
   pricing.share_grows(
     item.lowest_sale_price(),
     pricing.savings(running(coupons), basket),

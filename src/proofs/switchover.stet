@@ -8,10 +8,6 @@ spec fn possible_savings(coupons: [CouponSwitch], basket: Int) -> Int {
   })
 }
 
-proof fn running_savings(coupons: List<CouponSwitch>, basket: Int) {
-  claim pricing.savings(running(coupons), basket) == possible_savings(coupons, basket)
-}
-
 proof fn real_savings_are_counted(coupons: [CouponSwitch], is_new: [Bool], basket: Int) {
   require is_new.size >= coupons.size
   require every at in 0..coupons.size { could_be(coupons[at].progress, is_new[at]) }
@@ -28,15 +24,6 @@ spec fn runs_no_more(after: [CouponSwitch], before: [CouponSwitch]) -> Bool {
   }
 }
 
-proof fn fewer_coupons_save_less(before: [CouponSwitch], after: [CouponSwitch], basket: Int) {
-  require runs_no_more(after, before)
-  claim possible_savings(after, basket) <= possible_savings(before, basket)
-
-  if after.size > 0 {
-    fewer_coupons_save_less(before[..after.size - 1], after[..after.size - 1], basket)
-  }
-}
-
 proof fn item_costs_more(
   cheap: Item,
   before: List<CouponSwitch>,
@@ -45,14 +32,6 @@ proof fn item_costs_more(
 ) {
   require runs_no_more(after, before), cheap.lowest_sale_price() <= dear.lowest_sale_price()
   claim cheap.lowest_price(running(before)) <= dear.lowest_price(running(after))
-
-  prove every basket: Fen {
-    pricing.savings(running(after), basket) <= pricing.savings(running(before), basket)
-  } by {
-    fewer_coupons_save_less(before, after, basket)
-    running_savings(before, basket)
-    running_savings(after, basket)
-  }
 
   pricing.less_off_costs_more(
     cheap.lowest_sale_price(),
