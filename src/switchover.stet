@@ -5,7 +5,7 @@
 part proofs/switchover
 
 import ./pricing { Coupon, Fen, Offer }
-import ./shop { PriceList, Shop }
+import ./shop { Listing, PriceList, Shop }
 
 // How far one change has come. What doesn't have to change is `done` from the start.
 pub type Progress =
@@ -24,12 +24,16 @@ table may_be_live(progress: Progress, is_new: Bool) -> Bool {
 // An item has no floor if the merchant never gave one.
 pub data Item {
   sku: Text,
+  sold: shop.Count,
   floor: Fen?,
   from: Offer,
   to: Offer,
   price: Progress,
   discount: Progress,
 }
+
+// The item as it was read from the marketplace.
+pub spec fn Item.listing(self) -> Listing { Listing { sku: @sku, offer: @from, sold: @sold } }
 
 pub data CouponSwitch { coupon: Coupon, was_running: Bool, should_run: Bool, progress: Progress }
 
@@ -45,8 +49,27 @@ pub fn Change.position(self) -> Size {
 // An item that a change could make too cheap, and how cheap.
 pub data Breach { sku: Text, lowest: Fen, floor: Fen? }
 
-// `items` has the best sellers first.
-pub type Switchover { pub readonly items: List<Item>, pub readonly coupons: List<CouponSwitch> }
+// `items` has the best sellers first. The last three fields say what it was made from.
+pub type Switchover {
+  pub readonly items: List<Item>,
+  pub readonly coupons: List<CouponSwitch>,
+  pub readonly live: ProofOnly<Shop>,
+  pub readonly goal: ProofOnly<PriceList>,
+  pub readonly floors: ProofOnly<Map<Text, Fen>>,
+}
+  claim pictures_items(@items, @live.listings, @goal.offers, @floors)
+  claim pictures_coupons(@coupons, @live.coupons, @goal.coupons)
+
+  // However far it has come, each item is at or above its floor, or else no cheaper than it was in
+  // the shop that was read.
+  claim every item in @items {
+    is_safe_step(
+      item.floor,
+      pricing.lowest_price(item.from.sale_price(), @live.coupons),
+      item.lowest_price(running(@coupons)),
+    )
+  }
+
   // No step takes an item below its floor. One that's already there, or has none, gets no cheaper.
   claim every method {
     @items.size == (old @items).size and every at in 0..@items.size {
@@ -63,14 +86,62 @@ spec fn is_safe_step(floor: Fen?, before: Int, after: Int) -> Bool {
   after >= before or (floor is some(least) and after >= least)
 }
 
-// An item that `goal` doesn't list stays as it is.
+// Each of the shop's items is there once, with its own floor, on its way from its live offer to the
+// goal's. One that the goal doesn't list stays as it is.
+pub spec fn pictures_items(
+  items: [Item],
+  live: [Listing],
+  goal: Map<Text, Offer>,
+  floors: Map<Text, Fen>,
+) -> Bool {
+  opaque
+  is_permutation(items.map(item => item.listing()), live) and every item in items {
+    item.floor == floors.get(item.sku) and item.to == (goal.get(item.sku) else item.from)
+  }
+}
+
+// The live coupons and the goal's are there, and no others, each marked as what it is.
+pub spec fn pictures_coupons(coupons: [CouponSwitch], live: [Coupon], goal: [Coupon]) -> Bool {
+  opaque
+  coupons.map(each => each.coupon) == live + goal.filter(coupon => not live.has(coupon))
+    and every each in coupons {
+      each.was_running == live.has(each.coupon) and each.should_run == goal.has(each.coupon)
+    }
+}
+
+pub spec fn Switchover.is_made_from(
+  self,
+  live: Shop,
+  goal: PriceList,
+  floors: Map<Text, Fen>,
+) -> Bool {
+  identical(@live, live) and identical(@goal, goal) and identical(@floors, floors)
+}
+
 pub fn Switchover.new(live: Shop, goal: PriceList, floors: Map<Text, Fen>) -> Switchover {
+  claim result.is_made_from(live, goal, floors)
   claim if result.is_complete() { shop.agrees(live, goal) }
 
-  items = live.best_sellers_first().map(listing => {
+  // Nothing counts as done unless it's right already, and nothing has been sent.
+  claim every item in result.items {
+    item.price == (if item.from.price == item.to.price { :done } else { :waiting })
+      and item.discount == (if item.from.discount == item.to.discount { :done } else { :waiting })
+  }
+
+  claim every each in result.coupons {
+    each.progress == (if each.was_running == each.should_run { :done } else { :waiting })
+  }
+
+  // So the guard begins with the live prices, under every live coupon and no other.
+  claim every item in result.items { item.lowest_sale_price() == item.from.sale_price() }
+  claim running(result.coupons) == live.coupons
+
+  ranked = live.best_sellers_first()
+  items = ranked.map(listing => {
     (from, to) = (listing.offer, goal.offers.get(listing.sku) else listing.offer)
     Item {
       sku: listing.sku,
+      sold: listing.sold,
       floor: floors.get(listing.sku),
       from,
       to,
@@ -86,7 +157,16 @@ pub fn Switchover.new(live: Shop, goal: PriceList, floors: Map<Text, Fen>) -> Sw
     CouponSwitch { coupon, was_running, should_run, progress }
   })
 
-  Switchover { items, coupons }
+  prove items.map(item => item.listing()) == ranked
+  prove coupons.map(each => each.coupon) == all_coupons
+  proof only_the_first_run(coupons, live.coupons)
+  Switchover {
+    items,
+    coupons,
+    live: proof_only(live),
+    goal: proof_only(goal),
+    floors: proof_only(floors),
+  }
 }
 
 fn first_progress(is_unchanged: Bool) -> Progress {
@@ -207,6 +287,7 @@ pub fn Switchover.begin(edit self, change: Change) -> Bool {
   set_progress(edit @items, edit @coupons, change, in_flight)
   prove if change is :coupon(at) and before[at].may_run() { runs_no_more(@coupons, before) }
   proof fewer_coupons_cost_more(@items, before, @coupons)
+  proof still_pictures(old self, @items, @coupons)
   true
 }
 
@@ -218,7 +299,8 @@ pub fn Switchover.record(edit self, change: Change, outcome: Progress) {
 
   spec before = self
   set_progress(edit @items, edit @coupons, change, outcome)
-  proof knowing_more_costs_more(before, self)
+  proof knowing_more_costs_more(before, @items, @coupons)
+  proof still_pictures(before, @items, @coupons)
 }
 
 fn set_progress(

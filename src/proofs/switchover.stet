@@ -61,16 +61,49 @@ proof fn fewer_coupons_cost_more(
   }
 }
 
-proof fn knowing_more_costs_more(before: Switchover, after: Switchover) {
-  require runs_no_more(after.coupons, before.coupons), after.items.size == before.items.size
-  require every at in 0..after.items.size {
-    before.items[at].lowest_sale_price() <= after.items[at].lowest_sale_price()
+proof fn knowing_more_costs_more(
+  before: Switchover,
+  items: List<Item>,
+  coupons: List<CouponSwitch>,
+) {
+  require runs_no_more(coupons, before.coupons), items.size == before.items.size
+  require every at in 0..items.size {
+    before.items[at].lowest_sale_price() <= items[at].lowest_sale_price()
   }
 
-  claim every at in 0..after.items.size {
+  claim every at in 0..items.size {
     before.items[at].lowest_price(running(before.coupons))
-      <= after.items[at].lowest_price(running(after.coupons))
+      <= items[at].lowest_price(running(coupons))
   } by {
-    item_costs_more(before.items[at], before.coupons, after.items[at], after.coupons)
+    item_costs_more(before.items[at], before.coupons, items[at], coupons)
   }
+}
+
+proof fn only_the_first_run(coupons: List<CouponSwitch>, live: [Coupon]) {
+  require live.size <= coupons.size
+  require every at in 0..live.size { coupons[at].coupon == live[at] }
+  require every at in 0..coupons.size { coupons[at].may_run() == (at < live.size) }
+  claim running(coupons) == live
+
+  (first, rest) = (coupons[..live.size], coupons[live.size..])
+  filter_all(first, each => each.may_run())
+  filter_none(rest, each => each.may_run())
+  filter_join(first, rest, each => each.may_run())
+  prove first + rest == coupons
+}
+
+proof fn still_pictures(before: Switchover, items: [Item], coupons: [CouponSwitch]) {
+  require items.size == before.items.size and every at, item in items {
+    item == Item { ..before.items[at], price: item.price, discount: item.discount }
+  }
+
+  require coupons.size == before.coupons.size and every at, each in coupons {
+    each == CouponSwitch { ..before.coupons[at], progress: each.progress }
+  }
+
+  claim pictures_items(items, before.live.listings, before.goal.offers, before.floors)
+  claim pictures_coupons(coupons, before.live.coupons, before.goal.coupons)
+
+  prove items.map(item => item.listing()) == before.items.map(item => item.listing())
+  prove coupons.map(each => each.coupon) == before.coupons.map(each => each.coupon)
 }
