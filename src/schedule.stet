@@ -70,13 +70,47 @@ pub fn hold(switch: Switchover, change: Change) -> Hold? {
   :too_cheap(try switch.breach(change))
 }
 
+// The batch's changes have gone from waiting to unconfirmed, and nothing else has changed.
+pub spec fn has_begun(batch: Batch, before: Switchover, after: Switchover) -> Bool {
+  after.differs_only_in(batch.changes, before) and every change in batch.changes {
+    before.has(change)
+      and before.progress(change) is :waiting
+      and after.progress(change) is :unconfirmed(_)
+  }
+}
+
+// A call has changes of one kind, to one coupon or to different items.
+pub spec fn fits_one_call(batch: Batch, switch: Switchover) -> Bool {
+  (if batch.kind is :stop_coupon | :start_coupon {
+    batch.changes.size == 1
+  } else {
+    batch.changes.size >= 1
+  })
+    and is_in_order(batch.changes)
+    and every change in batch.changes {
+      switch.has(change) and kind_of(switch, change) == batch.kind
+    }
+}
+
+pub spec fn is_in_order(changes: [Change]) -> Bool {
+  every later in 0..changes.size {
+    every earlier in 0..later { changes[earlier].position() < changes[later].position() }
+  }
+}
+
 // Picks the next call, and marks its changes as unconfirmed. Returns none if all that's left is
 // held back. Old coupons stop first, since that only raises prices, and a new one starts as soon as
 // every item can bear it.
 pub fn begin_batch(edit switch: Switchover, max_size: BatchSize) -> Batch? {
   // Whatever is sent has passed the guard, and counts as possibly live from now on.
   claim if result is some(batch) {
-    every change in batch.changes { switch.progress(change) is :unconfirmed(_) }
+    has_begun(batch, old switch, switch)
+  } else {
+    identical(switch, old switch)
+  }
+
+  claim if result is some(batch) {
+    fits_one_call(batch, switch) and batch.changes.size <= max_size
   }
 
   for kind in [Kind.stop_coupon, Kind.start_coupon] {
@@ -94,22 +128,49 @@ pub fn begin_batch(edit switch: Switchover, max_size: BatchSize) -> Batch? {
 // The best seller that's ready decides the kind of call, and the next best fill it.
 fn begin_item_batch(edit switch: Switchover, max_size: BatchSize) -> Batch? {
   claim if result is some(batch) {
-    every change in batch.changes { switch.progress(change) is :unconfirmed(_) }
+    has_begun(batch, old switch, switch)
+  } else {
+    identical(switch, old switch)
+  }
+
+  claim if result is some(batch) {
+    fits_one_call(batch, switch) and batch.changes.size <= max_size
   }
 
   var chosen: Kind? = none, changes = List<Change>()
   for at in 0..switch.items.size {
-    if changes.size == max_size { break }
-    for change in [Change.price(at), Change.discount(at)] {
-      kind = kind_of(switch, change)
-      if (chosen else kind) == kind and begin_if_ready(edit switch, change) {
-        chosen = kind
-        changes.push(change)
-      }
+    invariant changes.size <= max_size
+    invariant if chosen is some(kind) {
+      kind is :set_prices | :set_discounts and changes.size > 0
+    } else {
+      changes.size == 0 and identical(switch, old switch)
     }
+
+    invariant switch.differs_only_in(changes, old switch)
+    invariant every change in changes {
+      change is not :coupon(_)
+        and change.position() < at
+        and chosen == kind_of(switch, change)
+        and (old switch).progress(change) is :waiting
+        and switch.progress(change) is :unconfirmed(_)
+    }
+
+    invariant is_in_order(changes)
+
+    if changes.size == max_size { break }
+    change = begin_item(edit switch, at, chosen) else continue
+    chosen = kind_of(switch, change)
+    changes.push(change)
   }
 
   Batch { kind: try chosen, changes }
+}
+
+// Begins the item's next change, if it's ready and suits the kind of call that has been chosen.
+fn begin_item(edit switch: Switchover, at: Size, chosen: Kind?) -> Change? {
+  if chosen != :set_discounts and begin_if_ready(edit switch, :price(at)) { return :price(at) }
+  if chosen != :set_prices and begin_if_ready(edit switch, :discount(at)) { return :discount(at) }
+  none
 }
 
 fn begin_if_ready(edit switch: Switchover, change: Change) -> Bool {

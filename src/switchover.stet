@@ -82,6 +82,21 @@ pub type Switchover {
     }
   }
 
+  // A step only changes how far the switchover has come.
+  claim every method { @has_same_plan(old self) }
+
+pub spec fn Switchover.has_same_plan(self, other: Switchover) -> Bool {
+  @is_made_from(other.live, other.goal, other.floors)
+    and @items.size == other.items.size
+    and @coupons.size == other.coupons.size
+    and (every at, item in @items {
+      item == Item { ..other.items[at], price: item.price, discount: item.discount }
+    })
+    and every at, each in @coupons {
+      each == CouponSwitch { ..other.coupons[at], progress: each.progress }
+    }
+}
+
 spec fn is_safe_step(floor: Fen?, before: Int, after: Int) -> Bool {
   after >= before or (floor is some(least) and after >= least)
 }
@@ -210,6 +225,25 @@ pub fn Item.lowest_price(self, coupons: [Coupon]) -> Fen {
   pricing.lowest_price(@lowest_sale_price(), coupons)
 }
 
+pub spec fn Switchover.has(self, change: Change) -> Bool {
+  match change {
+    :price(at) | :discount(at) => at < @items.size
+    :coupon(at) => at < @coupons.size
+  }
+}
+
+// Whether this is `before` with, at most, another progress for these changes.
+pub spec fn Switchover.differs_only_in(self, changes: [Change], before: Switchover) -> Bool {
+  @has_same_plan(before)
+    and (every at in 0..@items.size {
+      (changes.has(:price(at)) or @items[at].price == before.items[at].price)
+        and (changes.has(:discount(at)) or @items[at].discount == before.items[at].discount)
+    })
+    and every at in 0..@coupons.size {
+      changes.has(:coupon(at)) or @coupons[at].progress == before.coupons[at].progress
+    }
+}
+
 pub fn Switchover.progress(self, change: Change) -> Progress {
   match change {
     :price(at) => @items[at].price
@@ -281,6 +315,7 @@ pub fn Switchover.begin(edit self, change: Change) -> Bool {
   require @progress(change) is :waiting
   claim result == ((old self).breach(change) is none)
   claim if result { @progress(change) is :unconfirmed(_) } else { identical(self, old self) }
+  claim @differs_only_in([change], old self)
 
   if @breach(change) is not none { return false }
   spec before = @coupons
@@ -296,6 +331,7 @@ pub fn Switchover.record(edit self, change: Change, outcome: Progress) {
   require @progress(change) is :unconfirmed(_)
     or (@progress(change) is :waiting and outcome is :failed(_))
   claim @progress(change) == outcome
+  claim @differs_only_in([change], old self)
 
   spec before = self
   set_progress(edit @items, edit @coupons, change, outcome)
