@@ -1,6 +1,6 @@
 // Chooses which changes to send next. The switchover's guard has the last word on each of them.
 import ./pricing { Offer }
-import ./switchover { Breach, Change, Switchover }
+import ./switchover { Breach, Change, CouponSwitch, Item, Switchover }
 
 pub type BatchSize = Int where 1 <= it
 
@@ -98,6 +98,46 @@ pub spec fn is_in_order(changes: [Change]) -> Bool {
   }
 }
 
+// Whether this kind of call could take the item now: its change is waiting, any that has to come
+// first is confirmed, and its floor allows it.
+spec fn is_ready(item: Item, kind: Kind, coupons: List<CouponSwitch>) -> Bool {
+  goes_up = item.to.price > item.from.price
+  match kind {
+    :set_prices => item.price is :waiting
+      and (goes_up or item.discount is :done)
+      and item.can_bear_price(coupons)
+    :set_discounts => item.discount is :waiting
+      and (not goes_up or item.price is :done)
+      and item.can_bear_discount(coupons)
+    :stop_coupon | :start_coupon => false
+  }
+}
+
+spec fn has_ready_change(item: Item, coupons: List<CouponSwitch>) -> Bool {
+  is_ready(item, :set_prices, coupons) or is_ready(item, :set_discounts, coupons)
+}
+
+spec fn has_item(changes: [Change], at: Int) -> Bool {
+  any change in changes { change.position() == at }
+}
+
+// The batch has only items that are ready, and begins with the first of them in the ranking. It
+// leaves out one that's ready for its kind of call only if it's full of those that rank higher.
+spec fn takes_the_best(batch: Batch, switch: Switchover, max_size: Int) -> Bool {
+  (every change in batch.changes {
+    switch.items.get(change.position()) is some(item) and is_ready(item, batch.kind, switch.coupons)
+  })
+    and every at, item in switch.items {
+      (if has_ready_change(item, switch.coupons) {
+        batch.changes.first() is some(first) and first.position() <= at
+      })
+        and if is_ready(item, batch.kind, switch.coupons) and not has_item(batch.changes, at) {
+          batch.changes.size == max_size
+            and every change in batch.changes { change.position() < at }
+        }
+    }
+}
+
 // Picks the next call, and marks its changes as unconfirmed. Returns none if all that's left is
 // held back. Old coupons stop first, since that only raises prices, and a new one starts as soon as
 // every item can bear it.
@@ -113,16 +153,59 @@ pub fn begin_batch(edit switch: Switchover, max_size: BatchSize) -> Batch? {
     fits_one_call(batch, switch) and batch.changes.size <= max_size
   }
 
-  for kind in [Kind.stop_coupon, Kind.start_coupon] {
-    for at in 0..switch.coupons.size {
-      change = Change.coupon(at)
-      if kind_of(switch, change) == kind and begin_if_ready(edit switch, change) {
-        return Batch { kind, changes: [change] }
+  claim if result is some(batch) and batch.kind is :set_prices | :set_discounts {
+    takes_the_best(batch, old switch, max_size)
+  }
+
+  // So no item goes ahead of a better seller that the same call could have taken.
+  claim if result is some(batch) and batch.kind is :set_prices | :set_discounts {
+    every at, left_out in old switch.items {
+      if is_ready(left_out, batch.kind, old switch.coupons) and not has_item(batch.changes, at) {
+        every change in batch.changes {
+          (old switch.items)[change.position()].sold >= left_out.sold
+        }
       }
     }
   }
 
-  begin_item_batch(edit switch, max_size)
+  // It doesn't give up while an item is ready.
+  claim if result is none {
+    every item in old switch.items { not has_ready_change(item, old switch.coupons) }
+  }
+
+  // Old coupons stop before anything else, and no new one starts until that's confirmed.
+  claim every each in old switch.coupons {
+    if not each.should_run {
+      (if each.progress is :waiting { result?.kind == :stop_coupon })
+        and (if result?.kind == :start_coupon { each.progress is :done })
+    }
+  }
+
+  begin_coupon(edit switch, :stop_coupon)
+    else begin_coupon(edit switch, :start_coupon)
+    else begin_item_batch(edit switch, max_size)
+}
+
+fn begin_coupon(edit switch: Switchover, kind: Kind) -> Batch? {
+  claim if result is none and kind is :stop_coupon {
+    every each in old switch.coupons { each.should_run or each.progress is not :waiting }
+  }
+
+  for at in 0..switch.coupons.size {
+    invariant identical(switch, old switch)
+    invariant if kind is :stop_coupon {
+      every seen in 0..at {
+        switch.coupons[seen].should_run or switch.coupons[seen].progress is not :waiting
+      }
+    }
+
+    change = Change.coupon(at)
+    if kind_of(switch, change) == kind and begin_if_ready(edit switch, change) {
+      return Batch { kind, changes: [change] }
+    }
+  }
+
+  none
 }
 
 // The best seller that's ready decides the kind of call, and the next best fill it.
@@ -135,6 +218,12 @@ fn begin_item_batch(edit switch: Switchover, max_size: BatchSize) -> Batch? {
 
   claim if result is some(batch) {
     fits_one_call(batch, switch) and batch.changes.size <= max_size
+  }
+
+  claim match result {
+    some(batch) =>
+      batch.kind is :set_prices | :set_discounts and takes_the_best(batch, old switch, max_size)
+    none => every item in old switch.items { not has_ready_change(item, old switch.coupons) }
   }
 
   var chosen: Kind? = none, changes = List<Change>()
@@ -156,6 +245,28 @@ fn begin_item_batch(edit switch: Switchover, max_size: BatchSize) -> Batch? {
     }
 
     invariant is_in_order(changes)
+    invariant switch.coupons == old switch.coupons
+    invariant every later in at..switch.items.size {
+      switch.items[later] == (old switch.items)[later]
+    }
+
+    invariant if chosen is some(kind) {
+      every change in changes {
+        is_ready((old switch.items)[change.position()], kind, switch.coupons)
+      }
+    }
+
+    invariant every seen in 0..at {
+      if has_ready_change((old switch.items)[seen], switch.coupons) {
+        changes.first() is some(first) and first.position() <= seen
+      }
+    }
+
+    invariant every seen in 0..at {
+      if chosen is some(kind) and is_ready((old switch.items)[seen], kind, switch.coupons) {
+        has_item(changes, seen)
+      }
+    }
 
     if changes.size == max_size { break }
     change = begin_item(edit switch, at, chosen) else continue
@@ -168,6 +279,17 @@ fn begin_item_batch(edit switch: Switchover, max_size: BatchSize) -> Batch? {
 
 // Begins the item's next change, if it's ready and suits the kind of call that has been chosen.
 fn begin_item(edit switch: Switchover, at: Size, chosen: Kind?) -> Change? {
+  require at < switch.items.size
+  claim if chosen != :set_discounts
+      and is_ready((old switch.items)[at], :set_prices, old switch.coupons) {
+    result == :price(at)
+  } else if chosen != :set_prices
+      and is_ready((old switch.items)[at], :set_discounts, old switch.coupons) {
+    result == :discount(at)
+  } else {
+    result is none
+  }
+
   if chosen != :set_discounts and begin_if_ready(edit switch, :price(at)) { return :price(at) }
   if chosen != :set_prices and begin_if_ready(edit switch, :discount(at)) { return :discount(at) }
   none

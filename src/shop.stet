@@ -12,9 +12,19 @@ pub data Shop { id: Text, listings: List<Listing>, coupons: List<Coupon> }
 
 pub fn Shop.best_sellers_first(self) -> List<Listing> {
   claim is_permutation(result, @listings)
-  claim every at in 1..result.size { result[at - 1].sold >= result[at].sold }
+  claim is_ranked(result)
 
   @listings.sorted_by(listing => (-listing.sold, listing.sku[..]))
+}
+
+// No item comes after one that has sold less. The SKU breaks a tie.
+pub spec fn is_ranked(listings: [Listing]) -> Bool {
+  opaque
+  every at, later in listings {
+    every earlier in listings[..at] {
+      earlier.sold > later.sold or (earlier.sold == later.sold and earlier.sku <= later.sku)
+    }
+  }
 }
 
 // What a shop should offer: an offer for each SKU, and all the coupons that run.

@@ -59,6 +59,8 @@ pub type Switchover {
 }
   claim pictures_items(@items, @live.listings, @goal.offers, @floors)
   claim pictures_coupons(@coupons, @live.coupons, @goal.coupons)
+  claim every each in @coupons { each.was_running or each.should_run }
+  claim shop.is_ranked(@items.map(item => item.listing()))
 
   // However far it has come, each item is at or above its floor, or else no cheaper than it was in
   // the shop that was read.
@@ -275,6 +277,23 @@ pub fn Switchover.is_complete(self) -> Bool {
 
 const in_flight: Progress = :unconfirmed("no answer yet")
 
+// Whether the item's floor allows its new price to be sent, under these coupons.
+pub spec fn Item.can_bear_price(self, coupons: List<CouponSwitch>) -> Bool {
+  is_safe_step(
+    @floor,
+    @lowest_price(running(coupons)),
+    Item { ..self, price: in_flight }.lowest_price(running(coupons)),
+  )
+}
+
+pub spec fn Item.can_bear_discount(self, coupons: List<CouponSwitch>) -> Bool {
+  is_safe_step(
+    @floor,
+    @lowest_price(running(coupons)),
+    Item { ..self, discount: in_flight }.lowest_price(running(coupons)),
+  )
+}
+
 // Returns an item that sending this change could take below its floor, or none if it's safe.
 pub fn Switchover.breach(self, change: Change) -> Breach? {
   match change {
@@ -316,6 +335,13 @@ pub fn Switchover.begin(edit self, change: Change) -> Bool {
   claim result == ((old self).breach(change) is none)
   claim if result { @progress(change) is :unconfirmed(_) } else { identical(self, old self) }
   claim @differs_only_in([change], old self)
+
+  // An item's change is only ever refused for the sake of its own floor.
+  claim if change is :price(at) { result == (old @items)[at].can_bear_price(old @coupons) }
+  claim if change is :discount(at) { result == (old @items)[at].can_bear_discount(old @coupons) }
+
+  // A coupon may always be stopped.
+  claim if change is :coupon(at) and not @coupons[at].should_run { result }
 
   if @breach(change) is not none { return false }
   spec before = @coupons

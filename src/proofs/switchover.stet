@@ -103,6 +103,7 @@ proof fn still_pictures(before: Switchover, items: [Item], coupons: [CouponSwitc
 
   claim pictures_items(items, before.live.listings, before.goal.offers, before.floors)
   claim pictures_coupons(coupons, before.live.coupons, before.goal.coupons)
+  claim shop.is_ranked(items.map(item => item.listing()))
 
   prove items.map(item => item.listing()) == before.items.map(item => item.listing())
   prove coupons.map(each => each.coupon) == before.coupons.map(each => each.coupon)
