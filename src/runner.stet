@@ -101,10 +101,26 @@ data Round { may_land_late: Bool = false, had_failed_call: Bool = false }
 fn Round.had_trouble(self) -> Bool { @may_land_late or @had_failed_call }
 
 fn Runner.send_all(self, edit switch: Switchover) -> Round {
-  // Only what the schedule has passed through the guard is sent.
+  // A call carries just the changes that have passed the guard, and no batch gets a second call.
   claim before Marketplace.send(_, call) {
-    last schedule.begin_batch(_, _) returned some(batch) and last call_for(_, batch) returned call
+    last schedule.begin_batch(begun, _) returned some(batch)
+      and carries(call, batch, begun)
+      and is_latest_batch_unsent()
   }
+
+  // A change is recorded as its own call's answer says, or as failed if that call was never made.
+  claim before Switchover.record(so_far, change, outcome) {
+    last schedule.begin_batch(_, _) returned some(batch)
+      and batch.changes.has(change)
+      and if is_latest_batch_unsent() {
+        outcome is :failed(_)
+      } else {
+        last Marketplace.send(_, _) returned answer
+          and outcome == answer.outcome(so_far.id_of(change))
+      }
+  }
+
+  claim switch.has_same_plan(old switch)
 
   var round = Round {}, failures_in_a_row = Map<Kind, Int>()
   while schedule.begin_batch(edit switch, @batch_size) is some(batch) {
@@ -139,7 +155,42 @@ fn Runner.send_all(self, edit switch: Switchover) -> Round {
   round
 }
 
+spec fn is_latest_batch_unsent() -> Bool {
+  after Marketplace.send(_, _) returned _ { schedule.begin_batch called }
+}
+
+// Whether the call has an entry for each of the batch's changes, in order and with its new value,
+// and no other.
+spec fn carries(call: Call, batch: Batch, switch: Switchover) -> Bool {
+  changes = batch.changes
+  match call {
+    :stop_coupon(id) => changes is [:coupon(at)]
+      and switch.coupons.get(at) is some(each)
+      and not each.should_run
+      and each.coupon.id == id
+    :start_coupon(coupon) => changes is [:coupon(at)]
+      and switch.coupons.get(at) is some(each)
+      and each.should_run
+      and each.coupon == coupon
+    :set_prices(entries) => entries.size == changes.size and every n, entry in entries {
+      changes[n] is :price(at)
+        and switch.items.get(at) is some(item)
+        and entry.sku == item.sku
+        and entry.price == item.to.price
+    }
+    :set_discounts(entries) => entries.size == changes.size and every n, entry in entries {
+      changes[n] is :discount(at)
+        and switch.items.get(at) is some(item)
+        and entry.sku == item.sku
+        and entry.discount == item.to.discount
+    }
+  }
+}
+
 fn call_for(switch: Switchover, batch: Batch) -> Call {
+  proved require schedule.fits_one_call(batch, switch)
+  claim carries(result, batch, switch)
+
   positions = batch.changes.map(change => change.position())
   match batch.kind {
     :stop_coupon => :stop_coupon(switch.coupons[positions[0]].coupon.id)
