@@ -93,6 +93,14 @@ test "a listing that can't be trusted is refused" {
   })
 }
 
+test "a shop with two coupons of one id is refused, since a stop couldn't say which" {
+  with_shop(() => {
+    Peers.coupons.push(fake_market.Coupon { ..member, off: 1 })
+    run = run_command(start_festival)
+    expect run.exit_code == 2 and run.stderr.contains("a coupon twice") and Peers.changed.is_empty()
+  })
+}
+
 test "a rejected token is reported" {
   with_shop(() => {
     set_peer("market", :status(401))

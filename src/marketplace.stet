@@ -28,6 +28,22 @@ data ItemReply is Json { sku: Sku, price: PositiveFen, discount: Discount?, sold
 type Sku = Text where not it.is_empty(), "can't be blank"
 
 pub fn Marketplace.read_shop(self) -> Shop {
+  claim never uses network except [web.Client.get_json]
+
+  // A reading has all of the marketplace's coupons, and as many different items as it counts.
+  claim if succeeds {
+    result.has_no_repeats() and any web.Client.get_json<ShopReply>(_, _) returned about {
+      result.id == about.id
+        and result.coupons == about.coupons
+        and result.listings.size == about.item_count
+    }
+  }
+
+  // Each is as one of the pages gave it.
+  claim if succeeds {
+    every listing in result.listings { was_on_a_page(listing) }
+  }
+
   about = @api.get_json<ShopReply>("/shop")
   if Set.of(about.coupons.map(coupon => coupon.id)).size < about.coupons.size {
     fail error.other("the marketplace listed a coupon twice")
@@ -62,6 +78,17 @@ pub fn Marketplace.read_shop(self) -> Shop {
   Shop { id: about.id, listings, coupons: about.coupons }
 }
 
+spec fn was_on_a_page(listing: Listing) -> Bool {
+  any web.Client.get_json<ItemsReply>(_, _) returned page {
+    any item in page.items {
+      item.sku == listing.sku
+        and item.price == listing.offer.price
+        and item.discount == listing.offer.discount
+        and item.sold == listing.sold
+    }
+  }
+}
+
 pub data NewPrice is Json { sku: Text, price: PositiveFen }
 pub data NewDiscount { sku: Text, discount: Discount? }
 pub NewDiscount is Json { writes_null = true }
@@ -71,6 +98,10 @@ pub type Call =
   | start_coupon(Coupon)
   | set_prices(List<NewPrice>)
   | set_discounts(List<NewDiscount>)
+
+data StopBody is Json { id: Text }
+data PricesBody is Json { items: List<NewPrice> }
+data DiscountsBody is Json { items: List<NewDiscount> }
 
 // `refused` has a reason for each SKU or coupon id.
 pub data Results is Json { done: Set<Text>, refused: Map<Text, Text> }
@@ -103,11 +134,37 @@ pub fn Answer.outcome(self, id: Str) -> Progress {
 
 // Every call sets a value outright, so the client may repeat one that got no reply.
 pub fn Marketplace.send(self, call: Call) -> Answer {
+  // The client is given one request, whose path and body say just what the call does.
+  claim never uses network except [web.Client.send]
+  claim web.Client.send.calls.size == 1
+  claim before web.Client.send(_, path, request) {
+    request.method == "POST" and request.body is :json(body) and match call {
+      :stop_coupon(id) => path[..] == "/coupons/stop" and json.spells(body, StopBody { id })
+      :start_coupon(coupon) => path[..] == "/coupons/start" and json.spells(body, coupon)
+      :set_prices(items) => path[..] == "/prices" and json.spells(body, PricesBody { items })
+      :set_discounts(items) =>
+        path[..] == "/discounts" and json.spells(body, DiscountsBody { items })
+    }
+  }
+
+  // Results come only from a 200's body, and a call is only written off if it's shown not to be
+  // done.
+  claim last web.Client.send(_, _, _) returned sent and match result {
+    :results(said, is_repeat) => sent is :response(response)
+      and response.status == 200
+      and is_repeat == response.maybe_duplicate
+      and last web.Response.parse_json<Results>(response) returned parsed
+      and identical(parsed, said)
+    :not_carried_out(_) => sent.shows_not_done()
+    :unknown(_) => true
+  }
+
   sent = match call {
-    :stop_coupon(id) => @post("/coupons/stop", json.object().put("id", id).finish())
+    :stop_coupon(id) => @post("/coupons/stop", json.encode(StopBody { id }))
     :start_coupon(coupon) => @post("/coupons/start", json.encode(coupon))
-    :set_prices(prices) => @post("/prices", json.object().put("items", prices).finish())
-    :set_discounts(discounts) => @post("/discounts", json.object().put("items", discounts).finish())
+    :set_prices(prices) => @post("/prices", json.encode(PricesBody { items: prices }))
+    :set_discounts(discounts) =>
+      @post("/discounts", json.encode(DiscountsBody { items: discounts }))
   }
 
   if sent.shows_not_done() { return :not_carried_out(sent.describe()) }

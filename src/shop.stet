@@ -10,6 +10,12 @@ pub data Listing { sku: Text, offer: Offer, sold: Count }
 // A shop as it was read from the marketplace.
 pub data Shop { id: Text, listings: List<Listing>, coupons: List<Coupon> }
 
+pub spec fn Shop.has_no_repeats(self) -> Bool {
+  every later in 0..@listings.size {
+    every earlier in 0..later { @listings[earlier].sku != @listings[later].sku }
+  }
+}
+
 pub fn Shop.best_sellers_first(self) -> List<Listing> {
   claim is_permutation(result, @listings)
   claim is_ranked(result)
