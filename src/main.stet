@@ -42,6 +42,14 @@ claim never uses state.save except [Runner.switch]
 claim never uses network except [Marketplace.read_shop, Marketplace.send]
 claim never uses files except [files.read, state.lock, state.save]
 
+// If the saved state shows that a run was cut off, only `status` reads the shop without waiting.
+claim before Marketplace.read_shop(_) {
+  (last cli.read<Options>(_, _, _, _, _) returned options and options.command is :status)
+    or (state.load returned _ and after state.load(_) returned saved {
+      saved?.phase != :sending or runner.settle returned _
+    })
+}
+
 // A reason not to go ahead, in one or more lines that are safe to print.
 data Refusal { lines: Text }
 

@@ -373,6 +373,25 @@ test "a call from a killed run can't land behind the next run's back" {
   })
 }
 
+test "after a killed run, status warns at once, and every other command waits before it reads" {
+  with_shop(() => {
+    set_peer_behavior("market", Behavior { path: "/coupons/start", response: :stall })
+    process = start_command(start_festival)
+    wait(2s)
+    process.signal(:kill)
+    set_peer("market", :ok)
+
+    killed_at = Peers.call_times.last() else panic("the run made no call")
+    expect run_command("status").stdout.contains("more changes may land")
+    expect Peers.call_times.all(time => time - killed_at < 5s)
+
+    next_call = Peers.call_times.size
+    command = each(start_festival, "plan-{start_festival}", "end", "plan-end")
+    expect run_command(command).exit_code == 0
+    expect Peers.call_times[next_call] - Peers.call_times[next_call - 1] > 30s
+  })
+}
+
 test "it keeps to the rate, and waits as long as a 429 asks" {
   with_shop(() => {
     Peers.busy_calls = 1

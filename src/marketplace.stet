@@ -132,6 +132,22 @@ pub fn Answer.outcome(self, id: Str) -> Progress {
   }
 }
 
+// Whether this answer shows that no part of the call can still take effect.
+pub spec fn Answer.is_final(self, call: Call) -> Bool {
+  match self {
+    :not_carried_out(_) => true
+    :unknown(_) => false
+    :results(said, is_repeat) => not is_repeat and match call {
+      :stop_coupon(id) => said.decides(id)
+      :start_coupon(coupon) => said.decides(coupon.id)
+      :set_prices(entries) => every entry in entries { said.decides(entry.sku) }
+      :set_discounts(entries) => every entry in entries { said.decides(entry.sku) }
+    }
+  }
+}
+
+spec fn Results.decides(self, id: Text) -> Bool { @done.has(id) != @refused.has(id) }
+
 // Every call sets a value outright, so the client may repeat one that got no reply.
 pub fn Marketplace.send(self, call: Call) -> Answer {
   // The client is given one request, whose path and body say just what the call does.

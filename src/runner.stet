@@ -1,5 +1,4 @@
 // Carries out a switch: makes the calls, and reads back what they did.
-import tasks
 import ./festival { Festival, Goal }
 import ./marketplace { Call, Marketplace, NewDiscount, NewPrice }
 import ./schedule { Batch, BatchSize, Kind }
@@ -25,8 +24,16 @@ pub fn Outcome.is_complete(self) -> Bool {
 
 // Waits until no call that has been made can still take effect.
 pub fn settle() {
+  // The 30 s are the marketplace's promise.
+  claim any Timer.sleep(time) returned :woke { time > 30s }
+
   Log.line("waiting {marketplace.settle_time} for unconfirmed calls to settle")
-  if tasks.sleep(marketplace.settle_time) is not :woke { panic("nothing cancels the main task") }
+  if Timer.sleep(marketplace.settle_time) is not :woke { panic("nothing cancels the main task") }
+}
+
+// Whether each call so far had a final answer, or has been waited out since.
+pub spec fn are_calls_settled() -> Bool {
+  after Marketplace.send(_, call) returned answer { answer.is_final(call) or settle returned _ }
 }
 
 // Takes the shop from `live` to `goal`. It only fails if nothing has been sent.
@@ -38,6 +45,10 @@ pub fn Runner.switch(self, festival: Festival, live: Shop, goal: Goal) -> Outcom
 
   claim before state.save(_, saved) { identical(saved.festival, festival) }
   claim if fails { Marketplace.send never called }
+
+  // While a call may still land, the shop isn't read, and that mark stays on the disk.
+  claim before Marketplace.read_shop(_) { are_calls_settled() }
+  claim before state.save(_, saved) { saved.phase is :sending or are_calls_settled() }
 
   // A switch only counts as complete, and a festival as over, once the shop shows the goal.
   claim if succeeds and result.is_complete() {
@@ -75,8 +86,12 @@ fn Runner.run_rounds(self, live: Shop, goal: Goal) -> Outcome {
     last Marketplace.read_shop(_) returned seen and shop.shows(seen, goal.prices)
   }
 
+  claim are_calls_settled()
+
   var switch = goal.switchover(live), rounds = 0
   loop {
+    invariant are_calls_settled()
+
     rounds += 1
     round = @send_all(edit switch)
     if round.may_land_late { settle() }
@@ -121,9 +136,14 @@ fn Runner.send_all(self, edit switch: Switchover) -> Round {
   }
 
   claim switch.has_same_plan(old switch)
+  claim result.may_land_late
+    or every Marketplace.send(_, call) returned answer { answer.is_final(call) }
 
   var round = Round {}, failures_in_a_row = Map<Kind, Int>()
   while schedule.begin_batch(edit switch, @batch_size) is some(batch) {
+    invariant round.may_land_late
+      or every Marketplace.send(_, sent) returned reply { reply.is_final(sent) }
+
     edit failures = failures_in_a_row.get_or_insert(batch.kind, 0)
     if failures == max_failures_in_a_row {
       for change in batch.changes {
@@ -142,7 +162,15 @@ fn Runner.send_all(self, edit switch: Switchover) -> Round {
       round.had_failed_call = true
     }
 
-    for change in batch.changes {
+    spec begun = switch
+    spec was_late = round.may_land_late
+    for at, change in batch.changes {
+      invariant switch.has_same_plan(begun)
+      invariant if was_late { round.may_land_late }
+      invariant round.may_land_late or every n in 0..at {
+        answer.outcome(begun.id_of(batch.changes[n])) is not :unconfirmed(_)
+      }
+
       outcome = answer.outcome(switch.id_of(change))
       if outcome is :unconfirmed(_) { round.may_land_late = true }
       switch.record(change, outcome)
