@@ -43,7 +43,8 @@ SPEC.md is a brief, so these were decided without the owner.
   that's simply refused doesn't cause one.
 - `start` during a festival applies the new sheets and floors, and keeps the saved prices. An item
   that was listed since is saved at its present offer.
-- A row for an item that isn't in the shop is named and skipped.
+- A row for an item that isn't in the shop is named and skipped, and so is its floor. If the item
+  was saved earlier, it keeps the floor that it had.
 - `end` leaves an item that was listed during the festival as it is. No coupon is restored until that
   item has a floor, which `end --floors ITEMS` can give.
 - A saved item that's no longer in the shop keeps the festival open, so that it can be restored when

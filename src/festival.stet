@@ -55,8 +55,6 @@ pub fn Festival.with_sheets(
 
   var floors = @floors, normal = @normal, special = PriceList { offers: Map(), coupons }
   var objections = List<Objection>()
-  for sku, wish in wishes { floors[sku] = wish.floor }
-
   for at, listing in live.listings {
     invariant if objections.is_empty() {
       every seen in live.listings[..at] {
@@ -73,6 +71,7 @@ pub fn Festival.with_sheets(
     }
 
     usual = normal.offers.get(sku) else listing.offer
+    floors[sku] = wish.floor
     normal.offers[sku] = usual
     special.offers[sku] = wish.offer(usual)
     check_floor(edit objections, sku, wish.floor, :normal, usual, normal.coupons)

@@ -306,6 +306,32 @@ test "a delisted item keeps the festival open, until it's back or is skipped" {
   })
 }
 
+test "a skipped row's floor doesn't override the one that end is given" {
+  with_shop(() => {
+    write_file("items.csv", items_sheet + "whisk,1,,\n")
+    expect run_command(start_festival).stdout.starts_with("Skipped: whisk")
+
+    Peers.items.push(Item { sku: "whisk", price: 10_00 })
+    Peers.floors["whisk"] = 9_00
+    write_file("new.csv", "sku,floor,price,discount\nwhisk,9,,\n")
+    run = run_command("end --floors new.csv")
+    expect run.exit_code == 1 and run.stdout.contains("whisk could sell for 8.00, under its floor")
+  })
+}
+
+test "a skipped row's floor, which nobody checked, can't keep the saved prices from coming back" {
+  with_shop(() => {
+    expect run_command(start_festival).exit_code == 0
+    cup = Peers.items.remove(0)
+    write_file("items.csv", items_sheet.replace("cup,25,35,", "cup,50,70,"))
+    run = run_command(start_festival)
+    expect run.exit_code == 0 and run.stdout.starts_with("Skipped: cup")
+
+    Peers.items.insert(0, cup)
+    expect run_command("end").exit_code == 0 and is_normal()
+  })
+}
+
 // ## When things fail
 
 test "an unconfirmed removal is treated as a coupon that's still running" {
