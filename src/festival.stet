@@ -38,20 +38,19 @@ pub fn Festival.with_sheets(
   coupons: [Coupon],
 ) -> Festival {
   // By now the live prices may be the festival's, so they never replace any that were saved.
-  claim if succeeds {
-    result.normal.coupons == @normal.coupons
-      and every sku, offer in @normal.offers { result.normal.offers.get(sku) == offer }
+  claim if succeeds { result.builds_on(self, live) }
+  claim if succeeds { result.follows_sheets(live, wishes, coupons) }
+
+  // No floor is saved that would keep the normal prices from coming back.
+  claim if succeeds and @allows_return() { result.allows_return() }
+
+  // It's only refused for an item that has no floor, or would break it.
+  claim if fails and live.has_no_repeats() {
+    any listing in live.listings { not @is_safe_for(listing, wishes, coupons) }
   }
 
   // A festival is only accepted if its prices, and the ones that it returns to, clear every floor.
-  claim if succeeds {
-    every listing in live.listings {
-      wishes.get(listing.sku) is some(wish)
-        and result.floors.get(listing.sku) == wish.floor
-        and clears(result.normal, listing.sku, wish.floor)
-        and clears(result.special, listing.sku, wish.floor)
-    }
-  }
+  claim if succeeds { result.is_safe_at_both_ends(live) }
 
   var floors = @floors, normal = @normal, special = PriceList { offers: Map(), coupons }
   var objections = List<Objection>()
@@ -62,6 +61,29 @@ pub fn Festival.with_sheets(
           and clears(normal, seen.sku, row.floor)
           and clears(special, seen.sku, row.floor)
       }
+    }
+
+    invariant if objections.is_empty() {
+      every seen in live.listings[..at] { follows_row(seen.sku, wishes, floors, normal, special) }
+    }
+
+    invariant special.coupons == coupons
+    invariant every named, _ in special.offers { live.lists(named) }
+    invariant normal.coupons == @normal.coupons
+    invariant every named, offer in @normal.offers { normal.offers.get(named) == offer }
+    invariant every named, offer in normal.offers {
+      @normal.offers.has(named) or any n in 0..at {
+        live.listings[n].sku == named and live.listings[n].offer == offer
+      }
+    }
+
+    invariant if objections.is_empty() and @allows_return() {
+      every named, floor in floors { clears(normal, named, floor) }
+    }
+
+    invariant every named, floor in @floors { floors.get(named) == floor or live.lists(named) }
+    invariant if not objections.is_empty() and live.has_no_repeats() {
+      any seen in live.listings { not @is_safe_for(seen, wishes, coupons) }
     }
 
     sku = listing.sku
@@ -80,6 +102,72 @@ pub fn Festival.with_sheets(
 
   if not objections.is_empty() { fail Unsafe { objections } }
   Festival { ..self, floors, normal, special }
+}
+
+// Whether this has all of `earlier`'s normal prices, and adds only live offers to them. An item
+// that's no longer in the shop keeps its floor too.
+pub spec fn Festival.builds_on(self, earlier: Festival, live: Shop) -> Bool {
+  @shop_id == earlier.shop_id
+    and @normal.coupons == earlier.normal.coupons
+    and (every sku, offer in earlier.normal.offers { @normal.offers.get(sku) == offer })
+    and (every sku, offer in @normal.offers {
+      earlier.normal.offers.has(sku)
+        or any listing in live.listings { listing.sku == sku and listing.offer == offer }
+    })
+    and every sku, floor in earlier.floors { @floors.get(sku) == floor or live.lists(sku) }
+}
+
+// Whether the festival's coupons are the sheet's, and its offers and floors are those in the rows
+// of the shop's items.
+pub spec fn Festival.follows_sheets(
+  self,
+  live: Shop,
+  wishes: Map<Text, Wish>,
+  coupons: [Coupon],
+) -> Bool {
+  @special.coupons == coupons
+    and (every listing in live.listings {
+      follows_row(listing.sku, wishes, @floors, @normal, @special)
+    })
+    and every sku, _ in @special.offers { live.lists(sku) }
+}
+
+spec fn follows_row(
+  sku: Text,
+  wishes: Map<Text, Wish>,
+  floors: Map<Text, Fen>,
+  normal: PriceList,
+  special: PriceList,
+) -> Bool {
+  wishes.get(sku) is some(wish)
+    and floors.get(sku) == wish.floor
+    and normal.offers.get(sku) is some(usual)
+    and special.offers.get(sku) is some(offer)
+    and wish.is_met_by(offer, usual)
+}
+
+pub spec fn Festival.is_safe_at_both_ends(self, live: Shop) -> Bool {
+  every listing in live.listings {
+    @floors.get(listing.sku) is some(floor)
+      and clears(@normal, listing.sku, floor)
+      and clears(@special, listing.sku, floor)
+  }
+}
+
+pub spec fn Festival.allows_return(self) -> Bool {
+  every sku, floor in @floors { clears(@normal, sku, floor) }
+}
+
+spec fn Festival.is_safe_for(
+  self,
+  listing: shop.Listing,
+  wishes: Map<Text, Wish>,
+  coupons: [Coupon],
+) -> Bool {
+  usual = @normal.offers.get(listing.sku) else listing.offer
+  wishes.get(listing.sku) is some(wish)
+    and pricing.lowest_price(usual.sale_price(), @normal.coupons) >= wish.floor
+    and pricing.lowest_price(wish.offer(usual).sale_price(), coupons) >= wish.floor
 }
 
 spec fn clears(prices: PriceList, sku: Text, floor: Int) -> Bool {
@@ -103,6 +191,9 @@ fn check_floor(
 pub data Goal { season: Season, prices: PriceList, floors: Map<Text, Fen> }
 
 pub fn Festival.opening(self) -> Goal {
+  claim result.season is :festival
+  claim identical(result.prices, @special) and identical(result.floors, @floors)
+
   Goal { season: :festival, prices: @special, floors: @floors }
 }
 

@@ -12,7 +12,19 @@ pub Invalid is Shown {
   fn text(self) -> Text { "line {@line}: {@problem}" }
 }
 
+// Whether the offer has what the row's cells say, and what's normal where they're blank.
+pub spec fn Wish.is_met_by(self, offer: Offer, normal: Offer) -> Bool {
+  (if @price is some(price) { offer.price == price } else { offer.price == normal.price })
+    and match @discount {
+      :keep => offer.discount == normal.discount
+      :remove => offer.discount is none
+      :set(wanted) => offer.discount == wanted
+    }
+}
+
 pub fn Wish.offer(self, normal: Offer) -> Offer {
+  claim @is_met_by(result, normal)
+
   discount: Discount? = match @discount {
     :keep => normal.discount
     :remove => none

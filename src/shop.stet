@@ -10,6 +10,10 @@ pub data Listing { sku: Text, offer: Offer, sold: Count }
 // A shop as it was read from the marketplace.
 pub data Shop { id: Text, listings: List<Listing>, coupons: List<Coupon> }
 
+pub spec fn Shop.lists(self, sku: Text) -> Bool {
+  any listing in @listings { listing.sku == sku }
+}
+
 pub spec fn Shop.has_no_repeats(self) -> Bool {
   every later in 0..@listings.size {
     every earlier in 0..later { @listings[earlier].sku != @listings[later].sku }
