@@ -190,9 +190,14 @@ fn check_floor(
 // Where one switch is headed, and the floors on its way.
 pub data Goal { season: Season, prices: PriceList, floors: Map<Text, Fen> }
 
+pub spec fn Goal.opens(self, festival: Festival) -> Bool {
+  @season is :festival
+    and identical(@prices, festival.special)
+    and identical(@floors, festival.floors)
+}
+
 pub fn Festival.opening(self) -> Goal {
-  claim result.season is :festival
-  claim identical(result.prices, @special) and identical(result.floors, @floors)
+  claim result.opens(self)
 
   Goal { season: :festival, prices: @special, floors: @floors }
 }

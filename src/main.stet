@@ -50,6 +50,43 @@ claim before Marketplace.read_shop(_) {
     })
 }
 
+// A run switches at most once, from the shop that it read. It has locked the folder that it saves
+// in, then loaded that folder's state, and only then read the shop.
+claim before Runner.switch(tool, _, live, _) {
+  Runner.switch never called
+    and state.lock(tool.folder) returned _
+    and (after state.lock(_) returned _ { state.load called })
+    and last state.load(tool.folder) returned _
+    and (after state.load(_) returned _ { Marketplace.read_shop called })
+    and last Marketplace.read_shop(_) returned seen
+    and identical(live, seen)
+}
+
+// `start` saves the festival that its sheets describe, built on any that's on, and switches to that
+// festival's prices under its floors.
+claim before Runner.switch(_, planned, live, goal) {
+  last cli.read<Options>(_, _, _, _, _) returned options
+    and if options.command is :start(items, coupons) {
+      last state.load(_) returned saved
+        and last read_sheets(items, coupons) returned wanted
+        and planned.follows_sheets(live, wanted.wishes, wanted.coupons)
+        and planned.is_safe_at_both_ends(live)
+        and keeps_normal_prices(planned, saved, live)
+        and goal.opens(planned)
+    }
+}
+
+// During a festival, the normal prices are those that it saved. Otherwise they're the live ones.
+spec fn keeps_normal_prices(planned: Festival, saved: State?, live: Shop) -> Bool {
+  planned.shop_id == live.id
+    and if saved is some(earlier) and earlier.phase is not :over {
+      planned.builds_on(earlier.festival, live)
+        and (planned.allows_return() or not earlier.festival.allows_return())
+    } else {
+      shop.shows(live, planned.normal) and planned.allows_return()
+    }
+}
+
 // A reason not to go ahead, in one or more lines that are safe to print.
 data Refusal { lines: Text }
 
@@ -63,6 +100,21 @@ fn read_sheet<T: Owned, E: Shown>(file: cli.File, parse: fn(Str) -> T fails E) -
 }
 
 fn read_sheets(items: cli.File, coupons: cli.File) -> Sheets {
+  claim before sheets.read_items(text) {
+    last io.read_text(items.path()) returned contents and text == contents
+  }
+
+  claim before sheets.read_coupons(text) {
+    last io.read_text(coupons.path()) returned contents and text == contents
+  }
+
+  claim if succeeds {
+    last sheets.read_items(_) returned wishes
+      and last sheets.read_coupons(_) returned listed
+      and identical(result.wishes, wishes)
+      and result.coupons == listed
+  }
+
   Sheets {
     wishes: read_sheet(items, sheets.read_items),
     coupons: read_sheet(coupons, sheets.read_coupons),
@@ -99,6 +151,17 @@ fn read_shop(tool: Runner, saved: State?) -> Shop {
 }
 
 fn prepare(saved: State?, live: Shop, wanted: Sheets) -> Festival {
+  proved require live.has_no_repeats()
+  proved require if saved is some(earlier) {
+    earlier.phase is not :over and earlier.festival.shop_id == live.id
+  }
+
+  claim if succeeds {
+    result.follows_sheets(live, wanted.wishes, wanted.coupons)
+      and result.is_safe_at_both_ends(live)
+      and keeps_normal_prices(result, saved, live)
+  }
+
   base = saved?.festival else Festival.new(live, Clock.now())
   base.with_sheets(live, wanted.wishes, wanted.coupons) catch e {
     reasons = e.objections.map(objection => report.line("  {report.objection_text(objection)}"))

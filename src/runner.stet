@@ -36,6 +36,15 @@ pub spec fn are_calls_settled() -> Bool {
   after Marketplace.send(_, call) returned answer { answer.is_final(call) or settle returned _ }
 }
 
+spec fn is_latest_reading(pictured: Shop, first: Shop) -> Bool {
+  (Marketplace.send never called
+      and Marketplace.read_shop never called
+      and identical(pictured, first))
+    or (last Marketplace.read_shop(_) returned seen
+      and identical(pictured, seen)
+      and after Marketplace.send(_, _) returned _ { Marketplace.read_shop returned _ })
+}
+
 // Takes the shop from `live` to `goal`. It only fails if nothing has been sent.
 pub fn Runner.switch(self, festival: Festival, live: Shop, goal: Goal) -> Outcome {
   // No call is made until the normal prices are on the disk, with a mark that calls may be out.
@@ -43,8 +52,27 @@ pub fn Runner.switch(self, festival: Festival, live: Shop, goal: Goal) -> Outcom
     last state.save(_, saved) returned _ and saved.phase is :sending
   }
 
-  claim before state.save(_, saved) { identical(saved.festival, festival) }
+  claim before state.save(folder, saved) {
+    folder == @folder and identical(saved.festival, festival)
+  }
+
   claim if fails { Marketplace.send never called }
+
+  // Every round is guarded by a new picture, made under the goal's floors from a reading that no
+  // call has outdated.
+  claim before Switchover.new(pictured, prices, floors) {
+    identical(prices, goal.prices)
+      and identical(floors, goal.floors)
+      and is_latest_reading(pictured, live)
+  }
+
+  claim before Runner.send_all(_, switch) {
+    last Switchover.new(pictured, _, _) returned fresh
+      and identical(switch, fresh)
+      and is_latest_reading(pictured, live)
+  }
+
+  claim never uses Marketplace.send except [Runner.send_all]
 
   // While a call may still land, the shop isn't read, and that mark stays on the disk.
   claim before Marketplace.read_shop(_) { are_calls_settled() }
