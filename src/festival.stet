@@ -202,10 +202,32 @@ pub fn Festival.opening(self) -> Goal {
   Goal { season: :festival, prices: @special, floors: @floors }
 }
 
+// Whether an item's floor is its saved one, or else the one in its row.
+pub spec fn Goal.adds_floors(self, saved: Festival, wishes: Map<Text, Wish>) -> Bool {
+  every sku: Text {
+    @floors.get(sku) == (saved.floors.get(sku) else wishes.get(sku)?.floor)
+  }
+}
+
+// Whether this goes back to exactly the saved prices, under the saved floors. It may leave out an
+// item only if that isn't in the shop, and `may_skip` is true.
+pub spec fn Goal.restores(self, saved: Festival, live: Shop, may_skip: Bool) -> Bool {
+  @season is :normal
+    and @prices.coupons == saved.normal.coupons
+    and (every sku, floor in saved.floors { @floors.get(sku) == floor })
+    and every sku: Text {
+      if may_skip and not live.lists(sku) {
+        not @prices.offers.has(sku)
+      } else {
+        @prices.offers.get(sku) == saved.normal.offers.get(sku)
+      }
+    }
+}
+
 // `wishes` gives floors to the items that have none, because they were listed during the festival.
 pub fn Festival.closing(self, wishes: Map<Text, Wish>) -> Goal {
-  claim identical(result.prices, @normal)
-  claim every sku, floor in @floors { result.floors.get(sku) == floor }
+  claim result.season is :normal and identical(result.prices, @normal)
+  claim result.adds_floors(self, wishes)
 
   var floors = @floors
   for sku, wish in wishes {
@@ -217,11 +239,8 @@ pub fn Festival.closing(self, wishes: Map<Text, Wish>) -> Goal {
 
 // Returns the items that have a price here, but aren't in the shop.
 pub fn Goal.missing_from(self, live: Shop) -> List<Text> {
-  claim if result.is_empty() {
-    every sku, _ in @prices.offers {
-      any listing in live.listings { listing.sku == sku }
-    }
-  }
+  claim every sku, _ in @prices.offers { live.lists(sku) or result.has(sku) }
+  claim every sku in result { @prices.offers.has(sku) and not live.lists(sku) }
 
   listed = live.price_list().offers
   @prices.offers.keys().filter(sku => not listed.has(sku))

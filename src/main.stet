@@ -76,6 +76,20 @@ claim before Runner.switch(_, planned, live, goal) {
     }
 }
 
+// The only other command that switches is `end`. It goes back to the prices that it loaded, which
+// are this shop's, and saves them again as they were.
+claim before Runner.switch(_, planned, live, goal) {
+  last cli.read<Options>(_, _, _, _, _) returned options and match options.command {
+    :start(_, _) => true
+    :end(ending) => last state.load(_) returned some(saved)
+      and saved.phase is not :over
+      and saved.festival.shop_id == live.id
+      and identical(planned, saved.festival)
+      and goal.restores(saved.festival, live, ending.skip_missing)
+    :plan_start(_, _) | :plan_end(_) | :status => false
+  }
+}
+
 // During a festival, the normal prices are those that it saved. Otherwise they're the live ones.
 spec fn keeps_normal_prices(planned: Festival, saved: State?, live: Shop) -> Bool {
   planned.shop_id == live.id
@@ -99,26 +113,28 @@ fn read_sheet<T: Owned, E: Shown>(file: cli.File, parse: fn(Str) -> T fails E) -
   parse(text) catch e { fail refusal("{file.text()}: {e}") }
 }
 
-fn read_sheets(items: cli.File, coupons: cli.File) -> Sheets {
-  claim before sheets.read_items(text) {
-    last io.read_text(items.path()) returned contents and text == contents
+fn read_wishes(file: cli.File) -> Map<Text, Wish> {
+  claim if succeeds {
+    last io.read_text(file.path()) returned text
+      and last sheets.read_items(text) returned wishes
+      and identical(result, wishes)
   }
 
-  claim before sheets.read_coupons(text) {
-    last io.read_text(coupons.path()) returned contents and text == contents
+  read_sheet(file, sheets.read_items)
+}
+
+fn read_sheets(items: cli.File, coupons: cli.File) -> Sheets {
+  claim if succeeds {
+    last read_wishes(items) returned wishes and identical(result.wishes, wishes)
   }
 
   claim if succeeds {
-    last sheets.read_items(_) returned wishes
-      and last sheets.read_coupons(_) returned listed
-      and identical(result.wishes, wishes)
+    last io.read_text(coupons.path()) returned text
+      and last sheets.read_coupons(text) returned listed
       and result.coupons == listed
   }
 
-  Sheets {
-    wishes: read_sheet(items, sheets.read_items),
-    coupons: read_sheet(coupons, sheets.read_coupons),
-  }
+  Sheets { wishes: read_wishes(items), coupons: read_sheet(coupons, sheets.read_coupons) }
 }
 
 fn lock(tool: Runner) -> io.Lock {
@@ -187,6 +203,9 @@ fn plan_start(tool: Runner, wanted: Sheets) -> Finished {
 }
 
 fn start(tool: Runner, wanted: Sheets) -> Finished {
+  claim if fails { Marketplace.send never called }
+  claim if succeeds and result.is_complete { has_reached_goal() }
+
   _lock = lock(tool)
   saved = load_if_on(tool)
   live = read_settled_shop(tool, saved)
@@ -212,15 +231,32 @@ fn load_to_end(tool: Runner) -> State? {
 const already_over = Finished { report: "The festival has already ended. Nothing was changed.\n" }
 
 fn way_back(planned: Festival, live: Shop, ending: Ending) -> Goal {
-  wishes = if ending.floors is some(file) {
-    read_sheet(file, sheets.read_items)
-  } else {
-    Map<Text, Wish>()
+  claim if succeeds { result.restores(planned, live, ending.skip_missing) }
+  claim if succeeds {
+    match ending.floors {
+      none => every sku: Text { result.floors.get(sku) == planned.floors.get(sku) }
+      some(named) => last read_wishes(named) returned rows and result.adds_floors(planned, rows)
+    }
   }
+
+  wishes = if ending.floors is some(file) { read_wishes(file) } else { Map<Text, Wish>() }
 
   var goal = planned.closing(wishes)
   if ending.skip_missing {
-    for sku in goal.missing_from(live) { _ = goal.prices.offers.swap_remove(sku) }
+    missing = goal.missing_from(live)
+    spec floors = goal.floors
+    for at, sku in missing {
+      invariant identical(goal.floors, floors)
+      invariant every named: Text {
+        if missing[..at].has(named) {
+          not goal.prices.offers.has(named)
+        } else {
+          goal.prices.offers.get(named) == planned.normal.offers.get(named)
+        }
+      }
+
+      _ = goal.prices.offers.swap_remove(sku)
+    }
   }
 
   goal
@@ -237,13 +273,43 @@ fn plan_end(tool: Runner, ending: Ending) -> Finished {
 }
 
 fn end(tool: Runner, ending: Ending) -> Finished {
+  claim if fails { Marketplace.send never called }
+  claim if succeeds and result.is_complete { has_ended(ending) }
+
   _lock = lock(tool)
   saved = load_to_end(tool) else return already_over
   live = read_settled_shop(tool, saved)
   switch(tool, saved.festival, live, way_back(saved.festival, live, ending))
 }
 
+// What an exit code of 0 means.
+spec fn has_done(command: Command) -> Bool {
+  match command {
+    :start(_, _) => has_reached_goal()
+    :end(ending) => has_ended(ending)
+    :plan_start(_, _) | :plan_end(_) | :status => true
+  }
+}
+
+spec fn has_reached_goal() -> Bool {
+  last Runner.switch(_, _, _, goal) returned _
+    and last Marketplace.read_shop(_) returned seen
+    and shop.shows(seen, goal.prices)
+}
+
+// Unless it was told to skip items, the shop showed all that the loaded file had saved.
+spec fn has_ended(ending: Ending) -> Bool {
+  last state.load(_) returned some(saved)
+    and (saved.phase is :over
+      or (has_reached_goal()
+        and last Marketplace.read_shop(_) returned seen
+        and (ending.skip_missing or shop.shows(seen, saved.festival.normal))))
+}
+
 fn run(options: Options) -> Finished {
+  claim if fails { Marketplace.send never called }
+  claim if succeeds and result.is_complete { has_done(options.command) }
+
   tool = Runner {
     market: marketplace.connect(options.rate),
     folder: if options.state is some(named) { named.path() } else { "price-switch-state" },
@@ -260,6 +326,14 @@ fn run(options: Options) -> Finished {
 }
 
 fn main() -> u8 {
+  // `--help` counts as a failure of `cli.read`.
+  claim if result == 0 {
+    cli.read<Options> failed _
+      or (last cli.read<Options>(_, _, _, _, _) returned options and has_done(options.command))
+  }
+
+  claim if result == 2 { Marketplace.send never called }
+
   options = cli.read<Options>("price-switch") catch e { return cli.report(e) }
   finished = run(options) catch e {
     Refusal(refused) = e else return io.report(2, "price-switch: {e}")

@@ -25,9 +25,31 @@ pub fn lock(folder: Path) -> io.Lock {
   io.lock("{folder}/", 0s)
 }
 
+fn file_in(folder: Path) -> Path { "{folder}/festival.json" }
+
 pub fn load(folder: Path) -> State? {
-  saved = io.read("{folder}/festival.json") catch io.Error { reason: :missing, .. } { return none }
+  claim before io.read(path, _) { path == file_in(folder) }
+
+  // Only a missing file counts as nothing saved, and what `save` wrote comes back as it was.
+  claim if succeeds and result is none { io.read failed io.Error { reason: :missing, .. } }
+  claim if last io.read(_, _) returned contents {
+    every written: State {
+      if json.spells(contents, written) { succeeds and result == written }
+    }
+  }
+
+  saved = io.read(file_in(folder)) catch io.Error { reason: :missing, .. } { return none }
   json.decode_saved<State>(saved) catch e { fail Damaged { problem: "{e}" } }
 }
 
-pub fn save(folder: Path, state: State) { io.save("{folder}/festival.json", json.encode(state)) }
+pub fn save(folder: Path, state: State) {
+  claim if succeeds {
+    last io.save(path, contents, true) returned _
+      and path == file_in(folder)
+      and json.spells(contents, state)
+  }
+
+  claim never uses files except [io.save]
+
+  io.save(file_in(folder), json.encode(state))
+}
