@@ -52,3 +52,41 @@ test "coupons are read, each once" {
 test "an amount reads back as it's printed" (amount: Fen) {
   expect parse_yuan(pricing.yuan(amount)) == amount
 }
+
+test "a sheet with two columns of one name, or a row with an extra cell, is refused" {
+  expect read_items("sku,floor,price,discount,floor\ntea,1,,,60\n") fails
+  expect read_coupons("id,off,min_spend,off\nmidnight,300,300,45\n") fails
+  expect read_items(header + "tea,1,000,1200,\n") fails csv.ParseError { line: 2, .. }
+}
+
+fn amount_cell(fen: Int) -> Text { "{fen / 100}.{(fen % 100).zero_pad(2)}" }
+
+fn discount_cell(discount: DiscountWish) -> Text {
+  match discount {
+    :keep => ""
+    :remove => "none"
+    :set(:percent_off(percent)) => "{percent}%"
+    :set(:amount_off(fen)) => amount_cell(fen)
+  }
+}
+
+test "every item's row is read as it was written" (wishes: List<Wish>) {
+  var text = "discount,price,sku,floor\n", expected = Map<Text, Wish>()
+  for at, wish in wishes {
+    price = if wish.price is some(fen) { amount_cell(fen) } else { "" }
+    text += "{discount_cell(wish.discount)},{price},\"tea, {at}\",{amount_cell(wish.floor)}\n"
+    expected["tea, {at}"] = wish
+  }
+
+  expect read_items(text) == expected
+}
+
+test "every coupon's row is read as it was written" (terms: List<(Fen, PositiveFen)>) {
+  var text = "off,id,min_spend\n", expected = List<Coupon>()
+  for at, (min_spend, off) in terms {
+    text += "{amount_cell(off)},c{at},{amount_cell(min_spend)}\n"
+    expected.push(Coupon { id: "c{at}", min_spend, off })
+  }
+
+  expect read_coupons(text) == expected
+}
