@@ -35,7 +35,7 @@ pub shared type Market {
 }
 
 // Tries the item alone, and in a basket of each whole number of yuan that could matter.
-fn Market.cheapest(self, item: Item) -> Int {
+pub fn cheapest_checkout(item: Item, coupons: [Coupon]) -> Int {
   price = match item.discount {
     none => item.price
     some(:percent_off(percent)) => item.price * (100 - percent) / 100
@@ -45,7 +45,7 @@ fn Market.cheapest(self, item: Item) -> Int {
   var cheapest = price
   for yuan in 0..=400 {
     basket = max(yuan * 100, max(price, 1))
-    saved = @coupons.sum(coupon => if basket >= coupon.min_spend { coupon.off } else { 0 })
+    saved = coupons.sum(coupon => if basket >= coupon.min_spend { coupon.off } else { 0 })
     cheapest = min(cheapest, price * (basket - saved) / basket)
   }
 
@@ -60,7 +60,7 @@ fn Market.apply(
 ) {
   if @ignored.has(id) { return results.done.push(id) }
 
-  before = @items.map(item => @cheapest(item))
+  before = @items.map(item => cheapest_checkout(item, @coupons))
   if @locked.has(id) or not change(edit @items, edit @coupons) {
     results.refused[id] = "it's locked"
     return
@@ -69,7 +69,8 @@ fn Market.apply(
   results.done.push(id)
   @changed.push(id)
   for at, item in @items {
-    expect @cheapest(item) >= min(@floors.get(item.sku) else before[at], before[at])
+    expect cheapest_checkout(item, @coupons)
+      >= min(@floors.get(item.sku) else before[at], before[at])
   }
 }
 

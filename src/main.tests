@@ -4,7 +4,7 @@ import server/scenarios {
   Behavior, CommandResult, Peers, peer_address, run_command, set_peer, set_peer_behavior,
   checkpoint, write_file, start_command, becomes_true, wait,
 }
-import ./fake_market { Item, Market, member, normal_items }
+import ./fake_market { Item, Market, cheapest_checkout, member, normal_items }
 
 with scenarios, Peers = Market {}
 
@@ -268,6 +268,7 @@ test "once it's over, later prices are left alone, and the next festival saves t
     expect run_command(start_festival).exit_code == 0 and run_command("end").exit_code == 0
     Peers.items[0].price = 44_00
     expect run_command("end").stdout.contains("already ended") and Peers.items[0].price == 44_00
+    expect run_command("plan-end").stdout.contains("already ended")
     expect run_command("--state elsewhere end").exit_code == 2
 
     expect run_command(start_festival).exit_code == 0 and run_command("end").exit_code == 0
@@ -329,6 +330,107 @@ test "a skipped row's floor, which nobody checked, can't keep the saved prices f
 
     Peers.items.insert(0, cup)
     expect run_command("end").exit_code == 0 and is_normal()
+  })
+}
+
+// ## Generated shops and festivals
+
+data Terms { price: u8, discount: Markdown }
+type Markdown = full_price | percent(u8) | amount(u8)
+type Spend = Int where 0 <= it <= 3  // in hundreds of yuan
+
+// An offer for each of the four items, and terms for up to three coupons.
+data Prices { offers: [Terms; 4], coupons: [(Spend, u8)?; 3] }
+
+fn Prices.item_list(self) -> List<Item> {
+  List.filled_by(4, at => {
+    discount: fake_market.Discount? = match @offers[at].discount {
+      :full_price => none
+      :percent(n) => :percent_off(Int(n) % 50 + 1)
+      :amount(n) => :amount_off(Int(n) * 7 + 1)
+    }
+
+    Item { ..normal_items[at], price: 70_00 + Int(@offers[at].price) * 37, discount }
+  })
+}
+
+fn Prices.coupon_list(self) -> List<fake_market.Coupon> {
+  var coupons = List<fake_market.Coupon>()
+  for at, terms in @coupons {
+    (spend, off) = terms else continue
+    coupons.push(fake_market.Coupon {
+      id: "c{at}",
+      min_spend: spend * 100_00,
+      off: 5_00 + Int(off),
+    })
+  }
+
+  coupons
+}
+
+fn yuan(fen: Int) -> Text { "{fen / 100}.{(fen % 100).zero_pad(2)}" }
+
+fn write_sheets(wanted: Prices, floors: Map<Text, Int>) {
+  rows = wanted.item_list().map(item => {
+    discount: Text = match item.discount {
+      none => "none"
+      some(:percent_off(percent)) => "{percent}%"
+      some(:amount_off(fen)) => yuan(fen)
+    }
+
+    "{item.sku},{yuan(floors[item.sku])},{yuan(item.price)},{discount}\n"
+  })
+
+  coupons = wanted.coupon_list().map(each => "{each.id},{yuan(each.min_spend)},{yuan(each.off)}\n")
+  write_file("items.csv", "sku,floor,price,discount\n" + rows.join(""))
+  write_file("coupons.csv", "id,min_spend,off\n" + coupons.join(""))
+}
+
+fn tightest_floors(normal: Prices, wanted: Prices) -> Map<Text, Int> {
+  var floors = Map<Text, Int>()
+  for at, item in normal.item_list() {
+    floors[item.sku] = min(
+      cheapest_checkout(item, normal.coupon_list()),
+      cheapest_checkout(wanted.item_list()[at], wanted.coupon_list()),
+    )
+  }
+
+  floors
+}
+
+// Runs a switch, and returns whether the shop reached `goal`, which it must if nothing is refused.
+fn reaches(goal: Prices, command: Str, refused: Refused?) -> Bool {
+  Peers.locked = if refused is some(one) { [one.name] } else { [] }
+  run = run_command("--batch 2 --rate 1000 {command}")
+  is_live = Peers.items == goal.item_list()
+    and Peers.coupons.sorted_by(each => each.id[..]) == goal.coupon_list()
+  expect is_live or refused is not none
+  expect run.exit_code == if is_live { 0 } else { 1 }
+  expect run.stdout.ends_with("The switch is complete.\n") == is_live
+  is_live
+}
+
+type Refused = cup | tea | c0 | c1
+data Attempt { wanted: Prices, refused: Refused?, is_ended: Bool, refused_at_end: Refused? }
+type Attempts = List<Attempt> where 1 <= it.size <= 3
+
+test "any festivals, finished or not, keep the tightest floors and give the first prices back" (
+  normal: Prices,
+  attempts: Attempts,
+) {
+  set_time_limit(120s)
+  with_shop(() => {
+    Peers.items = normal.item_list()
+    Peers.coupons = normal.coupon_list()
+    var is_over = false
+    for attempt in attempts {
+      Peers.floors = tightest_floors(normal, attempt.wanted)
+      write_sheets(attempt.wanted, Peers.floors)
+      _ = reaches(attempt.wanted, start_festival, attempt.refused)
+      is_over = attempt.is_ended and reaches(normal, "end", attempt.refused_at_end)
+    }
+
+    expect is_over or reaches(normal, "end", none)
   })
 }
 
@@ -426,6 +528,29 @@ test "it keeps to the rate, and waits as long as a 429 asks" {
     times = Peers.call_times
     expect times[1] - times[0] >= 20s
     for at in 2..times.size { expect times[at] - times[at - 2] >= 990ms }
+  })
+}
+
+test "the lock is held while calls are out, and while they're waited for" {
+  with_shop(() => {
+    first = each(start_festival, "end")
+    if first == "end" { expect run_command(start_festival).exit_code == 0 }
+    set_peer_behavior("market", Behavior { path: "/coupons/stop", response: :stall })
+    process = start_command(first)
+    if each(true, false) {
+      wait(2s)
+    } else {
+      expect becomes_true(2m, () => process.stderr().contains("to settle"))
+    }
+
+    for second in [start_festival, "end"] {
+      expect run_command(second) == CommandResult {
+        exit_code: 2,
+        stderr: "price-switch: another run is switching this shop's prices\n",
+      }
+    }
+
+    process.signal(:kill)
   })
 }
 
