@@ -163,18 +163,24 @@ fn Runner.send_all(self, edit switch: Switchover) -> Round {
       }
   }
 
+  // The guard never forgets a change that has been begun.
+  claim before schedule.begin_batch(so_far, _) { remembers_batches(so_far) }
+
   claim switch.has_same_plan(old switch)
   claim result.may_land_late
     or every Marketplace.send(_, call) returned answer { answer.is_final(call) }
 
   var round = Round {}, failures_in_a_row = Map<Kind, Int>()
   while schedule.begin_batch(edit switch, @batch_size) is some(batch) {
+    invariant remembers_batches(switch)
     invariant round.may_land_late
       or every Marketplace.send(_, sent) returned reply { reply.is_final(sent) }
 
     edit failures = failures_in_a_row.get_or_insert(batch.kind, 0)
     if failures == max_failures_in_a_row {
       for change in batch.changes {
+        invariant remembers_batches(switch)
+
         switch.record(change, :failed("the calls before it kept failing"))
       }
 
@@ -194,6 +200,7 @@ fn Runner.send_all(self, edit switch: Switchover) -> Round {
     spec was_late = round.may_land_late
     for at, change in batch.changes {
       invariant switch.has_same_plan(begun)
+      invariant remembers_batches(switch)
       invariant if was_late { round.may_land_late }
       invariant round.may_land_late or every n in 0..at {
         answer.outcome(begun.id_of(batch.changes[n])) is not :unconfirmed(_)
@@ -209,6 +216,16 @@ fn Runner.send_all(self, edit switch: Switchover) -> Round {
   }
 
   round
+}
+
+spec fn remembers_batches(switch: Switchover) -> Bool {
+  every schedule.begin_batch(_, _) returned earlier {
+    if earlier is some(batch) {
+      every change in batch.changes {
+        switch.has(change) and switch.progress(change) is not :waiting
+      }
+    }
+  }
 }
 
 spec fn is_latest_batch_unsent() -> Bool {

@@ -21,6 +21,8 @@ pub Damaged is Shown {
 
 // Two runs that switched at once would each be blind to the other's calls.
 pub fn lock(folder: Path) -> io.Lock {
+  claim never uses files except [io.make_folders, io.lock]
+
   io.make_folders(folder)
   io.lock("{folder}/", 0s)
 }
