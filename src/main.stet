@@ -244,9 +244,7 @@ fn way_back(planned: Festival, live: Shop, ending: Ending) -> Goal {
   var goal = planned.closing(wishes)
   if ending.skip_missing {
     missing = goal.missing_from(live)
-    spec floors = goal.floors
     for at, sku in missing {
-      invariant identical(goal.floors, floors)
       invariant every named: Text {
         if missing[..at].has(named) {
           not goal.prices.offers.has(named)

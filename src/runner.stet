@@ -118,8 +118,6 @@ fn Runner.run_rounds(self, live: Shop, goal: Goal) -> Outcome {
 
   var switch = goal.switchover(live), rounds = 0
   loop {
-    invariant are_calls_settled()
-
     rounds += 1
     round = @send_all(edit switch)
     if round.may_land_late { settle() }

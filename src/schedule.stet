@@ -193,11 +193,6 @@ fn begin_coupon(edit switch: Switchover, kind: Kind) -> Batch? {
 
   for at in 0..switch.coupons.size {
     invariant identical(switch, old switch)
-    invariant if kind is :stop_coupon {
-      every seen in 0..at {
-        switch.coupons[seen].should_run or switch.coupons[seen].progress is not :waiting
-      }
-    }
 
     change = Change.coupon(at)
     if kind_of(switch, change) == kind and begin_if_ready(edit switch, change) {

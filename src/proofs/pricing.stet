@@ -34,8 +34,9 @@ proof fn no_other_basket_is_better(lowest: Int, sale_price: Int, basket: Int, co
 
   claim is_at_most_price_in(lowest, sale_price, basket, coupons)
 
-  // The trimmed basket saves just as much, and fewer goods share those savings.
   small = trimmed(sale_price, basket, coupons)
+
+  // The trimmed basket saves just as much, and fewer goods share those savings.
   prove savings(coupons, small) == savings(coupons, basket)
   filler_dilutes_savings(sale_price, small, basket, savings(coupons, basket))
 }
