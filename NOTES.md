@@ -15,6 +15,9 @@ SPEC.md is a brief, so these were decided without the owner.
    not restoring it would break the promise of exact prices. So the festival is refused.
 4. **Should the end undo changes made by hand during the festival?** It does: a saved item gets its
    saved offer, and a coupon that wasn't saved is stopped.
+5. **Should a delisted item hold a coupon back?** It doesn't: floors are only checked for items that
+   are in the shop. So if an item is relisted at its festival price after `end` has restored a normal
+   coupon, it may be below its floor until `end` is run again.
 
 ## Rules that must always hold
 1. No step takes an item below its floor, in whole fen, whatever else is in the buyer's basket and

@@ -50,12 +50,22 @@ Bodies are JSON, amounts are in fen, and MARKET_TOKEN is sent as a bearer token.
 Results are a 200 with `{"done":["tea"],"refused":{"pot":"a reason"}}`. A batch may be applied in part. The marketplace has to keep these promises: what it calls done is live, a repeated call is harmless, a 4xx (or a 503 with Retry-After) did nothing, and a call takes effect within 30 seconds or never.
 
 ## What's proved
+The proofs are about what the program reads, sends and saves. That the real shop follows rests on the marketplace's promises above, and on nobody else editing the shop or the saved file.
+
 - **The lowest price is exact.** No basket gets an item for less, and some basket gets it for that. With unconfirmed changes, nobody pays less than it, whichever of them are really live.
-- **No step breaks a floor.** In the program's picture of the shop, no step takes an item's lowest price below its floor, or any lower if it's already below. Every call is made from a batch of such steps. Keeping that picture true to the marketplace's replies, and writing a batch into a call, are only tested.
-- **Silence confirms nothing.** A change is done only if the results list it as done and not as refused. Reading HTTP replies into results is only tested.
-- **An accepted festival is safe at both ends.** Every item has a floor, and clears it at its festival price and at its normal one. That a safe festival is accepted is only tested.
-- **The normal prices are kept.** They're saved before any change is sent, new sheets never replace a saved price, and they're what the way back aims for. That a later run loads them, and that `--skip-missing` drops only missing items, are only tested.
-- **Complete means complete.** A switch only counts as complete, and a festival as over, if the last reading of the shop showed exactly the intended offers and coupons. This is checked on every run.
+- **The program's picture begins as the shop.** Each round of calls starts from a reading that's newer than the run's last call, with every item once, at its live offer and with its own floor, and every running coupon. A reading has as many different items as the marketplace counts, each as a page gave it. The paths that it reads, and their JSON, are only tested.
+- **No step breaks a floor.** In that picture, no step takes an item's lowest price below its floor, or any lower if it's already below or has none. No coupon starts until the old ones are confirmed stopped.
+- **Only checked changes are sent.** A request's path and body carry just one batch of such steps, with their new values. That the bodies' fields have the names above is only tested.
+- **Silence confirms nothing.** A change that was sent is recorded as done or failed only as its own call's answer says, and otherwise counts as possibly live until the shop is read again. Results come only from the body of a 200. Which errors show that a call did nothing, and whether it was repeated, are the HTTP library's word, and only tested.
+- **Late calls are waited for.** After a call that may still land, the program waits over 30 seconds before it reads the shop, or clears the saved mark that calls may be out. A run that finds that mark also waits before it reads, unless it's `status`.
+- **The best sellers go first.** An item is ready for a change if its floor allows that, and any change that has to come first is confirmed. Each batch of items begins with the best seller that's ready. It leaves out one that's ready for the same kind of change only if it's full of items that rank higher.
+- **The festival is the one in the sheets.** `start` switches to the rows' prices, discounts and coupons, under the rows' floors. Every item in the shop has a floor, and clears it at its festival price and at its normal one, and the prices are only called unsafe if one doesn't. Turning CSV text into rows is only tested.
+- **The normal prices are kept.** A first `start` saves the live ones before any change is sent. A second keeps every saved one, and adds only newly listed items. What was written to the file loads as it was. That the file survives a crash is only tested.
+- **`end` goes back to exactly the saved prices,** discounts and coupons, under the saved floors, and only in the shop that they were saved from. `--skip-missing` drops just the items that weren't in the shop when the run began.
+- **Complete means complete.** A switch only exits with 0, and a festival only counts as over, if the last reading of the shop showed exactly the intended offers and coupons. This is checked on every run. An exit code of 2 means that no change was sent.
 - **`plan-start`, `plan-end` and `status` send no change and save nothing.**
 
-The rest is only tested: the order of the batches, that a switch finishes when every call works, the sheets, the reports, the rate limit, the lock, and waiting for late calls. The tests include kills, power cuts, and lost or late calls, against a fake marketplace that checks the floors after each entry, and a real run on 20,000 items. Nothing has been tried against a real marketplace.
+## What's only tested
+Besides what's named above: that a switch finishes when every call works, that a new coupon starts as early as it can, the reports, the retries, the rate limit, and that the lock keeps a second run out.
+
+The tests run the whole program against a fake marketplace that checks the floors after each entry. They include generated festivals with the tightest floors, kills, power cuts, and lost or late calls. A script runs the built program on 20,000 items. Nothing has been tried against a real marketplace.
