@@ -178,6 +178,8 @@ fn prepare(saved: State?, live: Shop, wanted: Sheets) -> Festival {
       and keeps_normal_prices(result, saved, live)
   }
 
+  claim if fails { Festival.with_sheets failed _ }
+
   base = saved?.festival else Festival.new(live, Clock.now())
   base.with_sheets(live, wanted.wishes, wanted.coupons) catch e {
     reasons = e.objections.map(objection => report.line("  {report.objection_text(objection)}"))
