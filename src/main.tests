@@ -42,6 +42,17 @@ fn with_shop(story: fn()) {
   scenarios.run(main, autostart: false, settings: settings, files: files, story)
 }
 
+// Runs a switch, and edits the shop while its first change is on its way.
+fn run_during(command: Str, edit_shop: fn()) -> CommandResult {
+  set_peer_behavior("market", Behavior { path: "/coupons/stop", response: :slow(5s) })
+  process = start_command(command)
+  wait(2s)
+  edit_shop()
+  exit_code = process.wait_for_exit(5m) else panic("the run didn't end")
+  set_peer("market", :ok)
+  CommandResult { exit_code, stdout: process.stdout() }
+}
+
 // ## Reading the shop
 
 test "status shows every page of the shop, best sellers first" {
@@ -304,6 +315,18 @@ test "a delisted item keeps the festival open, until it's back or is skipped" {
     } else {
       expect run_command("end --skip-missing").exit_code == 0 and Peers.items == normal_items[1..]
     }
+  })
+}
+
+test "an item that's back before the end is over isn't skipped" {
+  with_shop(() => {
+    expect run_command(start_festival).exit_code == 0
+    cup = Peers.items.remove(0)
+    run = run_during("end --skip-missing", () => Peers.items.insert(0, cup))
+    expect run.exit_code == 1 and run.stdout.contains("cup's price 35.00 -> 40.00")
+    expect run.stdout.contains("Items at their normal prices: 3 of 4")
+
+    expect run_command("end").exit_code == 0 and is_normal()
   })
 }
 
