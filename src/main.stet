@@ -297,12 +297,14 @@ spec fn has_reached_goal() -> Bool {
     and shop.shows(seen, goal.prices)
 }
 
-// Unless it was told to skip items, the shop showed all that the loaded file had saved.
+// The shop's coupons and items were as the loaded file had saved them, and no saved item was
+// missing unless it was told to skip those.
 spec fn has_ended(ending: Ending) -> Bool {
   last state.load(_) returned some(saved)
     and (saved.phase is :over
       or (has_reached_goal()
         and last Marketplace.read_shop(_) returned seen
+        and shop.agrees(seen, saved.festival.normal)
         and (ending.skip_missing or shop.shows(seen, saved.festival.normal))))
 }
 
