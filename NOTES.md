@@ -51,7 +51,8 @@ SPEC.md is a brief, so these were decided without the owner.
 - `end` leaves an item that was listed during the festival as it is. No coupon is restored until that
   item has a floor, which `end --floors ITEMS` can give.
 - A saved item that's no longer in the shop keeps the festival open, so that it can be restored when
-  it's back. `end --skip-missing` ends the festival without it.
+  it's back. `end --skip-missing` ends the festival without it, unless it's back before that run
+  finishes.
 - `end` after the festival is over changes nothing and exits with 0. The saved prices stay in the
   state folder until the next `start`.
 - A second `start` or `end` is refused while one is running. So are saved prices that are damaged or

@@ -61,7 +61,7 @@ The proofs are about what the program reads, sends and saves. That the real shop
 - **The best sellers go first.** An item is ready for a change if its floor allows that, and any change that has to come first is confirmed. Each batch of items begins with the best seller that's ready. It leaves out one that's ready for the same kind of change only if it's full of items that rank higher.
 - **The festival is the one in the sheets.** `start` switches to the rows' prices, discounts and coupons, under the rows' floors. Every item in the shop has a floor, and clears it at its festival price and at its normal one, and the prices are only called unsafe if one doesn't. Turning CSV text into rows is only tested.
 - **The normal prices are kept.** A first `start` saves the live ones before any change is sent. A second keeps every saved one, and adds only newly listed items. What was written to the file loads as it was. That the file survives a crash is only tested.
-- **`end` goes back to exactly the saved prices,** discounts and coupons, under the saved floors, and only in the shop that they were saved from. `--skip-missing` drops just the items that weren't in the shop when the run began.
+- **`end` goes back to exactly the saved prices,** discounts and coupons, under the saved floors, and only in the shop that they were saved from. `--skip-missing` leaves out just the items that weren't in the shop when the run began, and still aren't at its last reading.
 - **Complete means complete.** A switch only exits with 0, and a festival only counts as over, if the last reading of the shop showed exactly the intended offers and coupons. This is checked on every run. An exit code of 2 means that no change was sent.
 - **`plan-start`, `plan-end` and `status` send no change and save nothing.**
 

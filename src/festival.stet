@@ -187,13 +187,25 @@ fn check_floor(
   if lowest < floor { objections.push(:below_floor(sku, season, lowest, floor)) }
 }
 
-// Where one switch is headed, and the floors on its way.
-pub data Goal { season: Season, prices: PriceList, floors: Map<Text, Fen> }
+// Where one switch is headed, and the floors on its way. It can finish without the `skippable`
+// items, as long as they aren't in the shop.
+pub data Goal {
+  season: Season,
+  prices: PriceList,
+  floors: Map<Text, Fen>,
+  skippable: Set<Text> = Set(),
+}
+
+pub spec fn Goal.is_shown_by(self, live: Shop) -> Bool {
+  shop.agrees(live, @prices)
+    and every sku, _ in @prices.offers { live.lists(sku) or @skippable.has(sku) }
+}
 
 pub spec fn Goal.opens(self, festival: Festival) -> Bool {
   @season is :festival
     and identical(@prices, festival.special)
     and identical(@floors, festival.floors)
+    and @skippable.is_empty()
 }
 
 pub fn Festival.opening(self) -> Goal {
@@ -209,24 +221,22 @@ pub spec fn Goal.adds_floors(self, saved: Festival, wishes: Map<Text, Wish>) -> 
   }
 }
 
-// Whether this goes back to exactly the saved prices, under the saved floors. It may leave out an
-// item only if that isn't in the shop, and `may_skip` is true.
+// Whether this goes back to exactly the saved prices, under the saved floors. It may finish without
+// an item only if that isn't in the shop, and `may_skip` is true.
 pub spec fn Goal.restores(self, saved: Festival, live: Shop, may_skip: Bool) -> Bool {
   @season is :normal
-    and @prices.coupons == saved.normal.coupons
+    and identical(@prices, saved.normal)
     and (every sku, floor in saved.floors { @floors.get(sku) == floor })
     and every sku: Text {
-      if may_skip and not live.lists(sku) {
-        not @prices.offers.has(sku)
-      } else {
-        @prices.offers.get(sku) == saved.normal.offers.get(sku)
-      }
+      @skippable.has(sku) == (may_skip and @prices.offers.has(sku) and not live.lists(sku))
     }
 }
 
 // `wishes` gives floors to the items that have none, because they were listed during the festival.
 pub fn Festival.closing(self, wishes: Map<Text, Wish>) -> Goal {
-  claim result.season is :normal and identical(result.prices, @normal)
+  claim result.season is :normal
+    and identical(result.prices, @normal)
+    and result.skippable.is_empty()
   claim result.adds_floors(self, wishes)
 
   var floors = @floors
@@ -237,13 +247,13 @@ pub fn Festival.closing(self, wishes: Map<Text, Wish>) -> Goal {
   Goal { season: :normal, prices: @normal, floors }
 }
 
-// Returns the items that have a price here, but aren't in the shop.
+// Returns the items that have a price here, but aren't in the shop and can't be skipped.
 pub fn Goal.missing_from(self, live: Shop) -> List<Text> {
-  claim every sku, _ in @prices.offers { live.lists(sku) or result.has(sku) }
+  claim every sku, _ in @prices.offers { live.lists(sku) or @skippable.has(sku) or result.has(sku) }
   claim every sku in result { @prices.offers.has(sku) and not live.lists(sku) }
 
   listed = live.price_list().offers
-  @prices.offers.keys().filter(sku => not listed.has(sku))
+  @prices.offers.keys().filter(sku => not listed.has(sku) and not @skippable.has(sku))
 }
 
 pub fn Goal.switchover(self, live: Shop) -> Switchover { Switchover.new(live, @prices, @floors) }

@@ -244,21 +244,7 @@ fn way_back(planned: Festival, live: Shop, ending: Ending) -> Goal {
   wishes = if ending.floors is some(file) { read_wishes(file) } else { Map<Text, Wish>() }
 
   var goal = planned.closing(wishes)
-  if ending.skip_missing {
-    missing = goal.missing_from(live)
-    for at, sku in missing {
-      invariant every named: Text {
-        if missing[..at].has(named) {
-          not goal.prices.offers.has(named)
-        } else {
-          goal.prices.offers.get(named) == planned.normal.offers.get(named)
-        }
-      }
-
-      _ = goal.prices.offers.swap_remove(sku)
-    }
-  }
-
+  if ending.skip_missing { goal.skippable = Set.of(goal.missing_from(live)) }
   goal
 }
 
@@ -294,7 +280,7 @@ spec fn has_done(command: Command) -> Bool {
 spec fn has_reached_goal() -> Bool {
   last Runner.switch(_, _, _, goal) returned _
     and last Marketplace.read_shop(_) returned seen
-    and shop.shows(seen, goal.prices)
+    and goal.is_shown_by(seen)
 }
 
 // The shop's coupons and items were as the loaded file had saved them, and no saved item was

@@ -80,14 +80,14 @@ pub fn Runner.switch(self, festival: Festival, live: Shop, goal: Goal) -> Outcom
 
   // A switch only counts as complete, and a festival as over, once the shop shows the goal.
   claim if succeeds and result.is_complete() {
-    last Marketplace.read_shop(_) returned seen and shop.shows(seen, goal.prices)
+    last Marketplace.read_shop(_) returned seen and goal.is_shown_by(seen)
   }
 
   claim before state.save(_, saved) {
     saved.phase is not :over
       or (goal.season is :normal
         and last Marketplace.read_shop(_) returned seen
-        and shop.shows(seen, goal.prices))
+        and goal.is_shown_by(seen))
   }
 
   // Every run saves again, since what it loaded may not have reached the disk.
@@ -111,7 +111,7 @@ pub fn Runner.switch(self, festival: Festival, live: Shop, goal: Goal) -> Outcom
 // was unconfirmed, so the next round can send what was held back.
 fn Runner.run_rounds(self, live: Shop, goal: Goal) -> Outcome {
   claim if result.is_complete() {
-    last Marketplace.read_shop(_) returned seen and shop.shows(seen, goal.prices)
+    last Marketplace.read_shop(_) returned seen and goal.is_shown_by(seen)
   }
 
   claim are_calls_settled()
