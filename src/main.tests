@@ -194,6 +194,27 @@ test "a row for an item that isn't in the shop is skipped, and named" {
   })
 }
 
+test "a start isn't complete if an item is listed while it runs, until a later run has switched it" {
+  with_shop(() => {
+    cup = Peers.items.remove(0)
+    run = run_during(start_festival, () => Peers.items.insert(0, cup))
+    expect run == CommandResult {
+      exit_code: 1,
+      stdout: """
+        Skipped: cup isn't in the shop
+        Listed during this run: cup, whose price wasn't checked or switched
+        Items at their festival prices: 3 of 4
+        Coupons: midnight (45.00 off 300.00)
+        The switch isn't complete. Run this again to go on.
+
+        """,
+    }
+
+    expect run_command(start_festival).exit_code == 0 and is_festive()
+    expect run_command("end").exit_code == 0 and is_normal()
+  })
+}
+
 test "what depends on a refused change is held back, until a later run" {
   with_shop(() => {
     Peers.locked = ["member", "pot"]
