@@ -206,7 +206,7 @@ fn plan_start(tool: Runner, wanted: Sheets) -> Finished {
 
 fn start(tool: Runner, wanted: Sheets) -> Finished {
   claim if fails { Marketplace.send never called }
-  claim if succeeds and result.is_complete { has_reached_goal() }
+  claim if succeeds and result.is_complete { has_started() }
 
   _lock = lock(tool)
   saved = load_if_on(tool)
@@ -271,7 +271,7 @@ fn end(tool: Runner, ending: Ending) -> Finished {
 // What an exit code of 0 means.
 spec fn has_done(command: Command) -> Bool {
   match command {
-    :start(_, _) => has_reached_goal()
+    :start(_, _) => has_started()
     :end(ending) => has_ended(ending)
     :plan_start(_, _) | :plan_end(_) | :status => true
   }
@@ -281,6 +281,15 @@ spec fn has_reached_goal() -> Bool {
   last Runner.switch(_, _, _, goal) returned _
     and last Marketplace.read_shop(_) returned seen
     and goal.is_shown_by(seen)
+}
+
+// Every item that the shop showed was at its festival offer, and that clears its floor.
+spec fn has_started() -> Bool {
+  has_reached_goal()
+    and last Runner.switch(_, planned, _, _) returned _
+    and last Marketplace.read_shop(_) returned seen
+    and planned.is_safe_at_both_ends(seen)
+    and every listing in seen.listings { planned.special.offers.get(listing.sku) == listing.offer }
 }
 
 // The shop's coupons and items were as the loaded file had saved them, and no saved item was
