@@ -48,6 +48,8 @@ SPEC.md is a brief, so these were decided without the owner.
   that was listed since is saved at its present offer.
 - A row for an item that isn't in the shop is named and skipped, and so is its floor. If the item
   was saved earlier, it keeps the floor that it had.
+- An item that's listed while `start` is running is named, and the switch isn't complete until
+  another `start` has checked and switched it.
 - `end` leaves an item that was listed during the festival as it is. No coupon is restored until that
   item has a floor, which `end --floors ITEMS` can give.
 - A saved item that's no longer in the shop keeps the festival open, so that it can be restored when

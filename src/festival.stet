@@ -198,6 +198,7 @@ pub data Goal {
 
 pub spec fn Goal.is_shown_by(self, live: Shop) -> Bool {
   shop.agrees(live, @prices)
+    and (@season is :normal or every listing in live.listings { @prices.offers.has(listing.sku) })
     and every sku, _ in @prices.offers { live.lists(sku) or @skippable.has(sku) }
 }
 
@@ -254,6 +255,17 @@ pub fn Goal.missing_from(self, live: Shop) -> List<Text> {
 
   listed = live.price_list().offers
   @prices.offers.keys().filter(sku => not listed.has(sku) and not @skippable.has(sku))
+}
+
+// Returns the items that are in the shop, and need a price here but have none. A festival needs one
+// for every item, while its end leaves a new item as it is.
+pub fn Goal.unplanned_in(self, live: Shop) -> List<Text> {
+  claim if result.is_empty() and @season is :festival {
+    every listing in live.listings { @prices.offers.has(listing.sku) }
+  }
+
+  if @season is :normal { return [] }
+  live.listings.filter(listing => not @prices.offers.has(listing.sku)).map(listing => listing.sku)
 }
 
 pub fn Goal.switchover(self, live: Shop) -> Switchover { Switchover.new(live, @prices, @floors) }

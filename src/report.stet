@@ -190,9 +190,14 @@ fn missing(skus: [Text], goal: Goal) -> Text {
 pub fn outcome(ended: Outcome, goal: Goal) -> Text {
   switch = ended.switch
   var text = unfinished(switch) + missing(ended.missing, goal)
+  for sku in ended.unplanned {
+    text += line("Listed during this run: {sku}, whose price wasn't checked or switched")
+  }
+
   if ended.interruption is some(why) { text += line("Interrupted: {why}") }
 
-  done = switch.items.count(item => item.is_done())
+  // An unplanned item has no change to make, so the switchover counts it as done.
+  done = switch.items.count(item => item.is_done()) - ended.unplanned.size
   is_sure = switch.coupons.all(each => each.progress is not :unconfirmed(_))
   coupons = coupons_text(switchover.running(switch.coupons))
   text += line("Items at their {goal.season.name} prices: {done} of {switch.items.size}")

@@ -14,12 +14,16 @@ const max_failures_in_a_row = 3
 
 pub data Runner { market: Marketplace, folder: Path, batch_size: BatchSize }
 
-// How a switch ended. `missing` has the goal's items that aren't in the shop, and `interruption`
-// says what kept the switch from being checked or recorded.
-pub data Outcome { switch: Switchover, missing: List<Text> = [], interruption: Text? = none }
+// How a switch ended.
+pub data Outcome {
+  switch: Switchover,
+  missing: List<Text> = [],    // the goal's items that aren't in the shop
+  unplanned: List<Text> = [],  // the shop's items that were listed too late to get a festival price
+  interruption: Text? = none,  // what kept the switch from being checked or recorded
+}
 
 pub fn Outcome.is_complete(self) -> Bool {
-  @interruption is none and @missing.is_empty() and @switch.is_complete()
+  @interruption is none and @missing.is_empty() and @unplanned.is_empty() and @switch.is_complete()
 }
 
 // Waits until no call that has been made can still take effect.
@@ -116,21 +120,23 @@ fn Runner.run_rounds(self, live: Shop, goal: Goal) -> Outcome {
 
   claim are_calls_settled()
 
-  var switch = goal.switchover(live), rounds = 0
+  var switch = goal.switchover(live), unplanned = List<Text>(), rounds = 0
   loop {
     rounds += 1
     round = @send_all(edit switch)
     if round.may_land_late { settle() }
 
     after = @market.read_shop() catch e {
-      return Outcome { switch, interruption: "can't read the shop back: {e.operator_message()}" }
+      interruption = "can't read the shop back: {e.operator_message()}"
+      return Outcome { switch, unplanned, interruption }
     }
 
     fresh = goal.switchover(after)
     missing = goal.missing_from(after)
-    if fresh.is_complete() { return Outcome { switch: fresh, missing } }
+    unplanned = goal.unplanned_in(after)
+    if fresh.is_complete() { return Outcome { switch: fresh, missing, unplanned } }
     if not round.had_trouble() or rounds == max_rounds {
-      return Outcome { switch: found_after(switch, fresh), missing }
+      return Outcome { switch: found_after(switch, fresh), missing, unplanned }
     }
 
     switch = fresh
