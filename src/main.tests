@@ -308,6 +308,21 @@ test "once it's over, later prices are left alone, and the next festival saves t
   })
 }
 
+test "another shop's ended festival isn't taken for this one's" {
+  with_shop(() => {
+    expect run_command(start_festival).exit_code == 0 and run_command("end").exit_code == 0
+    Peers.shop_id = "cafe"
+    expect run_command("--state cafe {start_festival}").exit_code == 0
+
+    expect run_command(each("end", "plan-end")) == CommandResult {
+      exit_code: 2,
+      stderr: "price-switch: the saved prices are for the shop teahouse, not cafe\n",
+    }
+
+    expect is_festive() and run_command("--state cafe end").exit_code == 0 and is_normal()
+  })
+}
+
 test "a coupon isn't restored onto a new item until that has a floor" {
   with_shop(() => {
     expect run_command(start_festival).exit_code == 0
