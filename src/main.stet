@@ -292,10 +292,11 @@ spec fn has_started() -> Bool {
     and every listing in seen.listings { planned.special.offers.get(listing.sku) == listing.offer }
 }
 
-// The shop's coupons and items were as the loaded file had saved them, and no saved item was
-// missing unless it was told to skip those.
+// The loaded file is this shop's. Unless its festival was already over, the shop's coupons and
+// items were as it had saved them, and no saved item was missing without `--skip-missing`.
 spec fn has_ended(ending: Ending) -> Bool {
   last state.load(_) returned some(saved)
+    and (any Marketplace.read_shop(_) returned live { live.id == saved.festival.shop_id })
     and (saved.phase is :over
       or (has_reached_goal()
         and last Marketplace.read_shop(_) returned seen
