@@ -225,11 +225,11 @@ fn status(tool: Runner) -> Finished {
 }
 
 // Finding no file is an error, since the prices may have been saved in another folder.
-fn load_to_end(tool: Runner) -> State? {
-  saved = state.load(tool.folder) else fail refusal("no prices were saved in the state folder")
-  if saved.is_on() { saved } else { none }
+fn load_to_end(tool: Runner) -> State {
+  state.load(tool.folder) else fail refusal("no prices were saved in the state folder")
 }
 
+// Only true once the shop has been read, since the ended festival may be another shop's.
 const already_over = Finished { report: "The festival has already ended. Nothing was changed.\n" }
 
 fn way_back(planned: Festival, live: Shop, ending: Ending) -> Goal {
@@ -251,8 +251,10 @@ fn way_back(planned: Festival, live: Shop, ending: Ending) -> Goal {
 fn plan_end(tool: Runner, ending: Ending) -> Finished {
   claim Marketplace.send never called and state.save never called
 
-  saved = load_to_end(tool) else return already_over
+  saved = load_to_end(tool)
   live = read_settled_shop(tool, saved)
+  if not saved.is_on() { return already_over }
+
   Finished {
     report: report.rehearse(live, way_back(saved.festival, live, ending), tool.batch_size),
   }
@@ -263,8 +265,10 @@ fn end(tool: Runner, ending: Ending) -> Finished {
   claim if succeeds and result.is_complete { has_ended(ending) }
 
   _lock = lock(tool)
-  saved = load_to_end(tool) else return already_over
+  saved = load_to_end(tool)
   live = read_settled_shop(tool, saved)
+  if not saved.is_on() { return already_over }
+
   switch(tool, saved.festival, live, way_back(saved.festival, live, ending))
 }
 
