@@ -27,9 +27,9 @@ pub shared type Market {
   pub coupons: List<Coupon> = [member],
   pub floors: Map<Text, Int> =
     Map.of_pairs([("cup", 25_00), ("pot", 150_00), ("tea", 60_00), ("tray", 30_00)]),
-  pub locked: List<Text> = [],   // the SKUs and coupons whose changes are refused
-  pub ignored: List<Text> = [],  // those whose changes are confirmed, but not made
-  pub busy_calls: Int = 0,       // this many calls are told to come back in 20 s
+  pub locked: List<Text> = [],        // the SKUs and coupons whose changes are refused
+  pub ignored: List<Text> = [],       // those whose changes are confirmed, but not made
+  pub pauses: Map<Int, Int> = Map(),  // the seconds that a 429 asks for, by the call's position
   pub call_times: List<Moment> = [],
   pub changed: List<Text> = [],  // the SKUs and coupons that were changed, in order
 }
@@ -119,8 +119,8 @@ pub Market is Peers {
     }
 
     @call_times.push(request.at)
-    if @call_times.size <= @busy_calls {
-      return FakeResponse { status: 429, headers: [("retry-after", "20")] }
+    if @pauses.get(@call_times.size - 1) is some(seconds) {
+      return FakeResponse { status: 429, headers: [("retry-after", "{seconds}")] }
     }
 
     match request.route {

@@ -581,12 +581,19 @@ test "after a killed run, status warns at once, and every other command waits be
 
 test "it keeps to the rate, and waits as long as a 429 asks" {
   with_shop(() => {
-    Peers.busy_calls = 1
+    Peers.pauses[0] = 20
     expect run_command("--rate 2 --batch 1 {start_festival}").exit_code == 0 and is_festive()
 
     times = Peers.call_times
     expect times[1] - times[0] >= 20s
     for at in 2..times.size { expect times[at] - times[at - 2] >= 990ms }
+  })
+}
+
+test "a 429 that asks for over a minute doesn't keep the shop from being read" {
+  with_shop(() => {
+    Peers.pauses[1] = 61
+    expect run_command(start_festival).exit_code == 0 and is_festive()
   })
 }
 
