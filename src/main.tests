@@ -597,6 +597,31 @@ test "a 429 that asks for over a minute doesn't keep the shop from being read" {
   })
 }
 
+type CallPosition = Int where 0 <= it < 32
+type PauseSeconds = Int where 1 <= it <= 3600
+
+// A call is tried five times, so it outlasts four of these.
+type Pauses = List<(CallPosition, PauseSeconds)> where it.size <= 4
+
+test "whichever calls are told to wait, and for however long, they wait and then go on" (
+  pauses: Pauses,
+) {
+  set_time_limit(120s)
+  with_shop(() => {
+    for (at, seconds) in pauses { Peers.pauses[at] = seconds }
+    for command in [start_festival, "end"] {
+      process = start_command(command)
+      expect process.wait_for_exit(5h) == 0 and not process.stderr().contains(": 0 of")
+      expect if command == "end" { is_normal() } else { is_festive() }
+    }
+
+    times = Peers.call_times
+    for at in 1..times.size {
+      expect times[at] - times[at - 1] >= Duration.from_seconds(Peers.pauses.get(at - 1) else 0)
+    }
+  })
+}
+
 test "the lock is held while calls are out, and while they're waited for" {
   with_shop(() => {
     first = each(start_festival, "end")
