@@ -38,8 +38,8 @@ SPEC.md is a brief, so these were decided without the owner.
   `sold` ranks them, and the SKU breaks a tie.
 - An item that someone else has put below its floor may be made dearer, but no cheaper. No coupon
   starts until it's back at its floor.
-- A call is tried up to five times. After three calls of one kind fail in a row, the round makes no
-  more of that kind.
+- A call is tried up to five times, and waits as long as Retry-After asks, up to a day in all. After
+  three calls of one kind fail in a row, the round makes no more of that kind.
 - After a round with an unconfirmed or repeated call, or a run that was cut off, the program waits 31
   seconds before it reads the shop. `status` doesn't wait, and says that more changes may land.
 - A round in which a call failed or was repeated is followed by another, up to three in all. A change

@@ -10,7 +10,14 @@ import ./switchover { Progress }
 // The marketplace carries out a call within 30 s of its being sent, or never. This adds a margin.
 pub const settle_time: Duration = 31s
 
-const retry = web.Retry { max_attempts: 5, statuses: [429, 500, 502, 503, 504], first_delay: 250ms }
+const retry = web.Retry {
+  max_attempts: 5,
+  statuses: [429, 500, 502, 503, 504],
+  first_delay: 250ms,
+  // With no limit given, a call gives up once Retry-After has asked for a minute in all. A day is
+  // the longest that the rate limiter will pause.
+  time_limit: 24h,
+}
 
 pub type CallsPerSecond = Int where 1 <= it <= 0x7fff_ffff  // The top is the rate limiter's.
 pub type Marketplace { api: web.Client }
