@@ -59,6 +59,11 @@ test "a sheet with two columns of one name, or a row with an extra cell, is refu
   expect read_items(header + "tea,1,000,1200,\n") fails csv.ParseError { line: 2, .. }
 }
 
+test "other columns are ignored, even two of one name" {
+  expect read_items("sku,note,floor,price,discount,note\ntea,green,60,,,new\n")
+    == read_items(header + "tea,60,,\n")
+}
+
 fn amount_cell(fen: Int) -> Text { "{fen / 100}.{(fen % 100).zero_pad(2)}" }
 
 fn discount_cell(discount: DiscountWish) -> Text {
