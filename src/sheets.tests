@@ -95,3 +95,29 @@ test "every coupon's row is read as it was written" (terms: List<(Fen, PositiveF
 
   expect read_coupons(text) == expected
 }
+
+// Each other column has a position, one of a few names, and a cell.
+type OtherColumns = List<(u8, u8, Text)>
+
+fn with_columns(names: [Str], cells: [Str], others: OtherColumns) -> Text {
+  var top = names.map(name => Text(name)), row = cells.map(cell => Text(cell))
+  for (position, name, cell) in others {
+    at = Int(position) % (top.size + 1)
+    top.insert(at, ["", "note", "备注", "old price"][Int(name) % 4])
+    row.insert(at, cell)
+  }
+
+  var writer = csv.Writer.for_programs(',')
+  writer.write_row(top)
+  writer.write_row(row)
+  writer.take_text()
+}
+
+test "no other columns change what a sheet says" (others: OtherColumns) {
+  items = with_columns(["sku", "floor", "price", "discount"], ["tea", "60", "80", "10%"], others)
+  wish = Wish { floor: 60_00, price: 80_00, discount: :set(:percent_off(10)) }
+  expect read_items(items) == Map.of_pairs([("tea", wish)])
+
+  coupons = with_columns(["id", "min_spend", "off"], ["midnight", "300", "45"], others)
+  expect read_coupons(coupons) == [Coupon { id: "midnight", min_spend: 300_00, off: 45_00 }]
+}
