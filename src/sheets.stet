@@ -65,26 +65,38 @@ pub fn read_coupons(text: Str) -> List<Coupon> {
   coupons
 }
 
-type Row { reader: read csv.Reader }
+type Row { names: [Text], reader: read csv.Reader }
 
-// Other columns are ignored, and so are the empty rows that spreadsheets leave.
+// Other columns are ignored, and so are the empty rows that spreadsheets leave. The header is read
+// here because `csv.named_reader` refuses any name that's repeated, even one of those others.
 fn each_row(text: Str, columns: [Str], handle: fn(Row) fails Invalid) {
-  var reader = csv.named_reader(text, ',')
+  var reader = csv.reader(text, ',')
+  names: List<Text> = if reader.next() { reader.row } else { [] }
   for column in columns {
-    if not reader.names.has(column) {
+    count = names.count(name => name == column)
+    if count == 0 {
       fail Invalid { line: 1, problem: "there's no column {column}" }
+    }
+
+    if count > 1 {
+      fail Invalid { line: 1, problem: "there's more than one column {column}" }
     }
   }
 
   while reader.next() {
-    if not reader.row.all(cell => cell.is_blank()) { handle(Row { reader }) }
+    if reader.row.size != names.size {
+      fail csv.ParseError { line: reader.line, kind: :wrong_cell_count }
+    }
+
+    if not reader.row.all(cell => cell.is_blank()) { handle(Row { names, reader }) }
   }
 }
 
 fn Row.invalid(self, problem: Str) -> Invalid { Invalid { line: @reader.line, problem } }
 
 fn Row.cell(self, column: Str) -> Text {
-  (@reader.get(column) else panic("each_row checked the columns")).trim()
+  at = @names.find_where(name => name == column) else panic("each_row checked the columns")
+  @reader.row[at].trim()
 }
 
 fn Row.name(self, column: Str) -> Text {
