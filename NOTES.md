@@ -16,8 +16,20 @@ SPEC.md is a brief, so these were decided without the owner.
 4. **Should the end undo changes made by hand during the festival?** It does: a saved item gets its
    saved offer, and a coupon that wasn't saved is stopped.
 5. **Should a delisted item hold a coupon back?** It doesn't: floors are only checked for items that
-   are in the shop. So if an item is relisted at its festival price after `end` has restored a normal
-   coupon, it may be below its floor until `end` is run again.
+   are in the shop. So an item that comes back after a coupon has started, by `end` or by `start`,
+   may be below its floor until the command is run again, and no report warns of that. In the
+   example, tea that sells out and is relisted after `end` costs 57.60, under its floor of 60.00.
+   After `end --skip-missing`, no later run restores it. The alternative is to start no coupon while
+   a saved item is missing, but then one sold-out item keeps a coupon from the whole shop.
+6. **Should the state folder have to be named?** It's ./price-switch-state by default, and a run knows
+   nothing of any other. So during a festival, a `start` from another folder saves the festival's
+   prices as the normal ones, and `end` there calls that complete. An `end` that finds this shop's
+   earlier, ended festival exits with 0. The alternatives are to require `--state`, or to keep one
+   folder for each shop in a fixed place.
+7. **Can a price be 0, or a SKU begin or end with a space?** It's assumed not. An item at 0, such as a
+   free gift, makes every command refuse the shop, even `end`. The sheets' cells are trimmed, so such
+   a SKU can't have a row, and `start` is refused. The alternative is to accept both, and then a stray
+   space in a sheet would no longer be forgiven.
 
 ## Rules that must always hold
 1. No step takes an item below its floor, in whole fen, whatever else is in the buyer's basket and

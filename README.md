@@ -22,7 +22,7 @@
 
 `start` and `end` read the shop back when they finish, and list each change that failed or was held back. Run either again to go on, even after a crash. They exit with 0 if the switch is complete, 1 if it isn't, 2 if they stopped before changing anything, and 3 if the report couldn't be printed.
 
-`--rate` sets the calls a second (5) and `--batch` the items in a call (50). The normal prices are saved in ./price-switch-state, or the folder that `--state` names. **Use the same folder for every run on a shop,** and don't edit the shop by hand during a run.
+`--rate` sets the calls a second (5) and `--batch` the items in a call (50). The normal prices are saved in ./price-switch-state, or the folder that `--state` names. **Use the same folder for every run on a shop,** and don't edit the shop by hand during a run. **Floors are only checked for items that are in the shop,** so run the command again whenever an item is listed or comes back.
 
 ## The sheets
 Both are CSV in UTF-8, with amounts in yuan. Other columns are ignored.
@@ -36,7 +36,7 @@ Every item in the shop needs a row, since coupons apply to them all. A `discount
 The lowest price assumes the cleverest buyer. Above, tea costs 72.00 after its discount. In a basket that's filled to exactly 300.00, it gets its share of the 45.00 and costs 61.20.
 
 ## The marketplace's API
-Bodies are JSON, amounts are in fen, and MARKET_TOKEN is sent as a bearer token. A discount is `{"percent_off":10}`, `{"amount_off":1500}` or `null`. A coupon is `{"id","min_spend","off"}`.
+Bodies are JSON, amounts are in fen, and MARKET_TOKEN is sent as a bearer token. A discount is `{"percent_off":10}`, `{"amount_off":1500}` or `null`. A coupon is `{"id","min_spend","off"}`. A price or an amount off is at least 1, and a SKU has no space at either end.
 
 | Call | Body | Reply |
 |-|-|-|
@@ -54,7 +54,7 @@ The proofs are about what the program reads, sends and saves. That the real shop
 
 - **The lowest price is exact.** No basket gets an item for less, and some basket gets it for that. With unconfirmed changes, nobody pays less than it, whichever of them are really live.
 - **The program's picture begins as the shop.** Each round of calls starts from a reading that's newer than the run's last call, with every item once, at its live offer and with its own floor, and every running coupon. A reading has as many different items as the marketplace counts, each as a page gave it. The paths that it reads, and their JSON, are only tested.
-- **No step breaks a floor.** In that picture, no step takes an item's lowest price below its floor, or any lower if it's already below or has none. No coupon starts until the old ones are confirmed stopped.
+- **No step breaks a floor.** In that picture, which leaves out delisted items, no step takes an item's lowest price below its floor, or any lower if it's already below or has none. No coupon starts until the old ones are confirmed stopped.
 - **Only checked changes are sent.** A request's path and body carry just one batch of such steps, with their new values. That the bodies' fields have the names above is only tested.
 - **Silence confirms nothing.** A change that was sent is recorded as done or failed only as its own call's answer says, and otherwise counts as possibly live until the shop is read again. Results come only from the body of a 200. Which errors show that a call did nothing, and whether it was repeated, are the HTTP library's word, and only tested.
 - **Late calls are waited for.** After a call that may still land, the program waits over 30 seconds before it reads the shop, or clears the saved mark that calls may be out. A run that finds that mark also waits before it reads, unless it's `status`.
@@ -62,10 +62,10 @@ The proofs are about what the program reads, sends and saves. That the real shop
 - **The festival is the one in the sheets.** `start` switches to the rows' prices, discounts and coupons, under the rows' floors. Every item in the shop has a floor, and clears it at its festival price and at its normal one, and the prices are only called unsafe if one doesn't. Turning CSV text into rows is only tested.
 - **The normal prices are kept.** A first `start` saves the live ones before any change is sent. A second keeps every saved one, and adds only newly listed items. What was written to the file loads as it was. That the file survives a crash is only tested.
 - **`end` goes back to exactly the saved prices,** discounts and coupons, under the saved floors, and only in the shop that they were saved from. `--skip-missing` leaves out just the items that weren't in the shop when the run began, and still aren't at its last reading.
-- **Complete means complete.** A switch only exits with 0, and a festival only counts as over, if the last reading of the shop showed exactly the intended offers and coupons. This is checked on every run. An exit code of 2 means that no change was sent.
+- **Complete means complete.** A switch only exits with 0, and a festival only counts as over, if the last reading of the shop showed exactly the intended offers and coupons. For `start`, that covers every item in the reading, and each clears its floor. This is checked on every run. If the saved festival is already over, `end` checks only that it was this shop's. An exit code of 2 means that no change was sent.
 - **`plan-start`, `plan-end` and `status` send no change and save nothing.**
 
 ## What's only tested
 Besides what's named above: that a switch finishes when every call works, that a new coupon starts as early as it can, the reports, the retries, the rate limit, and that the lock keeps a second run out.
 
-The tests run the whole program against a fake marketplace that checks the floors after each entry. They include generated festivals with the tightest floors, kills, power cuts, and lost or late calls. A script runs the built program on 20,000 items. Nothing has been tried against a real marketplace.
+The tests run the whole program against a fake marketplace that checks the floors after each entry. They include generated festivals with the tightest floors, kills, power cuts, lost or late calls, and long waits for the rate limit. A script runs the built program on 20,000 items. Nothing has been tried against a real marketplace.
