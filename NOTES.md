@@ -30,6 +30,9 @@ SPEC.md is a brief, so these were decided without the owner.
    free gift, makes every command refuse the shop, even `end`. The sheets' cells are trimmed, so such
    a SKU can't have a row, and `start` is refused. The alternative is to accept both, and then a stray
    space in a sheet would no longer be forgiven.
+8. **Should `end --floors` be able to replace a saved floor?** It can't, and it doesn't say that it
+   ignored the row. That matters if a festival is still on that an early version started, since that
+   saved the floors of skipped rows too. A `start` while the item is in the shop replaces its floor.
 
 ## Rules that must always hold
 1. No step takes an item below its floor, in whole fen, whatever else is in the buyer's basket and
