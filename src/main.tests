@@ -392,6 +392,48 @@ test "a skipped row's floor, which nobody checked, can't keep the saved prices f
   })
 }
 
+// ## Sold-out items
+
+fn write_rows(items: Str, coupons: Str = "") {
+  write_file("items.csv", "sku,floor,price,discount\n{items}")
+  write_file("coupons.csv", "id,min_spend,off\n{coupons}")
+}
+
+const cup_and_tea: List<Item> = [normal_items[0], normal_items[2]]
+
+// Begins after a complete start, in a shop with two items. The festival has no coupons.
+fn with_small_festival(cup_price: Str, story: fn()) {
+  with_shop(() => {
+    Peers.items = cup_and_tea
+    Peers.floors["cup"] = 30_00
+    write_rows("tea,60,80,\ncup,30,{cup_price},")
+    expect run_command(start_festival).exit_code == 0
+    story()
+  })
+}
+
+const member_is_held = "Held back: start coupon member (20.00 off 100.00): "
+
+test "a sold-out item holds back a coupon that it couldn't bear, until it's back and restored" {
+  with_small_festival("30", () => {
+    cup = Peers.items.remove(0)
+    run = run_command("end")
+    expect Peers.coupons.is_empty() and Peers.items == cup_and_tea[1..]
+    expect run.exit_code == 1 and run.stdout == """
+      {member_is_held}cup could sell for 24.00, under its floor of 30.00
+      Not in the shop: cup, whose normal price is 40.00, with discount none
+      Items at their normal prices: 1 of 1
+      Coupons: none
+      The switch isn't complete. Run this again to go on.
+
+      """
+
+    Peers.items.insert(0, cup)
+    expect run_command("end").exit_code == 0 and Peers.items == cup_and_tea
+    expect Peers.changed.last_items(2) == ["cup", "member"]
+  })
+}
+
 // ## Generated shops and festivals
 
 data Terms { price: u8, discount: Markdown }
