@@ -24,6 +24,7 @@ data Results is Json { done: List<Text> = [], refused: Map<Text, Text> = Map() }
 pub shared type Market {
   pub shop_id: Text = "teahouse",
   pub items: List<Item> = normal_items,  // in the order of their SKUs
+  pub sold_out: List<Item> = [],         // delisted, and may come back as they are
   pub coupons: List<Coupon> = [member],
   pub floors: Map<Text, Int> =
     Map.of_pairs([("cup", 25_00), ("pot", 150_00), ("tea", 60_00), ("tray", 30_00)]),
@@ -32,6 +33,13 @@ pub shared type Market {
   pub pauses: Map<Int, Int> = Map(),  // the seconds that a 429 asks for, by the call's position
   pub call_times: List<Moment> = [],
   pub changed: List<Text> = [],  // the SKUs and coupons that were changed, in order
+}
+
+// Delists these items, and relists all the others.
+pub fn Market.sell_out(edit self, skus: [Text]) {
+  all = (@items + @sold_out).sorted_by(item => item.sku[..])
+  @items = all.filter(item => not skus.has(item.sku))
+  @sold_out = all.filter(item => skus.has(item.sku))
 }
 
 // Tries the item alone, and in a basket of each whole number of yuan that could matter.
@@ -90,6 +98,10 @@ fn Market.write(edit self, request: PeerRequest) -> FakeResponse {
         if not coupons.any(coupon => coupon.id == new.id) { coupons.push(new) }
         coupons.has(new)
       })
+
+      for item in @sold_out {
+        expect cheapest_checkout(item, @coupons) >= @floors[item.sku]
+      }
     }
     ["POST", field] => {
       entries = json.try_decode<Entries>(request.body) else panic("that isn't a batch")

@@ -535,6 +535,47 @@ test "any festivals, finished or not, keep the tightest floors and give the firs
   })
 }
 
+// A run that finds some of the four items delisted. With no `wanted`, it's an end.
+data LaterRun { is_sold_out: [Bool; 4], wanted: Prices?, refused: Refused? }
+type LaterRuns = List<LaterRun> where 1 <= it.size <= 3
+
+fn LaterRun.sold_out(self) -> List<Text> {
+  List.filled_by(4, at => at).filter(at => @is_sold_out[at]).map(at => normal_items[at].sku)
+}
+
+test "whatever sells out between runs, no coupon starts that it couldn't come back to" (
+  normal: Prices,
+  first: Prices,
+  runs: LaterRuns,
+) {
+  set_time_limit(120s)
+  with_shop(() => {
+    Peers.items = normal.item_list()
+    Peers.coupons = normal.coupon_list()
+    Peers.floors = tightest_floors(normal, first)
+    write_sheets(first, Peers.floors)
+    expect reaches(first, start_festival, none)
+
+    for later in runs {
+      Peers.sell_out(later.sold_out())
+      Peers.locked = if later.refused is some(one) { [one.name] } else { [] }
+      if later.wanted is some(wanted) {
+        floors = tightest_floors(normal, wanted)
+        write_sheets(wanted, floors)
+        for item in Peers.items { Peers.floors[item.sku] = floors[item.sku] }
+      }
+
+      command = if later.wanted is none { "end" } else { start_festival }
+      run = run_command("--rate 1000 {command}")
+      expect run.exit_code == if run.stdout.ends_with("The switch is complete.\n") { 0 } else { 1 }
+      if later.wanted is none and run.exit_code == 0 { return }
+    }
+
+    Peers.sell_out([])
+    expect reaches(normal, "end", none)
+  })
+}
+
 // ## When things fail
 
 test "an unconfirmed removal is treated as a coupon that's still running" {
