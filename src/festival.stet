@@ -11,6 +11,10 @@ pub type Festival {
   pub readonly floors: Map<Text, Fen>,
   pub readonly normal: PriceList,
   pub readonly special: PriceList,
+
+  // Each item's lowest sale price before the latest start, which replaced `special`. Older files
+  // don't have this.
+  pub readonly earlier_lows: Map<Text, Fen> = Map(),
 }
 
 pub Festival is Json
@@ -27,6 +31,35 @@ pub fn Festival.new(live: Shop, now: Moment) -> Festival {
 
   normal = live.price_list()
   Festival { shop_id: live.id, saved_at: now, floors: Map(), normal, special: normal }
+}
+
+// Returns each saved item's lowest sale price, at its normal offer or any that a start meant for
+// it.
+pub fn Festival.lows(self) -> Map<Text, Fen> {
+  claim every sku: Text { result.has(sku) == @normal.offers.has(sku) }
+  claim every sku, low in result { @is_lowest(sku, low) }
+
+  var lows = Map<Text, Fen>()
+  for sku, usual in @normal.offers {
+    var low = usual.sale_price()
+    if @special.offers.get(sku) is some(offer) { low = min(low, offer.sale_price()) }
+    if @earlier_lows.get(sku) is some(earlier) { low = min(low, earlier) }
+    lows[sku] = low
+  }
+
+  lows
+}
+
+spec fn Festival.is_lowest(self, sku: Text, low: Fen) -> Bool {
+  prices = [
+    @normal.offers.get(sku)?.sale_price(),
+    @special.offers.get(sku)?.sale_price(),
+    @earlier_lows.get(sku),
+  ]
+
+  prices.has(low) and every known in prices {
+    if known is some(price) { low <= price }
+  }
 }
 
 // Returns this festival with the sheets' prices and floors. Fails unless every item in the shop has
@@ -101,13 +134,14 @@ pub fn Festival.with_sheets(
   }
 
   if not objections.is_empty() { fail Unsafe { objections } }
-  Festival { ..self, floors, normal, special }
+  Festival { ..self, floors, normal, special, earlier_lows: @lows() }
 }
 
 // Whether this has all of `earlier`'s normal prices, and adds only live offers to them. An item
-// that's no longer in the shop keeps its floor too.
+// that's no longer in the shop keeps its floor too, and no item's lowest price is forgotten.
 pub spec fn Festival.builds_on(self, earlier: Festival, live: Shop) -> Bool {
   @shop_id == earlier.shop_id
+    and identical(@earlier_lows, earlier.lows())
     and @normal.coupons == earlier.normal.coupons
     and (every sku, offer in earlier.normal.offers { @normal.offers.get(sku) == offer })
     and (every sku, offer in @normal.offers {

@@ -29,3 +29,15 @@ test "new sheets build on the saved prices, and add items that were listed since
   expect second.normal == shop_of([("cup", 40_00), ("tea", 100_00)]).price_list()
   expect second.special.offers["tea"] == Offer { price: 100_00, discount: :percent_off(10) }
 }
+
+test "an item's low is the cheapest of its normal offer and every start's, even once it's gone" {
+  live = shop_of([("cup", 40_00), ("pot", 50_00), ("tea", 100_00)])
+  var festival = Festival.new(live, Moment.epoch())
+  festival = festival.with_sheets(live, wishes_of("cup,1,60,50%\npot,1,70,\ntea,1,90,"), [])
+  festival = festival.with_sheets(live, wishes_of("cup,1,38,\npot,1,60,\ntea,1,,15"), [])
+  lows: Map<Text, Fen> = Map.of_pairs([("cup", 30_00), ("pot", 50_00), ("tea", 85_00)])
+  expect festival.lows() == lows
+
+  // The cup's row is skipped, so it isn't an offer that the cup could have.
+  expect festival.with_sheets(shop_of([]), wishes_of("cup,1,2,"), []).lows() == lows
+}
