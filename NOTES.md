@@ -15,12 +15,6 @@ SPEC.md is a brief, so these were decided without the owner.
    not restoring it would break the promise of exact prices. So the festival is refused.
 4. **Should the end undo changes made by hand during the festival?** It does: a saved item gets its
    saved offer, and a coupon that wasn't saved is stopped.
-5. **Should a delisted item hold a coupon back?** It doesn't: floors are only checked for items that
-   are in the shop. So an item that comes back after a coupon has started, by `end` or by `start`,
-   may be below its floor until the command is run again, and no report warns of that. In the
-   example, tea that sells out and is relisted after `end` costs 57.60, under its floor of 60.00.
-   After `end --skip-missing`, no later run restores it. The alternative is to start no coupon while
-   a saved item is missing, but then one sold-out item keeps a coupon from the whole shop.
 6. **Should the state folder have to be named?** It's ./price-switch-state by default, and a run knows
    nothing of any other. So during a festival, a `start` from another folder saves the festival's
    prices as the normal ones, and `end` there calls that complete. An `end` that finds this shop's
@@ -44,6 +38,8 @@ SPEC.md is a brief, so these were decided without the owner.
 5. My best sellers switch first.
 6. I'm only told that a switch is complete when the marketplace shows that it is.
 7. Looking at a plan or the status changes nothing.
+8. Unless I say to skip it, no coupon starts that would put a saved item below its floor when it
+   comes back as the program left it.
 
 ## Other rules
 - Old coupons stop first. A new one starts once they've all stopped and every item can bear it.
@@ -62,7 +58,8 @@ SPEC.md is a brief, so these were decided without the owner.
 - `start` during a festival applies the new sheets and floors, and keeps the saved prices. An item
   that was listed since is saved at its present offer.
 - A row for an item that isn't in the shop is named and skipped, and so is its floor. If the item
-  was saved earlier, it keeps the floor that it had.
+  was saved earlier, it keeps the floor that it had, and the row's price doesn't count as an offer
+  that it could come back at.
 - An item that's listed while `start` is running is named, and the switch isn't complete until
   another `start` has checked and switched it.
 - `end` leaves an item that was listed during the festival as it is. No coupon is restored until that

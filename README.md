@@ -22,7 +22,14 @@
 
 `start` and `end` read the shop back when they finish, and list each change that failed or was held back. Run either again to go on, even after a crash. They exit with 0 if the switch is complete, 1 if it isn't, 2 if they stopped before changing anything, and 3 if the report couldn't be printed.
 
-`--rate` sets the calls a second (5) and `--batch` the items in a call (50). The normal prices are saved in ./price-switch-state, or the folder that `--state` names. **Use the same folder for every run on a shop,** and don't edit the shop by hand during a run. **Floors are only checked for items that are in the shop,** so run the command again whenever an item is listed or comes back.
+`--rate` sets the calls a second (5) and `--batch` the items in a call (50). The normal prices are saved in ./price-switch-state, or the folder that `--state` names. **Use the same folder for every run on a shop,** and don't edit the shop by hand during a run. Run the command again whenever an item is listed or comes back.
+
+## Sold-out items
+A saved item that isn't in the shop still counts whenever a coupon is to start. Its offer can't be seen, so it's judged against its saved floor at the cheapest of its normal offer and every offer that a `start` of this festival meant to give it. A coupon that it couldn't bear is held back, and the run exits with 1. Everything else goes ahead, and a coupon that's already running isn't stopped for it.
+
+With `--skip-missing`, the items that are missing when the run begins hold nothing back.
+
+**An item can still come back below its floor** if it was never saved, was skipped, or was made cheaper by hand. A file from a version that didn't keep earlier offers has only the normal ones and those of its last `start`.
 
 ## The sheets
 Both are CSV in UTF-8, with amounts in yuan. Other columns are ignored.

@@ -3,7 +3,7 @@ import json { Json }
 import ./pricing { Coupon, Fen, Offer }
 import ./sheets { Wish }
 import ./shop { PriceList, Shop }
-import ./switchover { Switchover }
+import ./switchover { AbsentItem, Switchover }
 
 pub type Festival {
   pub readonly shop_id: Text,
@@ -221,12 +221,14 @@ fn check_floor(
   if lowest < floor { objections.push(:below_floor(sku, season, lowest, floor)) }
 }
 
-// Where one switch is headed, and the floors on its way. It can finish without the `skippable`
-// items, as long as they aren't in the shop.
+// Where one switch is headed, and the floors on its way. `lows` has every saved item's lowest sale
+// price. As long as the `skippable` items aren't in the shop, they hold nothing back, and it can
+// finish without them.
 pub data Goal {
   season: Season,
   prices: PriceList,
   floors: Map<Text, Fen>,
+  lows: Map<Text, Fen>,
   skippable: Set<Text> = Set(),
 }
 
@@ -240,13 +242,14 @@ pub spec fn Goal.opens(self, festival: Festival) -> Bool {
   @season is :festival
     and identical(@prices, festival.special)
     and identical(@floors, festival.floors)
+    and identical(@lows, festival.lows())
     and @skippable.is_empty()
 }
 
 pub fn Festival.opening(self) -> Goal {
   claim result.opens(self)
 
-  Goal { season: :festival, prices: @special, floors: @floors }
+  Goal { season: :festival, prices: @special, floors: @floors, lows: @lows() }
 }
 
 // Whether an item's floor is its saved one, or else the one in its row.
@@ -261,6 +264,7 @@ pub spec fn Goal.adds_floors(self, saved: Festival, wishes: Map<Text, Wish>) -> 
 pub spec fn Goal.restores(self, saved: Festival, live: Shop, may_skip: Bool) -> Bool {
   @season is :normal
     and identical(@prices, saved.normal)
+    and identical(@lows, saved.lows())
     and (every sku, floor in saved.floors { @floors.get(sku) == floor })
     and every sku: Text {
       @skippable.has(sku) == (may_skip and @prices.offers.has(sku) and not live.lists(sku))
@@ -271,6 +275,7 @@ pub spec fn Goal.restores(self, saved: Festival, live: Shop, may_skip: Bool) -> 
 pub fn Festival.closing(self, wishes: Map<Text, Wish>) -> Goal {
   claim result.season is :normal
     and identical(result.prices, @normal)
+    and identical(result.lows, @lows())
     and result.skippable.is_empty()
   claim result.adds_floors(self, wishes)
 
@@ -279,7 +284,7 @@ pub fn Festival.closing(self, wishes: Map<Text, Wish>) -> Goal {
     if not floors.has(sku) { floors[sku] = wish.floor }
   }
 
-  Goal { season: :normal, prices: @normal, floors }
+  Goal { season: :normal, prices: @normal, floors, lows: @lows() }
 }
 
 // Returns the items that have a price here, but aren't in the shop and can't be skipped.
@@ -302,4 +307,32 @@ pub fn Goal.unplanned_in(self, live: Shop) -> List<Text> {
   live.listings.filter(listing => not @prices.offers.has(listing.sku)).map(listing => listing.sku)
 }
 
-pub fn Goal.switchover(self, live: Shop) -> Switchover { Switchover.new(live, @prices, @floors) }
+// Whether these are just the saved items that aren't in the shop, each with its own floor and low.
+pub spec fn Goal.has_absent(self, absent: [AbsentItem], live: Shop) -> Bool {
+  (every sku, _ in @lows {
+    live.lists(sku) or any item in absent { item.sku == sku }
+  })
+    and every item in absent {
+      not live.lists(item.sku)
+        and item.floor == @floors.get(item.sku)
+        and @lows.get(item.sku) == item.low
+        and item.is_skipped == @skippable.has(item.sku)
+    }
+}
+
+fn Goal.absent_from(self, live: Shop) -> List<AbsentItem> {
+  claim @has_absent(result, live)
+
+  listed = live.price_list().offers
+  var absent = List<AbsentItem>()
+  for sku, low in @lows {
+    if listed.has(sku) { continue }
+    absent.push(AbsentItem { sku, floor: @floors.get(sku), low, is_skipped: @skippable.has(sku) })
+  }
+
+  absent
+}
+
+pub fn Goal.switchover(self, live: Shop) -> Switchover {
+  Switchover.new(live, @prices, @floors, @absent_from(live))
+}

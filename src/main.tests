@@ -434,6 +434,45 @@ test "a sold-out item holds back a coupon that it couldn't bear, until it's back
   })
 }
 
+test "a sold-out item may come back at its floor, but not a fen under it" {
+  (price, can_bear) = each(("37.50", true), ("37.49", false))
+  with_small_festival(price, () => {
+    Peers.sell_out(["cup"])
+    held = "{member_is_held}cup could sell for 29.99, under its floor of 30.00\n"
+    plan = run_command("plan-end")
+    expect plan.exit_code == 0 and plan.stdout.contains(held) != can_bear
+
+    run = run_command("end")
+    expect run.exit_code == 1 and run.stdout.contains("Not in the shop: cup")
+    expect run.stdout.contains(held) != can_bear and Peers.coupons.has(member) == can_bear
+  })
+}
+
+test "a sold-out item holds back no other change, and no coupon that it can bear" {
+  with_small_festival("37.50", () => {
+    Peers.sell_out(["cup"])
+    write_rows("tea,60,150,", "large,100,25\nsmall,100,15\nstacked,100,10\nleast,100,5")
+    run = run_command(start_festival)
+    expect run.exit_code == 1 and Peers.items[0].price == 150_00
+    expect Peers.coupons.map(each => each.id) == ["small", "least"]
+  })
+}
+
+// The small festival, as the program saved it before it kept `earlier_lows`.
+const saved_before_lows: [u8] = embed "before_lows.json"
+
+test "a file from before the lows were saved gives a sold-out item the offers that it has" {
+  with_small_festival("30", () => {
+    write_file("price-switch-state/festival.json", saved_before_lows)
+    Peers.sell_out(["cup"])
+    if each(true, false) { expect run_command(start_festival).exit_code == 0 }
+    expect run_command("end").stdout.starts_with("{member_is_held}cup could sell for 24.00")
+
+    Peers.sell_out([])
+    expect run_command("end").exit_code == 0 and Peers.items == cup_and_tea
+  })
+}
+
 // ## Generated shops and festivals
 
 data Terms { price: u8, discount: Markdown }

@@ -64,14 +64,15 @@ pub fn Runner.switch(self, festival: Festival, live: Shop, goal: Goal) -> Outcom
 
   // Every round is guarded by a new picture, made under the goal's floors from a reading that no
   // call has outdated.
-  claim before Switchover.new(pictured, prices, floors) {
+  claim before Switchover.new(pictured, prices, floors, absent) {
     identical(prices, goal.prices)
       and identical(floors, goal.floors)
+      and goal.has_absent(absent, pictured)
       and is_latest_reading(pictured, live)
   }
 
   claim before Runner.send_all(_, switch) {
-    last Switchover.new(pictured, _, _) returned fresh
+    last Switchover.new(pictured, _, _, _) returned fresh
       and identical(switch, fresh)
       and is_latest_reading(pictured, live)
   }

@@ -13,7 +13,7 @@ fn switchover_of(rows: [Row], before: List<Coupon> = [], after: List<Coupon> = [
     floors["{at}"] = row.floor
   }
 
-  Switchover.new(live, goal, floors)
+  Switchover.new(live, goal, floors, [])
 }
 
 // Confirms every call that can be made, and lists them.

@@ -35,6 +35,13 @@ pub data Item {
 // The item as it was read from the marketplace.
 pub spec fn Item.listing(self) -> Listing { Listing { sku: @sku, offer: @from, sold: @sold } }
 
+// A saved item that isn't in the shop. It may come back with a sale price of as little as `low`.
+pub data AbsentItem { sku: Text, floor: Fen?, low: Fen, is_skipped: Bool }
+
+pub spec fn AbsentItem.can_bear(self, coupons: List<CouponSwitch>) -> Bool {
+  @floor is some(floor) and pricing.lowest_price(@low, running(coupons)) >= floor
+}
+
 pub data CouponSwitch { coupon: Coupon, was_running: Bool, should_run: Bool, progress: Progress }
 
 // Each case holds a position in the switchover's `items` or `coupons`.
@@ -49,10 +56,11 @@ pub fn Change.position(self) -> Size {
 // An item that a change could make too cheap, and how cheap.
 pub data Breach { sku: Text, lowest: Fen, floor: Fen? }
 
-// `items` has the best sellers first. The last three fields say what it was made from.
+// `items` has the best sellers first. The last four fields say what it was made from.
 pub type Switchover {
   pub readonly items: List<Item>,
   pub readonly coupons: List<CouponSwitch>,
+  pub readonly absent: List<AbsentItem>,
   pub readonly live: ProofOnly<Shop>,
   pub readonly goal: ProofOnly<PriceList>,
   pub readonly floors: ProofOnly<Map<Text, Fen>>,
@@ -72,6 +80,11 @@ pub type Switchover {
     )
   }
 
+  // Once a coupon's start may be live, every absent item can come back, unless it's skipped.
+  claim if has_new_coupon(@coupons) {
+    every item in @absent { item.is_skipped or item.can_bear(@coupons) }
+  }
+
   // No step takes an item below its floor. One that's already there, or has none, gets no cheaper.
   claim every method {
     @items.size == (old @items).size and every at in 0..@items.size {
@@ -87,8 +100,13 @@ pub type Switchover {
   // A step only changes how far the switchover has come.
   claim every method { @has_same_plan(old self) }
 
+spec fn has_new_coupon(coupons: [CouponSwitch]) -> Bool {
+  any each in coupons { not each.was_running and could_be(each.progress, true) }
+}
+
 pub spec fn Switchover.has_same_plan(self, other: Switchover) -> Bool {
   @is_made_from(other.live, other.goal, other.floors)
+    and @absent == other.absent
     and @items.size == other.items.size
     and @coupons.size == other.coupons.size
     and (every at, item in @items {
@@ -135,8 +153,13 @@ pub spec fn Switchover.is_made_from(
   identical(@live, live) and identical(@goal, goal) and identical(@floors, floors)
 }
 
-pub fn Switchover.new(live: Shop, goal: PriceList, floors: Map<Text, Fen>) -> Switchover {
-  claim result.is_made_from(live, goal, floors)
+pub fn Switchover.new(
+  live: Shop,
+  goal: PriceList,
+  floors: Map<Text, Fen>,
+  absent: [AbsentItem],
+) -> Switchover {
+  claim result.is_made_from(live, goal, floors) and result.absent == absent
   claim if result.is_complete() { shop.agrees(live, goal) }
 
   // Nothing counts as done unless it's right already, and nothing has been sent.
@@ -180,6 +203,7 @@ pub fn Switchover.new(live: Shop, goal: PriceList, floors: Map<Text, Fen>) -> Sw
   Switchover {
     items,
     coupons,
+    absent,
     live: proof_only(live),
     goal: proof_only(goal),
     floors: proof_only(floors),
@@ -315,6 +339,11 @@ fn Switchover.new_coupon_breach(self, at: Size) -> Breach? {
   after[at].progress = in_flight
   coupons = running(after)
 
+  // These come first, since no call in this switchover can get one out of the way.
+  for item in @absent {
+    if not item.is_skipped and item.breach(coupons) is some(breach) { return breach }
+  }
+
   // The worst sellers switch last, so they're the likeliest to be in the way.
   for item in reverse @items {
     if item.breach(coupons) is some(breach) { return breach }
@@ -324,9 +353,16 @@ fn Switchover.new_coupon_breach(self, at: Size) -> Breach? {
 }
 
 fn Item.breach(self, coupons: [Coupon]) -> Breach? {
-  lowest = @lowest_price(coupons)
-  if @floor is some(floor) and lowest >= floor { return none }
-  Breach { sku: @sku, lowest, floor: @floor }
+  floor_breach(@sku, @lowest_price(coupons), @floor)
+}
+
+fn AbsentItem.breach(self, coupons: [Coupon]) -> Breach? {
+  floor_breach(@sku, pricing.lowest_price(@low, coupons), @floor)
+}
+
+fn floor_breach(sku: Str, lowest: Fen, floor: Fen?) -> Breach? {
+  if floor is some(least) and lowest >= least { return none }
+  Breach { sku, lowest, floor }
 }
 
 // Marks a change as unconfirmed, so that it may be sent. Returns false if that wouldn't be safe.

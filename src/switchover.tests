@@ -2,7 +2,7 @@ const old_coupon = Coupon { id: "old", min_spend: 0, off: 30 }
 const new_coupon = Coupon { id: "new", min_spend: 0, off: 20 }
 
 // A shop with one item and the old coupon, on its way to the new coupon.
-fn one_item(from: Offer, to: Offer, floor: Fen?) -> Switchover {
+fn one_item(from: Offer, to: Offer, floor: Fen?, absent: List<AbsentItem> = []) -> Switchover {
   listing = shop.Listing { sku: "tea", offer: from, sold: 0 }
   live = Shop { id: "shop", listings: [listing], coupons: [old_coupon] }
   var floors = Map<Text, Fen>()
@@ -11,6 +11,7 @@ fn one_item(from: Offer, to: Offer, floor: Fen?) -> Switchover {
     live,
     PriceList { offers: Map.of_pairs([("tea", to)]), coupons: [new_coupon] },
     floors,
+    absent,
   )
 }
 
@@ -50,4 +51,14 @@ test "no coupon starts while an item has no floor" {
   switch = one_item(Offer { price: 100 }, Offer { price: 100 }, none)
   expect switch.breach(:coupon(0)) is none
   expect switch.breach(:coupon(1)) == Breach { sku: "tea", lowest: 50, floor: none }
+}
+
+test "an absent item has to bear a new coupon along with any that may still be running" {
+  cup = AbsentItem { sku: "cup", floor: 60, low: 80, is_skipped: false }
+  var switch = one_item(Offer { price: 100 }, Offer { price: 100 }, 0, [cup])
+  expect switch.begin(:coupon(0))
+  expect switch.breach(:coupon(1)) == Breach { sku: "cup", lowest: 30, floor: 60 }
+
+  switch.record(:coupon(0), :done)
+  expect switch.begin(:coupon(1))
 }
