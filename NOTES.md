@@ -67,6 +67,7 @@ SPEC.md is a brief, so these were decided without the owner.
 - A saved item that's no longer in the shop keeps the festival open, so that it can be restored when
   it's back. `end --skip-missing` ends the festival without it, unless it's back before that run
   finishes.
+- `--skip-missing` lasts for one run, so the next one counts the missing items again.
 - `end` after the festival is over changes nothing and exits with 0, once it has read the shop and
   seen that the festival was that shop's. The saved prices stay in the state folder until the next
   `start`, for any shop, replaces them.

@@ -238,18 +238,32 @@ pub spec fn Goal.is_shown_by(self, live: Shop) -> Bool {
     and every sku, _ in @prices.offers { live.lists(sku) or @skippable.has(sku) }
 }
 
-pub spec fn Goal.opens(self, festival: Festival) -> Bool {
+pub spec fn Goal.opens(self, festival: Festival, live: Shop, may_skip: Bool) -> Bool {
   @season is :festival
     and identical(@prices, festival.special)
     and identical(@floors, festival.floors)
     and identical(@lows, festival.lows())
-    and @skippable.is_empty()
+    and @skips_missing(festival, live, may_skip)
 }
 
-pub fn Festival.opening(self) -> Goal {
-  claim result.opens(self)
+pub fn Festival.opening(self, live: Shop, may_skip: Bool) -> Goal {
+  claim result.opens(self, live, may_skip)
 
-  Goal { season: :festival, prices: @special, floors: @floors, lows: @lows() }
+  skippable = @skippable(live, may_skip)
+  Goal { season: :festival, prices: @special, floors: @floors, lows: @lows(), skippable }
+}
+
+// Whether this skips just the saved items that aren't in the shop, and those only if `may_skip`.
+spec fn Goal.skips_missing(self, saved: Festival, live: Shop, may_skip: Bool) -> Bool {
+  every sku: Text {
+    @skippable.has(sku) == (may_skip and saved.normal.offers.has(sku) and not live.lists(sku))
+  }
+}
+
+fn Festival.skippable(self, live: Shop, may_skip: Bool) -> Set<Text> {
+  if not may_skip { return Set() }
+  listed = live.price_list().offers
+  Set.of(@normal.offers.keys().filter(sku => not listed.has(sku)))
 }
 
 // Whether an item's floor is its saved one, or else the one in its row.
@@ -266,17 +280,12 @@ pub spec fn Goal.restores(self, saved: Festival, live: Shop, may_skip: Bool) -> 
     and identical(@prices, saved.normal)
     and identical(@lows, saved.lows())
     and (every sku, floor in saved.floors { @floors.get(sku) == floor })
-    and every sku: Text {
-      @skippable.has(sku) == (may_skip and @prices.offers.has(sku) and not live.lists(sku))
-    }
+    and @skips_missing(saved, live, may_skip)
 }
 
 // `wishes` gives floors to the items that have none, because they were listed during the festival.
-pub fn Festival.closing(self, wishes: Map<Text, Wish>) -> Goal {
-  claim result.season is :normal
-    and identical(result.prices, @normal)
-    and identical(result.lows, @lows())
-    and result.skippable.is_empty()
+pub fn Festival.closing(self, live: Shop, may_skip: Bool, wishes: Map<Text, Wish>) -> Goal {
+  claim result.restores(self, live, may_skip)
   claim result.adds_floors(self, wishes)
 
   var floors = @floors
@@ -284,7 +293,8 @@ pub fn Festival.closing(self, wishes: Map<Text, Wish>) -> Goal {
     if not floors.has(sku) { floors[sku] = wish.floor }
   }
 
-  Goal { season: :normal, prices: @normal, floors, lows: @lows() }
+  skippable = @skippable(live, may_skip)
+  Goal { season: :normal, prices: @normal, floors, lows: @lows(), skippable }
 }
 
 // Returns the items that have a price here, but aren't in the shop and can't be skipped.

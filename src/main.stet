@@ -22,12 +22,17 @@ data Options {
 }
 
 type Command =
-  | plan_start(items: cli.File, coupons: cli.File)  // show the calls that would start the festival
+  // show the calls that would start the festival
+  | plan_start(items: cli.File, coupons: cli.File, Starting)
   // save the normal prices, and switch to the festival's
-  | start(items: cli.File, coupons: cli.File)
+  | start(items: cli.File, coupons: cli.File, Starting)
   | status            // show what's live
   | plan_end(Ending)  // show the calls that would restore the normal prices
   | end(Ending)       // restore the normal prices
+
+data Starting is cli.Cli {
+  skip_missing: Bool,  // hold no coupon back for the saved items that are no longer in the shop
+}
 
 data Ending is cli.Cli {
   floors: cli.File?,   // an items sheet, with floors for items that were listed during the festival
@@ -66,13 +71,13 @@ claim before Runner.switch(tool, _, live, _) {
 // festival's prices under its floors.
 claim before Runner.switch(_, planned, live, goal) {
   last cli.read<Options>(_, _, _, _, _) returned options
-    and if options.command is :start(items, coupons) {
+    and if options.command is :start(items, coupons, starting) {
       last state.load(_) returned saved
         and last read_sheets(items, coupons) returned wanted
         and planned.follows_sheets(live, wanted.wishes, wanted.coupons)
         and planned.is_safe_at_both_ends(live)
         and keeps_normal_prices(planned, saved, live)
-        and goal.opens(planned)
+        and goal.opens(planned, live, starting.skip_missing)
     }
 }
 
@@ -80,13 +85,13 @@ claim before Runner.switch(_, planned, live, goal) {
 // are this shop's, and saves them again as they were.
 claim before Runner.switch(_, planned, live, goal) {
   last cli.read<Options>(_, _, _, _, _) returned options and match options.command {
-    :start(_, _) => true
+    :start(_, _, _) => true
     :end(ending) => last state.load(_) returned some(saved)
       and saved.phase is not :over
       and saved.festival.shop_id == live.id
       and identical(planned, saved.festival)
       and goal.restores(saved.festival, live, ending.skip_missing)
-    :plan_start(_, _) | :plan_end(_) | :status => false
+    :plan_start(_, _, _) | :plan_end(_) | :status => false
   }
 }
 
@@ -194,17 +199,17 @@ fn switch(tool: Runner, planned: Festival, live: Shop, goal: Goal) -> Finished {
   Finished { report: report.outcome(outcome, goal), is_complete: outcome.is_complete() }
 }
 
-fn plan_start(tool: Runner, wanted: Sheets) -> Finished {
+fn plan_start(tool: Runner, wanted: Sheets, starting: Starting) -> Finished {
   claim Marketplace.send never called and state.save never called
 
   saved = load_if_on(tool)
   live = read_settled_shop(tool, saved)
-  goal = prepare(saved, live, wanted).opening()
+  goal = prepare(saved, live, wanted).opening(live, starting.skip_missing)
   skipped = report.skipped_rows(wanted.wishes.keys(), goal)
   Finished { report: skipped + report.rehearse(live, goal, tool.batch_size) }
 }
 
-fn start(tool: Runner, wanted: Sheets) -> Finished {
+fn start(tool: Runner, wanted: Sheets, starting: Starting) -> Finished {
   claim if fails { Marketplace.send never called }
   claim if succeeds and result.is_complete { has_started() }
 
@@ -212,7 +217,7 @@ fn start(tool: Runner, wanted: Sheets) -> Finished {
   saved = load_if_on(tool)
   live = read_settled_shop(tool, saved)
   planned = prepare(saved, live, wanted)
-  goal = planned.opening()
+  goal = planned.opening(live, starting.skip_missing)
   finished = switch(tool, planned, live, goal)
   Finished { ..finished, report: report.skipped_rows(wanted.wishes.keys(), goal) + finished.report }
 }
@@ -242,10 +247,7 @@ fn way_back(planned: Festival, live: Shop, ending: Ending) -> Goal {
   }
 
   wishes = if ending.floors is some(file) { read_wishes(file) } else { Map<Text, Wish>() }
-
-  var goal = planned.closing(wishes)
-  if ending.skip_missing { goal.skippable = Set.of(goal.missing_from(live)) }
-  goal
+  planned.closing(live, ending.skip_missing, wishes)
 }
 
 fn plan_end(tool: Runner, ending: Ending) -> Finished {
@@ -275,9 +277,9 @@ fn end(tool: Runner, ending: Ending) -> Finished {
 // What an exit code of 0 means.
 spec fn has_done(command: Command) -> Bool {
   match command {
-    :start(_, _) => has_started()
+    :start(_, _, _) => has_started()
     :end(ending) => has_ended(ending)
-    :plan_start(_, _) | :plan_end(_) | :status => true
+    :plan_start(_, _, _) | :plan_end(_) | :status => true
   }
 }
 
@@ -319,8 +321,8 @@ fn run(options: Options) -> Finished {
   }
 
   match options.command {
-    :plan_start(items, coupons) => plan_start(tool, read_sheets(items, coupons))
-    :start(items, coupons) => start(tool, read_sheets(items, coupons))
+    :plan_start(items, coupons, starting) => plan_start(tool, read_sheets(items, coupons), starting)
+    :start(items, coupons, starting) => start(tool, read_sheets(items, coupons), starting)
     :status => status(tool)
     :plan_end(ending) => plan_end(tool, ending)
     :end(ending) => end(tool, ending)

@@ -458,6 +458,36 @@ test "a sold-out item holds back no other change, and no coupon that it can bear
   })
 }
 
+test "a sold-out item is judged at the cheapest of every start, and is skipped only when asked" {
+  with_small_festival("30", () => {
+    Peers.locked = ["cup"]
+    write_rows("tea,60,80,\ncup,30,38,")
+    expect run_command(start_festival).exit_code == 1
+
+    _ = Peers.items.remove(0)
+    write_rows("tea,60,80,\ncup,30,38,", "late,200,20")
+    held = "Held back: start coupon late (20.00 off 200.00): "
+      + "cup could sell for 27.00, under its floor of 30.00\n"
+    for (command, exit_code) in [("plan-start", 0), ("start", 1), ("start", 1)] {
+      run = run_command("{command} items.csv coupons.csv")
+      expect run.exit_code == exit_code and run.stdout.contains(held) and Peers.coupons.is_empty()
+    }
+
+    for command in ["plan-start", "start"] {
+      run = run_command("{command} --skip-missing items.csv coupons.csv")
+      expect run.exit_code == 0 and not run.stdout.contains("Held back")
+    }
+
+    // Now that it's running, it isn't stopped.
+    expect run_command(start_festival).exit_code == 0
+    expect Peers.coupons.map(each => each.id) == ["late"]
+
+    run = run_command("end")
+    expect run.exit_code == 1 and run.stdout.starts_with("{member_is_held}cup could sell for 24.00")
+    expect Peers.coupons.is_empty() and Peers.items == cup_and_tea[1..]
+  })
+}
+
 // The small festival, as the program saved it before it kept `earlier_lows`.
 const saved_before_lows: [u8] = embed "before_lows.json"
 
