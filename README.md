@@ -27,7 +27,9 @@
 ## Sold-out items
 A saved item that isn't in the shop still counts whenever a coupon is to start. Its offer can't be seen, so it's judged against its saved floor at the cheapest of its normal offer and every offer that a `start` of this festival meant to give it. A coupon that it couldn't bear is held back, and the run exits with 1. Everything else goes ahead, and a coupon that's already running isn't stopped for it.
 
-With `--skip-missing`, which `start`, `end` and both plans take, the items that are missing when the run begins hold nothing back.
+With `--skip-missing`, which `start`, `end` and both plans take, the items that are missing when the run begins hold nothing back. With or without it, the report or plan names each missing saved item that would be below its floor under the coupons left running. That doesn't change the exit code.
+
+    At risk: cup could come back at 24.00, under its floor of 30.00
 
 **An item can still come back below its floor** if it was never saved, was skipped, or was made cheaper by hand. A file from a version that didn't keep earlier offers has only the normal ones and those of its last `start`.
 

@@ -31,6 +31,7 @@ pub shared type Market {
   pub locked: List<Text> = [],        // the SKUs and coupons whose changes are refused
   pub ignored: List<Text> = [],       // those whose changes are confirmed, but not made
   pub pauses: Map<Int, Int> = Map(),  // the seconds that a 429 asks for, by the call's position
+  pub skips_sold_out: Bool = false,   // whether the merchant has given up their floors
   pub call_times: List<Moment> = [],
   pub changed: List<Text> = [],  // the SKUs and coupons that were changed, in order
 }
@@ -100,7 +101,7 @@ fn Market.write(edit self, request: PeerRequest) -> FakeResponse {
       })
 
       for item in @sold_out {
-        expect cheapest_checkout(item, @coupons) >= @floors[item.sku]
+        expect @skips_sold_out or cheapest_checkout(item, @coupons) >= @floors[item.sku]
       }
     }
     ["POST", field] => {

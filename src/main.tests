@@ -412,6 +412,10 @@ fn with_small_festival(cup_price: Str, story: fn()) {
   })
 }
 
+fn risks(run: CommandResult) -> List<Text> {
+  run.stdout.lines().filter(line => line.starts_with("At risk")).map(line => Text(line))
+}
+
 const member_is_held = "Held back: start coupon member (20.00 off 100.00): "
 
 test "a sold-out item holds back a coupon that it couldn't bear, until it's back and restored" {
@@ -431,6 +435,24 @@ test "a sold-out item holds back a coupon that it couldn't bear, until it's back
     Peers.items.insert(0, cup)
     expect run_command("end").exit_code == 0 and Peers.items == cup_and_tea
     expect Peers.changed.last_items(2) == ["cup", "member"]
+  })
+}
+
+test "an end that skips a sold-out item starts the coupon, and says that the item is at risk" {
+  with_small_festival("30", () => {
+    _ = Peers.items.remove(0)
+    expect run_command("end").exit_code == 1
+
+    at_risk = "At risk: cup could come back at 24.00, under its floor of 30.00"
+    expect risks(run_command("plan-end --skip-missing")) == [at_risk]
+    run = run_command("end --skip-missing")
+    expect run.exit_code == 0 and Peers.coupons == [member] and run.stdout == """
+      {at_risk}
+      Items at their normal prices: 1 of 1
+      Coupons: member (20.00 off 100.00)
+      The switch is complete.
+
+      """
   })
 }
 
@@ -471,15 +493,18 @@ test "a sold-out item is judged at the cheapest of every start, and is skipped o
     for (command, exit_code) in [("plan-start", 0), ("start", 1), ("start", 1)] {
       run = run_command("{command} items.csv coupons.csv")
       expect run.exit_code == exit_code and run.stdout.contains(held) and Peers.coupons.is_empty()
+      expect risks(run).is_empty()
     }
 
+    at_risk = "At risk: cup could come back at 27.00, under its floor of 30.00"
     for command in ["plan-start", "start"] {
       run = run_command("{command} --skip-missing items.csv coupons.csv")
-      expect run.exit_code == 0 and not run.stdout.contains("Held back")
+      expect run.exit_code == 0 and not run.stdout.contains("Held back") and risks(run) == [at_risk]
     }
 
     // Now that it's running, it isn't stopped.
-    expect run_command(start_festival).exit_code == 0
+    again = run_command(start_festival)
+    expect again.exit_code == 0 and risks(again) == [at_risk]
     expect Peers.coupons.map(each => each.id) == ["late"]
 
     run = run_command("end")
@@ -605,11 +630,27 @@ test "any festivals, finished or not, keep the tightest floors and give the firs
 }
 
 // A run that finds some of the four items delisted. With no `wanted`, it's an end.
-data LaterRun { is_sold_out: [Bool; 4], wanted: Prices?, refused: Refused? }
+data LaterRun { is_sold_out: [Bool; 4], wanted: Prices?, refused: Refused?, skips: Bool }
 type LaterRuns = List<LaterRun> where 1 <= it.size <= 3
 
 fn LaterRun.sold_out(self) -> List<Text> {
   List.filled_by(4, at => at).filter(at => @is_sold_out[at]).map(at => normal_items[at].sku)
+}
+
+// The warnings that these coupons call for, if an item may have any of its offers in `meant`.
+fn expected_risks(meant: [Item], coupons: [fake_market.Coupon]) -> List<Text> {
+  var lines = List<Text>()
+  for sku in Peers.sold_out.map(item => item.sku) {
+    prices = meant.filter(item => item.sku == sku).map(item => cheapest_checkout(item, coupons))
+    (lowest, floor) = (prices.min() else panic("it has a normal offer"), Peers.floors[sku])
+    if lowest < floor {
+      lines.push(
+        "At risk: {sku} could come back at {yuan(lowest)}, under its floor of {yuan(floor)}"
+      )
+    }
+  }
+
+  lines
 }
 
 test "whatever sells out between runs, no coupon starts that it couldn't come back to" (
@@ -625,18 +666,29 @@ test "whatever sells out between runs, no coupon starts that it couldn't come ba
     write_sheets(first, Peers.floors)
     expect reaches(first, start_festival, none)
 
+    var meant = normal.item_list() + first.item_list()
     for later in runs {
+      Peers.skips_sold_out = later.skips
       Peers.sell_out(later.sold_out())
       Peers.locked = if later.refused is some(one) { [one.name] } else { [] }
       if later.wanted is some(wanted) {
         floors = tightest_floors(normal, wanted)
         write_sheets(wanted, floors)
         for item in Peers.items { Peers.floors[item.sku] = floors[item.sku] }
+        meant += wanted.item_list().filter(item => not later.sold_out().has(item.sku))
       }
 
       command = if later.wanted is none { "end" } else { start_festival }
-      run = run_command("--rate 1000 {command}")
+      run = run_command("--rate 1000 {command}{if later.skips { " --skip-missing" } else { "" }}")
       expect run.exit_code == if run.stdout.ends_with("The switch is complete.\n") { 0 } else { 1 }
+      expect risks(run) == expected_risks(meant, Peers.coupons)
+
+      // A coupon is only left out for a reason.
+      for coupon in (later.wanted else normal).coupon_list() {
+        if Peers.coupons.has(coupon) or later.refused is not none { continue }
+        expect not later.skips and not expected_risks(meant, Peers.coupons + [coupon]).is_empty()
+      }
+
       if later.wanted is none and run.exit_code == 0 { return }
     }
 

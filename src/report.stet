@@ -7,7 +7,7 @@ import ./runner { Outcome }
 import ./schedule { BatchSize }
 import ./shop { Listing, Shop }
 import ./state { State }
-import ./switchover { Change, Item, Switchover }
+import ./switchover { Breach, Change, Item, Switchover }
 
 // SKUs, ids and reasons may come from the marketplace, so they can't be trusted with the terminal.
 pub fn line(text: Str) -> Text { "{printf.replace_control_chars(text)}\n" }
@@ -137,23 +137,33 @@ pub fn rehearse(live: Shop, goal: Goal, batch_size: BatchSize) -> Text {
     }
   }
 
-  text += unfinished(switch) + missing(goal.missing_from(live), goal)
+  text += unfinished(switch) + missing(goal.missing_from(live), goal) + at_risk(switch)
   text + line("That's {count.with_noun("call", "calls")}. Nothing was changed.")
 }
 
 fn hold_text(switch: Switchover, hold: schedule.Hold) -> Text {
   match hold {
     :waits_for(first) => "it waits for {change_text(switch, first)}"
-    :too_cheap(breach) => {
-      limit = if breach.floor is some(floor) {
-        "under its floor of {yuan(floor)}"
-      } else {
-        "and has no floor"
-      }
-
-      "{breach.sku} could sell for {yuan(breach.lowest)}, {limit}"
-    }
+    :too_cheap(breach) => "{breach.sku} could sell for {breach_text(breach)}"
   }
+}
+
+fn breach_text(breach: Breach) -> Text {
+  limit = if breach.floor is some(floor) {
+    "under its floor of {yuan(floor)}"
+  } else {
+    "and has no floor"
+  }
+
+  "{yuan(breach.lowest)}, {limit}"
+}
+
+fn at_risk(switch: Switchover) -> Text {
+  lines = switch.at_risk().map(breach => {
+    line("At risk: {breach.sku} could come back at {breach_text(breach)}")
+  })
+
+  lines.join("")
 }
 
 // Gives a line to each change that isn't known to be live.
@@ -189,7 +199,7 @@ fn missing(skus: [Text], goal: Goal) -> Text {
 
 pub fn outcome(ended: Outcome, goal: Goal) -> Text {
   switch = ended.switch
-  var text = unfinished(switch) + missing(ended.missing, goal)
+  var text = unfinished(switch) + missing(ended.missing, goal) + at_risk(switch)
   for sku in ended.unplanned {
     text += line("Listed during this run: {sku}, whose price wasn't checked or switched")
   }

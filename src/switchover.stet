@@ -365,6 +365,20 @@ fn floor_breach(sku: Str, lowest: Fen, floor: Fen?) -> Breach? {
   Breach { sku, lowest, floor }
 }
 
+// Returns the absent items, skipped or not, that couldn't bear the coupons that may be running.
+pub fn Switchover.at_risk(self) -> List<Breach> {
+  claim every item in @absent {
+    item.can_bear(@coupons) or any breach in result { breach.sku == item.sku }
+  }
+
+  claim every breach in result {
+    any item in @absent { item.sku == breach.sku and not item.can_bear(@coupons) }
+  }
+
+  coupons = running(@coupons)
+  @absent.filter_map(item => item.breach(coupons))
+}
+
 // Marks a change as unconfirmed, so that it may be sent. Returns false if that wouldn't be safe.
 pub fn Switchover.begin(edit self, change: Change) -> Bool {
   require @progress(change) is :waiting
