@@ -528,6 +528,29 @@ test "a file from before the lows were saved gives a sold-out item the offers th
   })
 }
 
+// ## Free gifts
+
+test "a free gift needs a floor like any other item, and goes back to a price of 0" {
+  with_small_festival("30", () => {
+    gift = Item { sku: "gift", price: 0 }
+    Peers.items.insert(1, gift)
+    shown = run_command("status")
+    expect shown.exit_code == 0 and shown.stdout.contains("gift   0.00")
+
+    restored: List<Item> = [cup_and_tea[0], gift, cup_and_tea[1]]
+    run = run_command("end")
+    expect run.exit_code == 1 and Peers.items == restored and Peers.coupons.is_empty()
+    expect run.stdout.starts_with("{member_is_held}gift could sell for 0.00, and has no floor\n")
+
+    write_rows("gift,0,,")
+    expect run_command("end --floors items.csv").exit_code == 0 and Peers.coupons == [member]
+
+    write_rows("tea,60,80,\ncup,30,30,\ngift,0,5,")
+    expect run_command(start_festival).exit_code == 0 and Peers.items[1].price == 5_00
+    expect run_command("end").exit_code == 0 and Peers.items == restored
+  })
+}
+
 // ## Generated shops and festivals
 
 data Terms { price: u8, discount: Markdown }
