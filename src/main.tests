@@ -551,6 +551,26 @@ test "a free gift needs a floor like any other item, and goes back to a price of
   })
 }
 
+type ListedPrice = Int where 0 <= it <= 1_000_000_000  // The fake multiplies two of these.
+
+test "every command takes any price that the marketplace has, and the end restores it" (
+  prices: [ListedPrice; 2],
+) {
+  set_time_limit(120s)
+  with_shop(() => {
+    listed = List.filled_by(2, at => Item { ..cup_and_tea[at], price: prices[at] })
+    Peers.items = listed
+    Peers.floors = Map.of_pairs([("cup", 0), ("tea", 0)])
+    write_rows("cup,0,5,\ntea,0,,10%")
+    for command in ["plan-{start_festival}", start_festival, "status", "plan-end"] {
+      expect run_command("--rate 1000 {command}").exit_code == 0
+    }
+
+    expect Peers.items.map(item => item.price) == [5_00, prices[1]]
+    expect run_command("--rate 1000 end").exit_code == 0 and Peers.items == listed
+  })
+}
+
 // ## Generated shops and festivals
 
 data Terms { price: u8, discount: Markdown }
