@@ -20,10 +20,6 @@ SPEC.md is a brief, so these were decided without the owner.
    prices as the normal ones, and `end` there calls that complete. An `end` that finds this shop's
    earlier, ended festival exits with 0. The alternatives are to require `--state`, or to keep one
    folder for each shop in a fixed place.
-7. **Can a price be 0, or a SKU begin or end with a space?** It's assumed not. An item at 0, such as a
-   free gift, makes every command refuse the shop, even `end`. The sheets' cells are trimmed, so such
-   a SKU can't have a row, and `start` is refused. The alternative is to accept both, and then a stray
-   space in a sheet would no longer be forgiven.
 8. **Should `end --floors` be able to replace a saved floor?** It can't, and it doesn't say that it
    ignored the row. That matters if a festival is still on that an early version started, since that
    saved the floors of skipped rows too. A `start` while the item is in the shop replaces its floor.
@@ -34,7 +30,8 @@ SPEC.md is a brief, so these were decided without the owner.
 2. A change that wasn't confirmed may or may not be live. So a discount whose removal wasn't
    confirmed is still running, and what depends on that removal is held back.
 3. My normal prices are saved before anything changes, and no crash or second start overwrites them.
-4. Ending the festival restores exactly the prices, discounts and coupons that were saved.
+4. Ending the festival restores exactly the prices, discounts and coupons that were saved, even a
+   price of 0.
 5. My best sellers switch first.
 6. I'm only told that a switch is complete when the marketplace shows that it is.
 7. Looking at a plan or the status changes nothing.
@@ -60,6 +57,8 @@ SPEC.md is a brief, so these were decided without the owner.
 - A row for an item that isn't in the shop is named and skipped, and so is its floor. If the item
   was saved earlier, it keeps the floor that it had, and the row's price doesn't count as an offer
   that it could come back at.
+- The sheets' cells are trimmed, so a SKU with a space at either end can't have a row, and `start` is
+  refused.
 - An item that's listed while `start` is running is named, and the switch isn't complete until
   another `start` has checked and switched it.
 - `end` leaves an item that was listed during the festival as it is. No coupon is restored until that

@@ -40,12 +40,12 @@ Both are CSV in UTF-8, with amounts in yuan. Other columns are ignored.
     tea,60,80,10%                   midnight,300,45
     cup,25,35,
 
-Every item in the shop needs a row, since coupons apply to them all. A `discount` is a whole percentage off (`10%`), an amount off (`15.00`) or `none`. A blank `price` or `discount` keeps the normal one. The coupons sheet lists all that run during the festival, so any others are stopped until it ends.
+Every item in the shop needs a row, since coupons apply to them all. A `discount` is a whole percentage off (`10%`), an amount off (`15.00`) or `none`. A blank `price` or `discount` keeps the normal one. A `floor` may be 0, as for a free gift, but a `price` of 0 is refused as a likely slip, so leave it blank to keep a gift free. The coupons sheet lists all that run during the festival, so any others are stopped until it ends.
 
 The lowest price assumes the cleverest buyer. Above, tea costs 72.00 after its discount. In a basket that's filled to exactly 300.00, it gets its share of the 45.00 and costs 61.20.
 
 ## The marketplace's API
-Bodies are JSON, amounts are in fen, and MARKET_TOKEN is sent as a bearer token. A discount is `{"percent_off":10}`, `{"amount_off":1500}` or `null`. A coupon is `{"id","min_spend","off"}`. A price or an amount off is at least 1, and a SKU has no space at either end.
+Bodies are JSON, amounts are in fen, and MARKET_TOKEN is sent as a bearer token. A discount is `{"percent_off":10}`, `{"amount_off":1500}` or `null`. A coupon is `{"id","min_spend","off"}`. A price may be 0, an amount off is at least 1, and a SKU has no space at either end.
 
 | Call | Body | Reply |
 |-|-|-|

@@ -542,6 +542,7 @@ test "a free gift needs a floor like any other item, and goes back to a price of
     expect run.exit_code == 1 and Peers.items == restored and Peers.coupons.is_empty()
     expect run.stdout.starts_with("{member_is_held}gift could sell for 0.00, and has no floor\n")
 
+    Peers.floors["gift"] = 0
     write_rows("gift,0,,")
     expect run_command("end --floors items.csv").exit_code == 0 and Peers.coupons == [member]
 

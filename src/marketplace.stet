@@ -3,7 +3,7 @@ import error
 import json { Json }
 import rate_limit
 import web
-import ./pricing { Coupon, Discount, Offer, PositiveFen }
+import ./pricing { Coupon, Discount, Fen, Offer }
 import ./shop { Listing, Shop }
 import ./switchover { Progress }
 
@@ -31,7 +31,7 @@ pub fn connect(rate: CallsPerSecond) -> Marketplace {
 
 data ShopReply is Json { id: Text, item_count: shop.Count, coupons: List<Coupon> }
 data ItemsReply is Json { items: List<ItemReply> }
-data ItemReply is Json { sku: Sku, price: PositiveFen, discount: Discount?, sold: shop.Count }
+data ItemReply is Json { sku: Sku, price: Fen, discount: Discount?, sold: shop.Count }
 type Sku = Text where not it.is_empty(), "can't be blank"
 
 pub fn Marketplace.read_shop(self) -> Shop {
@@ -96,7 +96,7 @@ spec fn was_on_a_page(listing: Listing) -> Bool {
   }
 }
 
-pub data NewPrice is Json { sku: Text, price: PositiveFen }
+pub data NewPrice is Json { sku: Text, price: Fen }
 pub data NewDiscount { sku: Text, discount: Discount? }
 pub NewDiscount is Json { writes_null = true }
 

@@ -10,7 +10,7 @@ pub type Percent = Int where 1 <= it <= 100
 pub type Discount = percent_off(Percent) | amount_off(PositiveFen)
 
 // What the shop asks for one item.
-pub data Offer { price: PositiveFen, discount: Discount? = none }
+pub data Offer { price: Fen, discount: Discount? = none }
 
 // Takes `off` from any basket that comes to `min_spend` or more, after its items' own discounts.
 pub data Coupon { id: Text, min_spend: Fen, off: PositiveFen }

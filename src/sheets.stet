@@ -2,7 +2,8 @@
 import csv
 import ./pricing { Coupon, Discount, Fen, Offer, Percent, PositiveFen, Yuan }
 
-// What the festival does to one item. With no `price`, it keeps its normal one.
+// What the festival does to one item. With no `price`, it keeps its normal one. A shop may have a
+// price of 0, but in a sheet that's probably a slip.
 pub data Wish { floor: Fen, price: PositiveFen?, discount: DiscountWish }
 pub type DiscountWish = keep | remove | set(Discount)
 
