@@ -53,6 +53,25 @@ fn run_during(command: Str, edit_shop: fn()) -> CommandResult {
   CommandResult { exit_code, stdout: process.stdout() }
 }
 
+// ## The state folder
+
+fn asks_for_state(run: CommandResult) -> Bool {
+  run.exit_code == 2 and run.stdout == "" and run.stderr.contains("--state")
+}
+
+test "a run with no full path for its state is refused before it looks for the marketplace" {
+  command = each(
+    "start items.csv coupons.csv",
+    "--state price-switch-state end",
+    "status",
+    "--state ../state plan-start items.csv coupons.csv",
+  )
+  scenarios.run(main, autostart: false, () => {
+    write_rows("tea,60,80,\ncup,30,30,\n")
+    expect asks_for_state(scenarios.run_command(command))
+  })
+}
+
 // ## Reading the shop
 
 test "status shows every page of the shop, best sellers first" {
