@@ -47,6 +47,26 @@ claim never uses state.save except [Runner.switch]
 claim never uses network except [Marketplace.read_shop, Marketplace.send]
 claim never uses files except [files.read, state.lock, state.save]
 
+// The state is only kept in the folder that `--state` names, whatever the working folder is. A run
+// that has no such folder reads no sheet, and none of the marketplace's settings.
+claim before state.lock(folder) { is_state_folder(folder) }
+claim before state.load(folder) { is_state_folder(folder) }
+claim before io.read_text(_, _) { has_state_folder() }
+claim before marketplace.connect(_) { has_state_folder() }
+
+spec fn has_state_folder() -> Bool {
+  last cli.read<Options>(_, _, _, _, _) returned options
+    and options.state is some(named)
+    and named.text().starts_with("/")
+}
+
+spec fn is_state_folder(folder: Path) -> Bool {
+  has_state_folder()
+    and last cli.read<Options>(_, _, _, _, _) returned options
+    and options.state is some(named)
+    and folder == named.path()
+}
+
 // If the saved state shows that a run was cut off, only `status` reads the shop without waiting.
 claim before Marketplace.read_shop(_) {
   (last cli.read<Options>(_, _, _, _, _) returned options and options.command is :status)
