@@ -15,11 +15,6 @@ SPEC.md is a brief, so these were decided without the owner.
    not restoring it would break the promise of exact prices. So the festival is refused.
 4. **Should the end undo changes made by hand during the festival?** It does: a saved item gets its
    saved offer, and a coupon that wasn't saved is stopped.
-6. **Should the state folder have to be named?** It's ./price-switch-state by default, and a run knows
-   nothing of any other. So during a festival, a `start` from another folder saves the festival's
-   prices as the normal ones, and `end` there calls that complete. An `end` that finds this shop's
-   earlier, ended festival exits with 0. The alternatives are to require `--state`, or to keep one
-   folder for each shop in a fixed place.
 8. **Should `end --floors` be able to replace a saved floor?** It can't, and it doesn't say that it
    ignored the row. That matters if a festival is still on that an early version started, since that
    saved the floors of skipped rows too. A `start` while the item is in the shop replaces its floor.

@@ -6,11 +6,11 @@
 
     python3 test/market.py 8099 & sleep 1
     export MARKET_URL=http://127.0.0.1:8099 MARKET_TOKEN=placeholder
-    tmp/main plan-start example/items.csv example/coupons.csv
-    tmp/main start example/items.csv example/coupons.csv
-    tmp/main status
-    tmp/main plan-end
-    tmp/main end
+    tmp/main --state "$PWD/price-switch-state" plan-start example/items.csv example/coupons.csv
+    tmp/main --state "$PWD/price-switch-state" start example/items.csv example/coupons.csv
+    tmp/main --state "$PWD/price-switch-state" status
+    tmp/main --state "$PWD/price-switch-state" plan-end
+    tmp/main --state "$PWD/price-switch-state" end
     kill $!
 
 | Command | What it does |
@@ -22,7 +22,9 @@
 
 `start` and `end` read the shop back when they finish, and list each change that failed or was held back. Run either again to go on, even after a crash. They exit with 0 if the switch is complete, 1 if it isn't, 2 if they stopped before changing anything, and 3 if the report couldn't be printed.
 
-`--rate` sets the calls a second (5) and `--batch` the items in a call (50). The normal prices are saved in ./price-switch-state, or the folder that `--state` names. **Use the same folder for every run on a shop,** and don't edit the shop by hand during a run. Run the command again whenever an item is listed or comes back.
+Every command needs `--state`, with the full path of the folder for the saved prices, beginning with `/`. **A run knows only the folder that it's given, so give the same one to every run on a shop.** During a festival, a `start` with another folder would save the festival's prices as the normal ones. If an earlier version saved yours in ./price-switch-state, give that folder's full path.
+
+`--rate` sets the calls a second (5) and `--batch` the items in a call (50). Don't edit the shop by hand during a run. Run the command again whenever an item is listed or comes back.
 
 ## Sold-out items
 A saved item that isn't in the shop still counts whenever a coupon is to start. Its offer can't be seen, so it's judged against its saved floor at the cheapest of its normal offer and every offer that a `start` of this festival meant to give it. A coupon that it couldn't bear is held back, and the run exits with 1. Everything else goes ahead, and a coupon that's already running isn't stopped for it.

@@ -5,4 +5,4 @@ limits src/main.stet
   may run nothing
   may connect to $MARKET_URL with MARKET_TOKEN
   may read args
-  may edit $--state, price-switch-state
+  may edit $--state

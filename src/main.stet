@@ -1,4 +1,5 @@
-// price-switch plan-start ITEMS COUPONS | start ITEMS COUPONS | status | plan-end | end
+// price-switch --state /FOLDER
+//   plan-start ITEMS COUPONS | start ITEMS COUPONS | status | plan-end | end
 //
 // MARKET_URL says where the marketplace is, and MARKET_TOKEN is the shop's token.
 import cli
@@ -15,11 +16,14 @@ import ./state { State }
 
 // Switches a shop's prices and promotions for a festival, and never sells below a floor.
 data Options {
-  state: cli.File?,  // keep the saved prices in this folder, and not in ./price-switch-state
+  state: FullPath,           // keep the saved prices in the folder with this full path
   rate: CallsPerSecond = 5,  // make at most this many calls a second
-  batch: BatchSize = 50,  // change at most this many items in a call
+  batch: BatchSize = 50,     // change at most this many items in a call
   command: Command,
 }
+
+// A relative path would name another folder, with no saved prices, in each working folder.
+type FullPath = cli.File where it.text().starts_with("/"), "must be a full path, beginning with /"
 
 type Command =
   // show the calls that would start the festival
@@ -55,16 +59,13 @@ claim before io.read_text(_, _) { has_state_folder() }
 claim before marketplace.connect(_) { has_state_folder() }
 
 spec fn has_state_folder() -> Bool {
-  last cli.read<Options>(_, _, _, _, _) returned options
-    and options.state is some(named)
-    and named.text().starts_with("/")
+  last cli.read<Options>(_, _, _, _, _) returned options and options.state.text().starts_with("/")
 }
 
 spec fn is_state_folder(folder: Path) -> Bool {
   has_state_folder()
     and last cli.read<Options>(_, _, _, _, _) returned options
-    and options.state is some(named)
-    and folder == named.path()
+    and folder == options.state.path()
 }
 
 // If the saved state shows that a run was cut off, only `status` reads the shop without waiting.
@@ -336,7 +337,7 @@ fn run(options: Options) -> Finished {
 
   tool = Runner {
     market: marketplace.connect(options.rate),
-    folder: if options.state is some(named) { named.path() } else { "price-switch-state" },
+    folder: options.state.path(),
     batch_size: options.batch,
   }
 

@@ -1,8 +1,8 @@
 // These tests run the real main against the fake marketplace, on a simulated disk and clock.
 import tasks
 import server/scenarios {
-  Behavior, CommandResult, Peers, peer_address, run_command, set_peer, set_peer_behavior,
-  checkpoint, write_file, start_command, becomes_true, wait,
+  Behavior, CommandResult, Peers, peer_address, set_peer, set_peer_behavior, checkpoint, write_file,
+  becomes_true, wait,
 }
 import ./fake_market { Item, Market, cheapest_checkout, member, normal_items }
 
@@ -42,6 +42,14 @@ fn with_shop(story: fn()) {
   scenarios.run(main, autostart: false, settings: settings, files: files, story)
 }
 
+fn run_command(command: Str) -> CommandResult {
+  scenarios.run_command("--state /teahouse {command}")
+}
+
+fn start_command(command: Str) -> scenarios.HostProcess {
+  scenarios.start_command("--state /teahouse {command}")
+}
+
 // Runs a switch, and edits the shop while its first change is on its way.
 fn run_during(command: Str, edit_shop: fn()) -> CommandResult {
   set_peer_behavior("market", Behavior { path: "/coupons/stop", response: :slow(5s) })
@@ -69,6 +77,20 @@ test "a run with no full path for its state is refused before it looks for the m
   scenarios.run(main, autostart: false, () => {
     write_rows("tea,60,80,\ncup,30,30,\n")
     expect asks_for_state(scenarios.run_command(command))
+  })
+}
+
+test "every command needs that full path, even when all else is in order" {
+  with_shop(() => {
+    expect run_command(start_festival).exit_code == 0
+    call_count = Peers.call_times.size
+    for option in ["", "--state teahouse", "--state ./teahouse", "--state '~/x'", "--state ''"] {
+      for command in [start_festival, "plan-{start_festival}", "status", "plan-end", "end"] {
+        expect asks_for_state(scenarios.run_command("{option} {command}"))
+      }
+    }
+
+    expect Peers.call_times.size == call_count
   })
 }
 
@@ -269,7 +291,7 @@ test "nothing is sent if the saved prices are damaged, or are another shop's" {
     _ = run_command(start_festival)
     Peers.locked = []
     if each(true, false) {
-      write_file("price-switch-state/festival.json", "[")
+      write_file("/teahouse/festival.json", "[")
     } else {
       Peers.shop_id = "cafe"
     }
@@ -320,7 +342,7 @@ test "once it's over, later prices are left alone, and the next festival saves t
     Peers.items[0].price = 44_00
     expect run_command("end").stdout.contains("already ended") and Peers.items[0].price == 44_00
     expect run_command("plan-end").stdout.contains("already ended")
-    expect run_command("--state elsewhere end").exit_code == 2
+    expect scenarios.run_command("--state /elsewhere end").exit_code == 2
 
     expect run_command(start_festival).exit_code == 0 and run_command("end").exit_code == 0
     expect Peers.items[0].price == 44_00
@@ -331,14 +353,16 @@ test "another shop's ended festival isn't taken for this one's" {
   with_shop(() => {
     expect run_command(start_festival).exit_code == 0 and run_command("end").exit_code == 0
     Peers.shop_id = "cafe"
-    expect run_command("--state cafe {start_festival}").exit_code == 0
+    expect scenarios.run_command("--state /cafe {start_festival}").exit_code == 0
 
     expect run_command(each("end", "plan-end")) == CommandResult {
       exit_code: 2,
       stderr: "price-switch: the saved prices are for the shop teahouse, not cafe\n",
     }
 
-    expect is_festive() and run_command("--state cafe end").exit_code == 0 and is_normal()
+    expect is_festive()
+      and scenarios.run_command("--state /cafe end").exit_code == 0
+      and is_normal()
   })
 }
 
@@ -537,7 +561,7 @@ const saved_before_lows: [u8] = embed "before_lows.json"
 
 test "a file from before the lows were saved gives a sold-out item the offers that it has" {
   with_small_festival("30", () => {
-    write_file("price-switch-state/festival.json", saved_before_lows)
+    write_file("/teahouse/festival.json", saved_before_lows)
     Peers.sell_out(["cup"])
     if each(true, false) { expect run_command(start_festival).exit_code == 0 }
     expect run_command("end").stdout.starts_with("{member_is_held}cup could sell for 24.00")

@@ -79,7 +79,8 @@ market.serve(shop, int(os.environ["PORT"]))
 def run(*arguments):
     settings = {**os.environ, "MARKET_URL": f"http://127.0.0.1:{os.environ['PORT']}", "MARKET_TOKEN": "placeholder"}
     started = time.monotonic()
-    result = subprocess.run([os.environ["PROGRAM"], "--rate", "1000", *arguments], env=settings, capture_output=True)
+    command = [os.environ["PROGRAM"], "--state", os.path.abspath("price-switch-state"), "--rate", "1000", *arguments]
+    result = subprocess.run(command, env=settings, capture_output=True)
     assert result.returncode == 0, (result.stdout[-2000:], result.stderr[-2000:])
     assert not too_cheap, too_cheap[:10]
     print(f"{arguments[0]}: {time.monotonic() - started:.1f} s")
