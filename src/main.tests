@@ -615,6 +615,22 @@ test "every command takes any price that the marketplace has, and the end restor
   })
 }
 
+// ## Floors that are given to the end
+
+test "end says that it kept a saved floor in place of a row's" {
+  with_small_festival("30", () => {
+    write_rows("tea,90,,\ncup,30,,")
+    run = run_command("end --floors items.csv")
+    expect run.exit_code == 0 and Peers.items == cup_and_tea and run.stdout == """
+      Kept: tea's saved floor of 60.00, not 90.00
+      Items at their normal prices: 2 of 2
+      Coupons: member (20.00 off 100.00)
+      The switch is complete.
+
+      """
+  })
+}
+
 // ## Generated shops and festivals
 
 data Terms { price: u8, discount: Markdown }
