@@ -455,9 +455,11 @@ fn with_small_festival(cup_price: Str, story: fn()) {
   })
 }
 
-fn risks(run: CommandResult) -> List<Text> {
-  run.stdout.lines().filter(line => line.starts_with("At risk")).map(line => Text(line))
+fn lines_with(label: Str, run: CommandResult) -> List<Text> {
+  run.stdout.lines().filter(line => line.starts_with(label)).map(line => Text(line))
 }
+
+fn risks(run: CommandResult) -> List<Text> { lines_with("At risk", run) }
 
 const member_is_held = "Held back: start coupon member (20.00 off 100.00): "
 
@@ -628,6 +630,39 @@ test "end says that it kept a saved floor in place of a row's" {
       The switch is complete.
 
       """
+  })
+}
+
+type FloorChange = Int where -25_00 <= it <= 100_00  // The lowest saved floor is 25.00.
+
+test "every row's floor is either the one in force, or is named as not" (
+  changes: [FloorChange?; 4],
+  is_cup_missing: Bool,
+) {
+  set_time_limit(120s)
+  with_shop(() => {
+    expect run_command("--rate 1000 {start_festival}").exit_code == 0
+    if is_cup_missing { Peers.sell_out(["cup"]) }
+    Peers.items.push(Item { sku: "whisk", price: 10_00 })
+    Peers.floors["whisk"] = 8_00
+
+    var rows = "whisk,8,,\n", kept = List<Text>()
+    for at, item in normal_items {
+      saved = Peers.floors[item.sku]
+      asked = saved + (changes[at] else continue)
+      rows += "{item.sku},{yuan(asked)},,\n"
+      if asked != saved {
+        kept.push("Kept: {item.sku}'s saved floor of {yuan(saved)}, not {yuan(asked)}")
+      }
+    }
+
+    write_rows(rows)
+    for (command, exit_code) in [("plan-end", 0), ("end", if is_cup_missing { 1 } else { 0 })] {
+      run = run_command("--rate 1000 {command} --floors items.csv")
+      expect run.exit_code == exit_code and lines_with("Kept", run) == kept
+    }
+
+    expect Peers.coupons == [member]
   })
 }
 
