@@ -15,9 +15,6 @@ SPEC.md is a brief, so these were decided without the owner.
    not restoring it would break the promise of exact prices. So the festival is refused.
 4. **Should the end undo changes made by hand during the festival?** It does: a saved item gets its
    saved offer, and a coupon that wasn't saved is stopped.
-8. **Should `end --floors` be able to replace a saved floor?** It can't, and it doesn't say that it
-   ignored the row. That matters if a festival is still on that an early version started, since that
-   saved the floors of skipped rows too. A `start` while the item is in the shop replaces its floor.
 
 ## Rules that must always hold
 1. No step takes an item below its floor, in whole fen, whatever else is in the buyer's basket and
@@ -63,7 +60,8 @@ SPEC.md is a brief, so these were decided without the owner.
   finishes.
 - `--skip-missing` lasts for one run, so the next one counts the missing items again.
 - `end` after the festival is over changes nothing and exits with 0, once it has read the shop and
-  seen that the festival was that shop's. The saved prices stay in the state folder until the next
-  `start`, for any shop, replaces them.
+  seen that the festival was that shop's. It doesn't read `--floors`, and prints no `Kept` or
+  `At risk` line. The saved prices stay in the state folder until the next `start`, for any shop,
+  replaces them.
 - A second `start` or `end` is refused while one is running. So are saved prices that are damaged or
   belong to another shop, and a listing with an item missing or repeated.

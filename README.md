@@ -24,6 +24,8 @@
 
 Every command needs `--state`, with the full path of the folder for the saved prices, beginning with `/`. **A run knows only the folder that it's given, so give the same one to every run on a shop.** During a festival, a `start` with another folder would save the festival's prices as the normal ones. If an earlier version saved yours in ./price-switch-state, give that folder's full path.
 
+`end --floors ITEMS` and `plan-end --floors ITEMS` give floors to items that were listed during the festival. A saved floor always stands. A row that differs from one is named, as in `Kept: tea's saved floor of 60.00, not 90.00`, which doesn't change the exit code.
+
 `--rate` sets the calls a second (5) and `--batch` the items in a call (50). Don't edit the shop by hand during a run. Run the command again whenever an item is listed or comes back.
 
 ## Sold-out items

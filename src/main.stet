@@ -258,17 +258,22 @@ fn load_to_end(tool: Runner) -> State {
 // Only true once the shop has been read, since the ended festival may be another shop's.
 const already_over = Finished { report: "The festival has already ended. Nothing was changed.\n" }
 
-fn way_back(planned: Festival, live: Shop, ending: Ending) -> Goal {
-  claim if succeeds { result.restores(planned, live, ending.skip_missing) }
+// `notice` names the rows of `--floors` that the goal doesn't follow.
+data WayBack { goal: Goal, notice: Text }
+
+fn way_back(planned: Festival, live: Shop, ending: Ending) -> WayBack {
+  claim if succeeds { result.goal.restores(planned, live, ending.skip_missing) }
   claim if succeeds {
     match ending.floors {
-      none => every sku: Text { result.floors.get(sku) == planned.floors.get(sku) }
-      some(named) => last read_wishes(named) returned rows and result.adds_floors(planned, rows)
+      none => every sku: Text { result.goal.floors.get(sku) == planned.floors.get(sku) }
+      some(named) =>
+        last read_wishes(named) returned rows and result.goal.adds_floors(planned, rows)
     }
   }
 
   wishes = if ending.floors is some(file) { read_wishes(file) } else { Map<Text, Wish>() }
-  planned.closing(live, ending.skip_missing, wishes)
+  goal = planned.closing(live, ending.skip_missing, wishes)
+  WayBack { goal, notice: report.kept_floors(wishes, goal) }
 }
 
 fn plan_end(tool: Runner, ending: Ending) -> Finished {
@@ -278,9 +283,8 @@ fn plan_end(tool: Runner, ending: Ending) -> Finished {
   live = read_settled_shop(tool, saved)
   if not saved.is_on() { return already_over }
 
-  Finished {
-    report: report.rehearse(live, way_back(saved.festival, live, ending), tool.batch_size),
-  }
+  back = way_back(saved.festival, live, ending)
+  Finished { report: back.notice + report.rehearse(live, back.goal, tool.batch_size) }
 }
 
 fn end(tool: Runner, ending: Ending) -> Finished {
@@ -292,7 +296,9 @@ fn end(tool: Runner, ending: Ending) -> Finished {
   live = read_settled_shop(tool, saved)
   if not saved.is_on() { return already_over }
 
-  switch(tool, saved.festival, live, way_back(saved.festival, live, ending))
+  back = way_back(saved.festival, live, ending)
+  finished = switch(tool, saved.festival, live, back.goal)
+  Finished { ..finished, report: back.notice + finished.report }
 }
 
 // What an exit code of 0 means.

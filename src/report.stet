@@ -5,6 +5,7 @@ import ./festival { Festival, Goal, Objection }
 import ./pricing { Coupon, Discount, Fen, yuan }
 import ./runner { Outcome }
 import ./schedule { BatchSize }
+import ./sheets { Wish }
 import ./shop { Listing, Shop }
 import ./state { State }
 import ./switchover { Breach, Change, Item, Switchover }
@@ -77,6 +78,18 @@ fn phase_text(saved: State?) -> Text {
 pub fn skipped_rows(skus: [Text], goal: Goal) -> Text {
   skipped = skus.filter(sku => not goal.prices.offers.has(sku))
   skipped.map(sku => line("Skipped: {sku} isn't in the shop")).join("")
+}
+
+// Lists the sheet's rows that give an item another floor than its saved one.
+pub fn kept_floors(wishes: Map<Text, Wish>, goal: Goal) -> Text {
+  var text = ""
+  for sku, wish in wishes {
+    if goal.floors.get(sku) is some(floor) and floor != wish.floor {
+      text += line("Kept: {sku}'s saved floor of {yuan(floor)}, not {yuan(wish.floor)}")
+    }
+  }
+
+  text
 }
 
 pub fn objection_text(objection: Objection) -> Text {
