@@ -558,6 +558,15 @@ test "a sold-out item is judged at the cheapest of every start, and is skipped o
   })
 }
 
+test "an item that sells out while the end is running holds its coupon back too" {
+  with_shop(() => {
+    expect run_command(start_festival).exit_code == 0
+    run = run_during(each("end", "end --skip-missing"), () => Peers.sell_out(["tea"]))
+    expect run.exit_code == 1 and Peers.coupons.is_empty()
+    expect run.stdout.starts_with("{member_is_held}tea could sell for 57.60")
+  })
+}
+
 // The small festival, as the program saved it before it kept `earlier_lows`.
 const saved_before_lows: [u8] = embed "before_lows.json"
 

@@ -76,12 +76,12 @@ shop = market.Shop(normal.values(), normal_coupons, 1000, check_floors)
 market.serve(shop, int(os.environ["PORT"]))
 
 
-def run(*arguments):
+def run(*arguments, exit_code=0):
     settings = {**os.environ, "MARKET_URL": f"http://127.0.0.1:{os.environ['PORT']}", "MARKET_TOKEN": "placeholder"}
     started = time.monotonic()
     command = [os.environ["PROGRAM"], "--state", os.path.abspath("price-switch-state"), "--rate", "1000", *arguments]
     result = subprocess.run(command, env=settings, capture_output=True)
-    assert result.returncode == 0, (result.stdout[-2000:], result.stderr[-2000:])
+    assert result.returncode == exit_code, (result.stdout[-2000:], result.stderr[-2000:])
     assert not too_cheap, too_cheap[:10]
     print(f"{arguments[0]}: {time.monotonic() - started:.1f} s")
     return result.stdout.decode()
@@ -101,6 +101,12 @@ assert changed[0] == best_seller and best_seller not in changed[2 * market.MAX_B
 
 assert run("status").count("  festival\n") == sum(special[sku] != normal[sku] for sku in skus)
 assert "Held back" not in run("plan-end")
+
+# Half of the items sell out, and have to clear their floors when they come back.
+shop.skus = sorted(skus[::2])
+assert "Held back: start coupon" in run("end", exit_code=1)
+shop.skus = sorted(skus)
+check_floors(shop, skus)
 
 run("end")
 assert is_live(normal, normal_coupons)
