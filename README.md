@@ -67,18 +67,20 @@ The proofs are about what the program reads, sends and saves. That the real shop
 
 - **The lowest price is exact.** No basket gets an item for less, and some basket gets it for that. With unconfirmed changes, nobody pays less than it, whichever of them are really live.
 - **The program's picture begins as the shop.** Each round of calls starts from a reading that's newer than the run's last call, with every item once, at its live offer and with its own floor, and every running coupon. A reading has as many different items as the marketplace counts, each as a page gave it. The paths that it reads, and their JSON, are only tested.
-- **No step breaks a floor.** In that picture, which leaves out delisted items, no step takes an item's lowest price below its floor, or any lower if it's already below or has none. No coupon starts until the old ones are confirmed stopped.
+- **No step breaks a floor.** In that picture, no step takes a listed item's lowest price below its floor, or any lower if it's already below or has none. No coupon starts until the old ones are confirmed stopped.
+- **Sold-out items count.** No coupon starts unless every saved item that the round's reading lacks would clear its saved floor, under that coupon and all that may be running. Each is taken at the cheapest of its normal offer and those of every `start`, and a later `start` forgets none. Only `--skip-missing` lets an item off, and only if it was missing when the run began. That the program never leaves an item cheaper than that, and holds back no more coupons than it has to, is only tested.
 - **Only checked changes are sent.** A request's path and body carry just one batch of such steps, with their new values. That the bodies' fields have the names above is only tested.
 - **Silence confirms nothing.** A change that was sent is recorded as done or failed only as its own call's answer says, and otherwise counts as possibly live until the shop is read again. Results come only from the body of a 200. Which errors show that a call did nothing, and whether it was repeated, are the HTTP library's word, and only tested.
 - **Late calls are waited for.** After a call that may still land, the program waits over 30 seconds before it reads the shop, or clears the saved mark that calls may be out. A run that finds that mark also waits before it reads, unless it's `status`.
 - **The best sellers go first.** An item is ready for a change if its floor allows that, and any change that has to come first is confirmed. Each batch of items begins with the best seller that's ready. It leaves out one that's ready for the same kind of change only if it's full of items that rank higher.
 - **The festival is the one in the sheets.** `start` switches to the rows' prices, discounts and coupons, under the rows' floors. Every item in the shop has a floor, and clears it at its festival price and at its normal one, and the prices are only called unsafe if one doesn't. Turning CSV text into rows is only tested.
 - **The normal prices are kept.** A first `start` saves the live ones before any change is sent. A second keeps every saved one, and adds only newly listed items. What was written to the file loads as it was. That the file survives a crash is only tested.
+- **The state folder is the one that `--state` names.** A run locks, loads and saves only there. Without a full path, it doesn't do those, read a sheet or connect to the marketplace. Its message and exit code are only tested.
 - **`end` goes back to exactly the saved prices,** discounts and coupons, under the saved floors, and only in the shop that they were saved from. `--skip-missing` leaves out just the items that weren't in the shop when the run began, and still aren't at its last reading.
 - **Complete means complete.** A switch only exits with 0, and a festival only counts as over, if the last reading of the shop showed exactly the intended offers and coupons. For `start`, that covers every item in the reading, and each clears its floor. This is checked on every run. If the saved festival is already over, `end` checks only that it was this shop's. An exit code of 2 means that no change was sent.
 - **`plan-start`, `plan-end` and `status` send no change and save nothing.**
 
 ## What's only tested
-Besides what's named above: that a switch finishes when every call works, that a new coupon starts as early as it can, the reports, the retries, the rate limit, and that the lock keeps a second run out.
+Besides what's named above: that a switch finishes when every call works, that a new coupon starts as early as it can, that a price of 0 is accepted, the reports with their `At risk` and `Kept` lines, the retries, the rate limit, and that the lock keeps a second run out.
 
-The tests run the whole program against a fake marketplace that checks the floors after each entry. They include generated festivals with the tightest floors, kills, power cuts, lost or late calls, and long waits for the rate limit. A script runs the built program on 20,000 items. Nothing has been tried against a real marketplace.
+The tests run the whole program against a fake marketplace that checks the floors after each entry. They include generated festivals with the tightest floors, items that sell out, kills, power cuts, lost or late calls, and long waits for the rate limit. A script runs the built program on 20,000 items. Nothing has been tried against a real marketplace.
