@@ -9,8 +9,10 @@ SPEC.md is a brief, so these were decided without the owner.
    calls would be safe.
 2. **How do discounts stack?** The item's one discount comes off first. Then every coupon whose
    minimum spend the basket reaches comes off the basket, and the basket's items share that in
-   proportion to their prices. A buyer may fill the basket with anything. Fractions of a fen go to
-   the buyer. Percentage coupons, and subsidies that the marketplace pays for, aren't modeled.
+   proportion to their prices. A left-out item gets no share, and is taken not to count toward a
+   minimum spend. If it did count, the other items could sell for less than the program works out.
+   A buyer may fill the basket with anything. Fractions of a fen go to the buyer. Percentage
+   coupons, and subsidies that the marketplace pays for, aren't modeled.
 3. **What if an item's normal price is below its floor?** Restoring it would break the floor, and
    not restoring it would break the promise of exact prices. So the festival is refused.
 4. **Should the end undo changes made by hand during the festival?** It does: a saved item gets its
@@ -29,15 +31,28 @@ SPEC.md is a brief, so these were decided without the owner.
 7. Looking at a plan or the status changes nothing.
 8. Unless I say to skip it, no coupon starts that would put a saved item below its floor when it
    comes back as the program left it.
+9. An item that can't bear the coupons never gets them, even for a moment, whichever calls fail, are
+   lost or land late. It counts as left out only once the marketplace has confirmed or shown that,
+   and not while a call to let it in is unconfirmed.
+10. Ending the festival restores exactly which items take coupons.
 
 ## Other rules
 - Old coupons stop first. A new one starts once they've all stopped and every item can bear it.
-- A price goes up before its discount changes, and comes down after. The second change waits for the
-  first to be confirmed, even if the floor would allow it.
+- A price goes up before its discount changes, and comes down after. An item is left out of the
+  coupons before both, and let in after both. Each change waits for the earlier ones to be confirmed,
+  even if the floor would allow it, and its `Held back` line names the first that isn't.
+- Letting an item in must clear its floor under every coupon that may be running, unless it makes the
+  item no cheaper.
+- Leaving out and letting in are one kind of call, so a batch may have both.
 - The best seller that's ready decides each batch's kind, and the next best fill it. The marketplace's
   `sold` ranks them, and the SKU breaks a tie.
 - An item that someone else has put below its floor may be made dearer, but no cheaper. No coupon
-  starts until it's back at its floor.
+  starts until it's back at its floor, or is left out.
+- A left-out item needs a row and must clear its floor, at its price after its own discount. It holds
+  no coupon back, even if it has no floor or is below it.
+- Whether an item takes coupons is part of its offer. In a file that was saved without that setting,
+  every offer takes them.
+- `start` and `plan-start` report a bad sheet before they look at the marketplace's settings.
 - A call is tried up to five times, and waits as long as Retry-After asks, up to a day in all. After
   three calls of one kind fail in a row, the round makes no more of that kind.
 - After a round with an unconfirmed or repeated call, or a run that was cut off, the program waits 31
@@ -53,8 +68,9 @@ SPEC.md is a brief, so these were decided without the owner.
   refused.
 - An item that's listed while `start` is running is named, and the switch isn't complete until
   another `start` has checked and switched it.
-- `end` leaves an item that was listed during the festival as it is. No coupon is restored until that
-  item has a floor, which `end --floors ITEMS` can give.
+- `end` leaves an item that was listed during the festival as it is. If it takes coupons, none is
+  restored until it has a floor, which `end --floors ITEMS` can give. That sheet's other cells are
+  checked, but not used.
 - A saved item that's no longer in the shop keeps the festival open, so that it can be restored when
   it's back. `end --skip-missing` ends the festival without it, unless it's back before that run
   finishes.
