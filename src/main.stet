@@ -337,22 +337,35 @@ spec fn has_ended(ending: Ending) -> Bool {
         and (ending.skip_missing or shop.shows(seen, saved.festival.normal))))
 }
 
-fn run(options: Options) -> Finished {
-  claim if fails { Marketplace.send never called }
-  claim if succeeds and result.is_complete { has_done(options.command) }
-
-  tool = Runner {
+fn connect(options: Options) -> Runner {
+  Runner {
     market: marketplace.connect(options.rate),
     folder: options.state.path(),
     batch_size: options.batch,
   }
+}
+
+fn run(options: Options) -> Finished {
+  claim if fails { Marketplace.send never called }
+  claim if succeeds and result.is_complete { has_done(options.command) }
+
+  // A bad sheet is reported before the marketplace's settings are looked at.
+  claim before marketplace.connect(_) {
+    if options.command is :start(_, _, _) | :plan_start(_, _, _) { read_sheets returned _ }
+  }
 
   match options.command {
-    :plan_start(items, coupons, starting) => plan_start(tool, read_sheets(items, coupons), starting)
-    :start(items, coupons, starting) => start(tool, read_sheets(items, coupons), starting)
-    :status => status(tool)
-    :plan_end(ending) => plan_end(tool, ending)
-    :end(ending) => end(tool, ending)
+    :plan_start(items, coupons, starting) => {
+      wanted = read_sheets(items, coupons)
+      plan_start(connect(options), wanted, starting)
+    }
+    :start(items, coupons, starting) => {
+      wanted = read_sheets(items, coupons)
+      start(connect(options), wanted, starting)
+    }
+    :status => status(connect(options))
+    :plan_end(ending) => plan_end(connect(options), ending)
+    :end(ending) => end(connect(options), ending)
   }
 }
 

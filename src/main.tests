@@ -211,6 +211,20 @@ test "a mistake in a sheet is reported with its file and line" {
   })
 }
 
+test "a bad sheet is reported before the marketplace's settings are missed" {
+  command = each(start_festival, "plan-{start_festival}")
+  (items, coupons, problem) = each(
+    ("tea,60,0,", "", "items.csv: line 2"),
+    ("tea,60,80,", "big,300,0", "coupons.csv: line 2"),
+    ("tea,60,80,", "big,300,50", "MARKET_URL"),
+  )
+  scenarios.run(main, autostart: false, () => {
+    write_rows(items, coupons)
+    run = run_command(command)
+    expect run.exit_code == 2 and run.stdout == "" and run.stderr.contains(problem)
+  })
+}
+
 // ## Starting
 
 test "start switches the whole shop, best sellers first" {
