@@ -5,7 +5,15 @@ import server/scenarios { FakeResponse, PeerRequest, Peers }
 
 pub type Discount = percent_off(Int) | amount_off(Int)
 pub Discount is Json
-pub data Item is Json { sku: Text, price: Int, discount: Discount? = none, sold: Int = 0 }
+
+pub data Item is Json {
+  sku: Text,
+  price: Int,
+  discount: Discount? = none,
+  coupons: Bool = true,
+  sold: Int = 0,
+}
+
 pub data Coupon is Json { id: Text, min_spend: Int, off: Int }
 
 pub const normal_items: List<Item> = [
@@ -50,6 +58,8 @@ pub fn cheapest_checkout(item: Item, coupons: [Coupon]) -> Int {
     some(:percent_off(percent)) => item.price * (100 - percent) / 100
     some(:amount_off(amount)) => item.price - amount
   }
+
+  if not item.coupons { return price }
 
   var cheapest = price
   for yuan in 0..=400 {

@@ -200,13 +200,12 @@ spec fn Festival.is_safe_for(
 ) -> Bool {
   usual = @normal.offers.get(listing.sku) else listing.offer
   wishes.get(listing.sku) is some(wish)
-    and pricing.lowest_price(usual.sale_price(), @normal.coupons) >= wish.floor
-    and pricing.lowest_price(wish.offer(usual).sale_price(), coupons) >= wish.floor
+    and usual.lowest_price(@normal.coupons) >= wish.floor
+    and wish.offer(usual).lowest_price(coupons) >= wish.floor
 }
 
 spec fn clears(prices: PriceList, sku: Text, floor: Int) -> Bool {
-  prices.offers.get(sku) is some(offer)
-    and pricing.lowest_price(offer.sale_price(), prices.coupons) >= floor
+  prices.offers.get(sku) is some(offer) and offer.lowest_price(prices.coupons) >= floor
 }
 
 fn check_floor(
@@ -217,7 +216,7 @@ fn check_floor(
   offer: Offer,
   coupons: [Coupon],
 ) {
-  lowest = pricing.lowest_price(offer.sale_price(), coupons)
+  lowest = offer.lowest_price(coupons)
   if lowest < floor { objections.push(:below_floor(sku, season, lowest, floor)) }
 }
 

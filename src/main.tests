@@ -101,11 +101,11 @@ test "status shows every page of the shop, best sellers first" {
     expected = """
       No festival is on.
       Coupons: member (20.00 off 100.00)
-      sku    price  discount  lowest
-      tea   100.00      none   80.00
-      pot   200.00     15.00  165.00
-      cup    40.00      none   32.00
-      tray   60.00      none   48.00
+      sku    price  discount  coupons  lowest
+      tea   100.00      none      yes   80.00
+      pot   200.00     15.00      yes  165.00
+      cup    40.00      none      yes   32.00
+      tray   60.00      none      yes   48.00
 
       """
     expect run_command("status") == CommandResult { stdout: expected }
@@ -119,15 +119,27 @@ test "during a festival, status shows how far each item has come, and any that's
     Peers.items[0].price = 29_00
     expected = """
       Coupons: midnight (45.00 off 300.00)
-      sku    price  discount  lowest   floor  offer
-      tea    80.00       10%   61.20   60.00  festival
-      pot   200.00     15.00  157.25  150.00  normal
-      cup    29.00      none   24.65   25.00  neither   BELOW ITS FLOOR
-      tray   60.00      none   51.00   30.00  both
+      sku    price  discount  coupons  lowest   floor  offer
+      tea    80.00       10%      yes   61.20   60.00  festival
+      pot   200.00     15.00      yes  157.25  150.00  normal
+      cup    29.00      none      yes   24.65   25.00  neither   BELOW ITS FLOOR
+      tray   60.00      none      yes   51.00   30.00  both
 
       """
     stdout = run_command("status").stdout
     expect stdout.starts_with("A festival is on.") and stdout.cut('\n').1 == expected
+  })
+}
+
+// The cells of an item's row in `status`, with one space between them.
+fn status_row(sku: Str) -> Text {
+  lines_with("{sku} ", run_command("status"))[0].words().list().join(" ")
+}
+
+test "a left-out item's lowest price is its price after its own discount" {
+  with_shop(() => {
+    Peers.items[1].coupons = false
+    expect status_row("pot") == "pot 200.00 15.00 no 185.00"
   })
 }
 
@@ -138,6 +150,7 @@ test "a listing that can't be trusted is refused" {
       (`{"items":[]}`, "0 of 4"),
       (`{"items":[{"sku":"tea","price":-1,"sold":0}]}`, "price"),
       (`{"items":[{"sku":"tea","price":1,"discount":{"two_for":1},"sold":0}]}`, "discount"),
+      (`{"items":[{"sku":"tea","price":1,"coupons":"no","sold":0}]}`, "coupons"),
     )
     set_peer_behavior("market", Behavior { path: "/items", body })
     run = run_command("status")

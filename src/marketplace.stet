@@ -31,7 +31,15 @@ pub fn connect(rate: CallsPerSecond) -> Marketplace {
 
 data ShopReply is Json { id: Text, item_count: shop.Count, coupons: List<Coupon> }
 data ItemsReply is Json { items: List<ItemReply> }
-data ItemReply is Json { sku: Sku, price: Fen, discount: Discount?, sold: shop.Count }
+
+data ItemReply is Json {
+  sku: Sku,
+  price: Fen,
+  discount: Discount?,
+  coupons: Bool = true,
+  sold: shop.Count,
+}
+
 type Sku = Text where not it.is_empty(), "can't be blank"
 
 pub fn Marketplace.read_shop(self) -> Shop {
@@ -72,7 +80,7 @@ pub fn Marketplace.read_shop(self) -> Shop {
       }
 
       seen.add(item.sku)
-      offer = Offer { price: item.price, discount: item.discount }
+      offer = Offer { price: item.price, discount: item.discount, takes_coupons: item.coupons }
       listings.push(Listing { sku: item.sku, offer, sold: item.sold })
     }
   }
@@ -91,6 +99,7 @@ spec fn was_on_a_page(listing: Listing) -> Bool {
       item.sku == listing.sku
         and item.price == listing.offer.price
         and item.discount == listing.offer.discount
+        and item.coupons == listing.offer.takes_coupons
         and item.sold == listing.sold
     }
   }

@@ -31,3 +31,7 @@ test "a refusal doesn't rule out an earlier attempt" {
   expect answer_to([first, second]).outcome("c") is :unconfirmed(_)
   expect answer_to([first, web.reply(200, done)]) is :results(_, true)
 }
+
+test "an item that's listed without the setting takes coupons" {
+  expect json.decode<ItemReply>(`{"sku":"tea","price":1,"discount":null,"sold":0}`).coupons
+}

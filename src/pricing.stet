@@ -9,8 +9,8 @@ pub type Percent = Int where 1 <= it <= 100
 
 pub type Discount = percent_off(Percent) | amount_off(PositiveFen)
 
-// What the shop asks for one item.
-pub data Offer { price: Fen, discount: Discount? = none }
+// What the shop asks for one item. One that doesn't take coupons is said to be left out.
+pub data Offer { price: Fen, discount: Discount? = none, takes_coupons: Bool = true }
 
 // Takes `off` from any basket that comes to `min_spend` or more, after its items' own discounts.
 pub data Coupon { id: Text, min_spend: Fen, off: PositiveFen }
@@ -37,6 +37,11 @@ pub fn Offer.sale_price(self) -> Fen {
     some(:amount_off(amount)) => max(@price - amount, 0)
     some(:percent_off(percent)) => share(@price, 100 - percent, 100)
   }
+}
+
+// Returns the least that a buyer can pay for an item at this offer, while these coupons run.
+pub fn Offer.lowest_price(self, coupons: [Coupon]) -> Fen {
+  if @takes_coupons { lowest_price(@sale_price(), coupons) } else { @sale_price() }
 }
 
 // What a basket with this total saves, if its buyer uses every coupon that it qualifies for.

@@ -2,7 +2,7 @@
 import printf
 import unicode
 import ./festival { Festival, Goal, Objection }
-import ./pricing { Coupon, Discount, Fen, yuan }
+import ./pricing { Coupon, Discount, Fen, Offer, yuan }
 import ./runner { Outcome }
 import ./schedule { BatchSize }
 import ./sheets { Wish }
@@ -19,6 +19,10 @@ fn discount_text(discount: Discount?) -> Text {
     some(:percent_off(percent)) => "{percent}%"
     some(:amount_off(amount)) => yuan(amount)
   }
+}
+
+fn setting_text(offer: Offer) -> Text {
+  if offer.takes_coupons { "yes" } else { "no" }
 }
 
 fn coupon_text(coupon: Coupon) -> Text {
@@ -42,16 +46,17 @@ fn season_text(listing: Listing, planned: Festival) -> Str {
 
 // `saved` is the festival that's on, if there is one.
 pub fn status(live: Shop, saved: State?) -> Text {
-  var rows: List<List<Text>> = [["sku", "price", "discount", "lowest"]]
+  var rows: List<List<Text>> = [["sku", "price", "discount", "coupons", "lowest"]]
   if saved is not none { rows[0].extend(["floor", "offer"]) }
 
   for listing in live.best_sellers_first() {
     offer = listing.offer
-    lowest = pricing.lowest_price(offer.sale_price(), live.coupons)
+    lowest = offer.lowest_price(live.coupons)
     var row: List<Text> = [
       listing.sku,
       yuan(offer.price),
       discount_text(offer.discount),
+      setting_text(offer),
       yuan(lowest),
     ]
     if saved is some(state) {
@@ -63,7 +68,7 @@ pub fn status(live: Shop, saved: State?) -> Text {
     rows.push(row)
   }
 
-  table_text = unicode.format_table(rows, [:left, :right, :right, :right, :right])
+  table_text = unicode.format_table(rows, [:left, :right, :right, :right, :right, :right])
   phase_text(saved) + line("Coupons: {coupons_text(live.coupons)}") + table_text
 }
 

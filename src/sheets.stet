@@ -32,7 +32,7 @@ pub fn Wish.offer(self, normal: Offer) -> Offer {
     :set(wanted) => wanted
   }
 
-  Offer { price: @price else normal.price, discount }
+  Offer { ..normal, price: @price else normal.price, discount }
 }
 
 // Returns each SKU's row.
