@@ -25,7 +25,13 @@ pub const normal_items: List<Item> = [
 
 pub const member = Coupon { id: "member", min_spend: 100_00, off: 20_00 }
 
-data Entry is Json { sku: Text, price: Int? = none, discount: Discount? = none }
+data Entry is Json {
+  sku: Text,
+  price: Int? = none,
+  discount: Discount? = none,
+  coupons: Bool? = none,
+}
+
 data Entries is Json { items: List<Entry> }
 data Results is Json { done: List<Text> = [], refused: Map<Text, Text> = Map() }
 
@@ -122,6 +128,7 @@ fn Market.write(edit self, request: PeerRequest) -> FakeResponse {
           match field {
             "prices" => item.price = entry.price else panic("there's no price")
             "discounts" => item.discount = entry.discount
+            "eligibility" => item.coupons = entry.coupons else panic("there's no setting")
             else => panic("there's no such call")
           }
 

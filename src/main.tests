@@ -363,6 +363,17 @@ test "a second start with other prices doesn't change what's restored" {
   })
 }
 
+test "the end restores which items take coupons, even after a change by hand" {
+  with_shop(() => {
+    Peers.items[3].coupons = false
+    expect run_command(start_festival).exit_code == 0 and not Peers.changed.has("tray")
+    Peers.items[0].coupons = false
+    Peers.items[3].coupons = true
+    expect run_command("end").exit_code == 0
+    expect Peers.items.map(item => item.coupons) == [true, true, true, false]
+  })
+}
+
 test "once it's over, later prices are left alone, and the next festival saves them" {
   with_shop(() => {
     expect run_command(start_festival).exit_code == 0 and run_command("end").exit_code == 0

@@ -108,16 +108,19 @@ spec fn was_on_a_page(listing: Listing) -> Bool {
 pub data NewPrice is Json { sku: Text, price: Fen }
 pub data NewDiscount { sku: Text, discount: Discount? }
 pub NewDiscount is Json { writes_null = true }
+pub data NewEligibility is Json { sku: Text, coupons: Bool }
 
 pub type Call =
   | stop_coupon(id: Text)
   | start_coupon(Coupon)
   | set_prices(List<NewPrice>)
   | set_discounts(List<NewDiscount>)
+  | set_eligibility(List<NewEligibility>)
 
 data StopBody is Json { id: Text }
 data PricesBody is Json { items: List<NewPrice> }
 data DiscountsBody is Json { items: List<NewDiscount> }
+data EligibilityBody is Json { items: List<NewEligibility> }
 
 // `refused` has a reason for each SKU or coupon id.
 pub data Results is Json { done: Set<Text>, refused: Map<Text, Text> }
@@ -158,6 +161,7 @@ pub spec fn Answer.is_final(self, call: Call) -> Bool {
       :start_coupon(coupon) => said.decides(coupon.id)
       :set_prices(entries) => every entry in entries { said.decides(entry.sku) }
       :set_discounts(entries) => every entry in entries { said.decides(entry.sku) }
+      :set_eligibility(entries) => every entry in entries { said.decides(entry.sku) }
     }
   }
 }
@@ -176,6 +180,8 @@ pub fn Marketplace.send(self, call: Call) -> Answer {
       :set_prices(items) => path[..] == "/prices" and json.spells(body, PricesBody { items })
       :set_discounts(items) =>
         path[..] == "/discounts" and json.spells(body, DiscountsBody { items })
+      :set_eligibility(items) =>
+        path[..] == "/eligibility" and json.spells(body, EligibilityBody { items })
     }
   }
 
@@ -197,6 +203,7 @@ pub fn Marketplace.send(self, call: Call) -> Answer {
     :set_prices(prices) => @post("/prices", json.encode(PricesBody { items: prices }))
     :set_discounts(discounts) =>
       @post("/discounts", json.encode(DiscountsBody { items: discounts }))
+    :set_eligibility(items) => @post("/eligibility", json.encode(EligibilityBody { items }))
   }
 
   if sent.shows_not_done() { return :not_carried_out(sent.describe()) }

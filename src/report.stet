@@ -116,6 +116,10 @@ fn change_text(switch: Switchover, change: Change) -> Text {
       item = switch.items[at]
       "{item.sku}'s discount {discount_text(item.from.discount)} -> {discount_text(item.to.discount)}"
     }
+    :eligibility(at) => {
+      item = switch.items[at]
+      "{item.sku}'s coupons {setting_text(item.from)} -> {setting_text(item.to)}"
+    }
     :coupon(at) => {
       "{schedule.kind_of(switch, change).title} {coupon_text(switch.coupons[at].coupon)}"
     }
@@ -130,14 +134,16 @@ fn margin_text(item: Item, coupons: [Coupon]) -> Text {
   "lowest {yuan(item.lowest_price(coupons))}, floor {floor_text(item.floor)}"
 }
 
-// A coupon touches every item, so it's shown with the one that ends up nearest its floor.
+// A coupon is shown with the item that ends up nearest its floor, of all those that it touches.
 fn effect_text(switch: Switchover, change: Change) -> Text {
   coupons = switchover.running(switch.coupons)
   match change {
-    :price(at) | :discount(at) => margin_text(switch.items[at], coupons)
+    :price(at) | :discount(at) | :eligibility(at) => margin_text(switch.items[at], coupons)
     :coupon(_) => {
-      nearest = switch.items.min_by(item => item.lowest_price(coupons) - (item.floor else 0))
-        else return "the shop is empty"
+      if switch.items.is_empty() { return "the shop is empty" }
+      touched = switch.items.filter(item => item.may_take_coupons())
+      nearest = touched.min_by(item => item.lowest_price(coupons) - (item.floor else 0))
+        else return "no item takes coupons"
       "{nearest.sku} is nearest its floor, {margin_text(nearest, coupons)}"
     }
   }

@@ -1,6 +1,6 @@
 // Carries out a switch: makes the calls, and reads back what they did.
 import ./festival { Festival, Goal }
-import ./marketplace { Call, Marketplace, NewDiscount, NewPrice }
+import ./marketplace { Call, Marketplace, NewDiscount, NewEligibility, NewPrice }
 import ./schedule { Batch, BatchSize, Kind }
 import ./shop { Shop }
 import ./state { State }
@@ -262,6 +262,12 @@ spec fn carries(call: Call, batch: Batch, switch: Switchover) -> Bool {
         and entry.sku == item.sku
         and entry.discount == item.to.discount
     }
+    :set_eligibility(entries) => entries.size == changes.size and every n, entry in entries {
+      changes[n] is :eligibility(at)
+        and switch.items.get(at) is some(item)
+        and entry.sku == item.sku
+        and entry.coupons == item.to.takes_coupons
+    }
   }
 }
 
@@ -278,6 +284,9 @@ fn call_for(switch: Switchover, batch: Batch) -> Call {
     }))
     :set_discounts => :set_discounts(positions.map(at => {
       NewDiscount { sku: switch.items[at].sku, discount: switch.items[at].to.discount }
+    }))
+    :set_eligibility => :set_eligibility(positions.map(at => {
+      NewEligibility { sku: switch.items[at].sku, coupons: switch.items[at].to.takes_coupons }
     }))
   }
 }

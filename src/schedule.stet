@@ -5,11 +5,12 @@ import ./switchover { Breach, Change, CouponSwitch, Item, Switchover }
 pub type BatchSize = Int where 1 <= it
 
 // Each kind of change has its own call. A call for a coupon takes only one.
-pub table Kind  | title: Literal {
-  stop_coupon   | "stop coupon"
-  start_coupon  | "start coupon"
-  set_prices    | "set prices"
-  set_discounts | "set discounts"
+pub table Kind    | title: Literal {
+  stop_coupon     | "stop coupon"
+  start_coupon    | "start coupon"
+  set_prices      | "set prices"
+  set_discounts   | "set discounts"
+  set_eligibility | "set eligibility"
 }
 
 pub data Batch { kind: Kind, changes: List<Change> }
@@ -21,6 +22,7 @@ pub fn kind_of(switch: Switchover, change: Change) -> Kind {
   match change {
     :price(_) => :set_prices
     :discount(_) => :set_discounts
+    :eligibility(_) => :set_eligibility
     :coupon(at) => if switch.coupons[at].should_run { :start_coupon } else { :stop_coupon }
   }
 }
@@ -39,18 +41,24 @@ pub proof fn halfway_is_no_cheaper(from: Offer, to: Offer) {
   claim halfway.sale_price() >= min(from.sale_price(), to.sale_price())
 }
 
-// Returns a change that has to be confirmed before this one, and hasn't been.
+// An item is left out before its price or discount changes, and is let in after both have.
+fn item_order(item: Item, at: Size) -> [Change; 3] {
+  match (item.to.takes_coupons, is_price_first(item.from, item.to)) {
+    (false, true) => [:eligibility(at), :price(at), :discount(at)]
+    (false, false) => [:eligibility(at), :discount(at), :price(at)]
+    (true, true) => [:price(at), :discount(at), :eligibility(at)]
+    (true, false) => [:discount(at), :price(at), :eligibility(at)]
+  }
+}
+
+// Returns the first change that has to be confirmed before this one, and hasn't been.
 fn prerequisite(switch: Switchover, change: Change) -> Change? {
-  first: Change = match change {
-    :price(at) => if is_price_first(switch.items[at].from, switch.items[at].to) {
-      return none
-    } else {
-      :discount(at)
-    }
-    :discount(at) => if is_price_first(switch.items[at].from, switch.items[at].to) {
-      :price(at)
-    } else {
-      return none
+  match change {
+    :price(at) | :discount(at) | :eligibility(at) => {
+      [first, second, _] = item_order(switch.items[at], at)
+      if change == first { return none }
+      if switch.progress(first) is not :done { return first }
+      if change == second or switch.progress(second) is :done { none } else { second }
     }
     // A new coupon never stacks on an old one, even where the floors would allow it. That would use
     // up the margin that the items' own changes need. An id is also free again by then.
@@ -61,8 +69,6 @@ fn prerequisite(switch: Switchover, change: Change) -> Change? {
       )
     }
   }
-
-  if switch.progress(first) is :done { none } else { first }
 }
 
 pub fn hold(switch: Switchover, change: Change) -> Hold? {
@@ -102,19 +108,27 @@ pub spec fn is_in_order(changes: [Change]) -> Bool {
 // first is confirmed, and its floor allows it.
 spec fn is_ready(item: Item, kind: Kind, coupons: List<CouponSwitch>) -> Bool {
   goes_up = item.to.price > item.from.price
+  is_out_if_due = item.to.takes_coupons or item.eligibility is :done
   match kind {
     :set_prices => item.price is :waiting
+      and is_out_if_due
       and (goes_up or item.discount is :done)
       and item.can_bear_price(coupons)
     :set_discounts => item.discount is :waiting
+      and is_out_if_due
       and (not goes_up or item.price is :done)
       and item.can_bear_discount(coupons)
+    :set_eligibility => item.eligibility is :waiting
+      and (not item.to.takes_coupons or (item.price is :done and item.discount is :done))
+      and item.can_bear_eligibility(coupons)
     :stop_coupon | :start_coupon => false
   }
 }
 
 spec fn has_ready_change(item: Item, coupons: List<CouponSwitch>) -> Bool {
-  is_ready(item, :set_prices, coupons) or is_ready(item, :set_discounts, coupons)
+  is_ready(item, :set_prices, coupons)
+    or is_ready(item, :set_discounts, coupons)
+    or is_ready(item, :set_eligibility, coupons)
 }
 
 spec fn has_item(changes: [Change], at: Int) -> Bool {
@@ -153,12 +167,12 @@ pub fn begin_batch(edit switch: Switchover, max_size: BatchSize) -> Batch? {
     fits_one_call(batch, switch) and batch.changes.size <= max_size
   }
 
-  claim if result is some(batch) and batch.kind is :set_prices | :set_discounts {
+  claim if result is some(batch) and batch.kind is :set_prices | :set_discounts | :set_eligibility {
     takes_the_best(batch, old switch, max_size)
   }
 
   // So no item goes ahead of a better seller that the same call could have taken.
-  claim if result is some(batch) and batch.kind is :set_prices | :set_discounts {
+  claim if result is some(batch) and batch.kind is :set_prices | :set_discounts | :set_eligibility {
     every at, left_out in old switch.items {
       if is_ready(left_out, batch.kind, old switch.coupons) and not has_item(batch.changes, at) {
         every change in batch.changes {
@@ -216,8 +230,8 @@ fn begin_item_batch(edit switch: Switchover, max_size: BatchSize) -> Batch? {
   }
 
   claim match result {
-    some(batch) =>
-      batch.kind is :set_prices | :set_discounts and takes_the_best(batch, old switch, max_size)
+    some(batch) => batch.kind is :set_prices | :set_discounts | :set_eligibility
+      and takes_the_best(batch, old switch, max_size)
     none => every item in old switch.items { not has_ready_change(item, old switch.coupons) }
   }
 
@@ -225,7 +239,7 @@ fn begin_item_batch(edit switch: Switchover, max_size: BatchSize) -> Batch? {
   for at in 0..switch.items.size {
     invariant changes.size <= max_size
     invariant if chosen is some(kind) {
-      kind is :set_prices | :set_discounts and changes.size > 0
+      kind is :set_prices | :set_discounts | :set_eligibility and changes.size > 0
     } else {
       changes.size == 0 and identical(switch, old switch)
     }
@@ -275,19 +289,29 @@ fn begin_item_batch(edit switch: Switchover, max_size: BatchSize) -> Batch? {
 // Begins the item's next change, if it's ready and suits the kind of call that has been chosen.
 fn begin_item(edit switch: Switchover, at: Size, chosen: Kind?) -> Change? {
   require at < switch.items.size
-  claim if chosen != :set_discounts
+  claim if chosen is none | some(:set_prices)
       and is_ready((old switch.items)[at], :set_prices, old switch.coupons) {
     result == :price(at)
-  } else if chosen != :set_prices
+  } else if chosen is none | some(:set_discounts)
       and is_ready((old switch.items)[at], :set_discounts, old switch.coupons) {
     result == :discount(at)
+  } else if chosen is none | some(:set_eligibility)
+      and is_ready((old switch.items)[at], :set_eligibility, old switch.coupons) {
+    result == :eligibility(at)
   } else {
     result is none
   }
 
-  if chosen != :set_discounts and begin_if_ready(edit switch, :price(at)) { return :price(at) }
-  if chosen != :set_prices and begin_if_ready(edit switch, :discount(at)) { return :discount(at) }
-  none
+  if chosen is none | some(:set_prices) and begin_if_ready(edit switch, :price(at)) {
+    :price(at)
+  } else if chosen is none | some(:set_discounts) and begin_if_ready(edit switch, :discount(at)) {
+    :discount(at)
+  } else if chosen is none | some(:set_eligibility)
+      and begin_if_ready(edit switch, :eligibility(at)) {
+    :eligibility(at)
+  } else {
+    none
+  }
 }
 
 fn begin_if_ready(edit switch: Switchover, change: Change) -> Bool {

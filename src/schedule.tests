@@ -66,6 +66,39 @@ test "an item's second change waits for its first" {
   expect calls(edit switch, 50) == "" and hold(switch, :price(0)) == :waits_for(:discount(0))
 }
 
+const doorbuster = Row { ..cut, to: Offer { ..cut.to, takes_coupons: false } }
+const returning = Row { from: doorbuster.to, to: doorbuster.from }
+
+test "an item is left out first, and let in last" {
+  var out = switchover_of([doorbuster]), back = switchover_of([returning])
+  expect calls(edit out, 50) == "set_eligibility 0, set_discounts 0, set_prices 0"
+  expect calls(edit back, 50) == "set_prices 0, set_discounts 0, set_eligibility 0"
+}
+
+test "an item's last change waits for its first, even with none between them" {
+  plain = Offer { price: 90, takes_coupons: false }
+  switch = switchover_of([Row { ..doorbuster, to: plain }, Row { ..returning, from: plain }])
+  expect hold(switch, :price(0)) == :waits_for(:eligibility(0))
+  expect hold(switch, :eligibility(1)) == :waits_for(:price(1))
+}
+
+test "one call leaves items out and lets others in, best sellers first" {
+  (taking, out) = (Offer { price: 100 }, Offer { price: 100, takes_coupons: false })
+  var switch = switchover_of([
+    Row { from: taking, to: out, sold: 1 },
+    Row { from: out, to: out, sold: 9 },
+    Row { from: out, to: taking, sold: 2 },
+    Row { from: taking, to: out, sold: 3 },
+  ])
+  expect calls(edit switch, 2) == "set_eligibility 3 2, set_eligibility 0"
+}
+
+test "a new coupon starts as soon as the item that can't bear it is left out" {
+  var switch = switchover_of([Row { ..doorbuster, floor: 80 }], after: [member])
+  expect calls(edit switch, 50)
+    == "set_eligibility 0, start_coupon member, set_discounts 0, set_prices 0"
+}
+
 test "a coupon with new terms waits for its old ones to stop" {
   var switch = switchover_of([cut], [member], [Coupon { ..member, off: 5 }])
   switch.record(:coupon(0), :failed("locked"))
@@ -90,15 +123,14 @@ test "with the tightest floors that both ends allow, every change is still made"
 ) {
   (before, after) = (coupons_of(old_terms), coupons_of(new_terms))
   rows = offers.map(((from, to)) => {
-    floor = min(
-      pricing.lowest_price(from.sale_price(), before),
-      pricing.lowest_price(to.sale_price(), after),
-    )
+    floor = min(from.lowest_price(before), to.lowest_price(after))
     Row { from, to, floor }
   })
 
   var switch = switchover_of(rows, before, after)
   _ = calls(edit switch, Int(max_size) % 4 + 1)
-  expect switch.items.all(item => item.price is :done and item.discount is :done)
+  expect switch.items.all(
+    item => item.price is :done and item.discount is :done and item.eligibility is :done
+  )
   expect switch.coupons.all(coupon => coupon.progress is :done)
 }

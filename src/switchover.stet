@@ -1,7 +1,7 @@
 // A shop on its way from one price list to another, and the guard that keeps it above its floors.
 //
-// Each price, discount and coupon changes at most once in a switchover, so it's always either the
-// old one or the new one. That's also why a repeated call that arrives late can do no harm.
+// Each price, discount, eligibility and coupon changes at most once in a switchover, so it's always
+// the old one or the new one. That's also why a repeated call that arrives late can do no harm.
 part proofs/switchover
 
 import ./pricing { Coupon, Fen, Offer }
@@ -21,7 +21,7 @@ table may_be_live(progress: Progress, is_new: Bool) -> Bool {
   _                      | _     => false
 }
 
-// An item has no floor if the merchant never gave one.
+// An item has no floor if the merchant never gave one. Its eligibility is whether it takes coupons.
 pub data Item {
   sku: Text,
   sold: shop.Count,
@@ -30,6 +30,7 @@ pub data Item {
   to: Offer,
   price: Progress,
   discount: Progress,
+  eligibility: Progress,
 }
 
 // The item as it was read from the marketplace.
@@ -45,11 +46,11 @@ pub spec fn AbsentItem.can_bear(self, coupons: List<CouponSwitch>) -> Bool {
 pub data CouponSwitch { coupon: Coupon, was_running: Bool, should_run: Bool, progress: Progress }
 
 // Each case holds a position in the switchover's `items` or `coupons`.
-pub type Change = price(Size) | discount(Size) | coupon(Size)
+pub type Change = price(Size) | discount(Size) | eligibility(Size) | coupon(Size)
 
 pub fn Change.position(self) -> Size {
   match self {
-    :price(at) | :discount(at) | :coupon(at) => at
+    :price(at) | :discount(at) | :eligibility(at) | :coupon(at) => at
   }
 }
 
@@ -75,7 +76,7 @@ pub type Switchover {
   claim every item in @items {
     is_safe_step(
       item.floor,
-      pricing.lowest_price(item.from.sale_price(), @live.coupons),
+      item.from.lowest_price(@live.coupons),
       item.lowest_price(running(@coupons)),
     )
   }
@@ -109,12 +110,14 @@ pub spec fn Switchover.has_same_plan(self, other: Switchover) -> Bool {
     and @absent == other.absent
     and @items.size == other.items.size
     and @coupons.size == other.coupons.size
-    and (every at, item in @items {
-      item == Item { ..other.items[at], price: item.price, discount: item.discount }
-    })
+    and (every at, item in @items { item.has_same_plan(other.items[at]) })
     and every at, each in @coupons {
       each == CouponSwitch { ..other.coupons[at], progress: each.progress }
     }
+}
+
+spec fn Item.has_same_plan(self, other: Item) -> Bool {
+  self == Item { ..other, price: @price, discount: @discount, eligibility: @eligibility }
 }
 
 spec fn is_safe_step(floor: Fen?, before: Int, after: Int) -> Bool {
@@ -166,6 +169,8 @@ pub fn Switchover.new(
   claim every item in result.items {
     item.price == (if item.from.price == item.to.price { :done } else { :waiting })
       and item.discount == (if item.from.discount == item.to.discount { :done } else { :waiting })
+      and item.eligibility
+        == (if item.from.takes_coupons == item.to.takes_coupons { :done } else { :waiting })
   }
 
   claim every each in result.coupons {
@@ -174,6 +179,7 @@ pub fn Switchover.new(
 
   // So the guard begins with the live prices, under every live coupon and no other.
   claim every item in result.items { item.lowest_sale_price() == item.from.sale_price() }
+  claim every item in result.items { item.may_take_coupons() == item.from.takes_coupons }
   claim running(result.coupons) == live.coupons
 
   ranked = live.best_sellers_first()
@@ -187,6 +193,7 @@ pub fn Switchover.new(
       to,
       price: first_progress(from.price == to.price),
       discount: first_progress(from.discount == to.discount),
+      eligibility: first_progress(from.takes_coupons == to.takes_coupons),
     }
   })
 
@@ -223,10 +230,16 @@ pub fn running(coupons: [CouponSwitch]) -> List<Coupon> {
   coupons.filter(each => each.may_run()).map(each => each.coupon)
 }
 
-fn Item.offer(self, has_new_price: Bool, has_new_discount: Bool) -> Offer {
+fn Item.offer(
+  self,
+  has_new_price: Bool,
+  has_new_discount: Bool,
+  has_new_eligibility: Bool,
+) -> Offer {
   Offer {
     price: if has_new_price { @to.price } else { @from.price },
     discount: if has_new_discount { @to.discount } else { @from.discount },
+    takes_coupons: if has_new_eligibility { @to.takes_coupons } else { @from.takes_coupons },
   }
 }
 
@@ -239,21 +252,29 @@ fn Item.lowest_sale_price(self) -> Fen {
     min(@from.price, @to.price)
   }
 
-  with_old = Offer { price: lower_price, discount: @from.discount }.sale_price()
-  with_new = Offer { price: lower_price, discount: @to.discount }.sale_price()
+  with_old = Offer { ..@from, price: lower_price }.sale_price()
+  with_new = Offer { ..@to, price: lower_price }.sale_price()
   if not may_be_live(@discount, true) { return with_old }
   if not may_be_live(@discount, false) { return with_new }
   min(with_old, with_new)
 }
 
+// An item only counts as left out once that's confirmed or shown, and not while a call to let it in
+// is unconfirmed.
+pub fn Item.may_take_coupons(self) -> Bool {
+  (@from.takes_coupons and may_be_live(@eligibility, false))
+    or (@to.takes_coupons and may_be_live(@eligibility, true))
+}
+
 // Returns the least that a buyer may be able to pay, whichever unconfirmed changes are live.
 pub fn Item.lowest_price(self, coupons: [Coupon]) -> Fen {
-  pricing.lowest_price(@lowest_sale_price(), coupons)
+  sale_price = @lowest_sale_price()
+  if @may_take_coupons() { pricing.lowest_price(sale_price, coupons) } else { sale_price }
 }
 
 pub spec fn Switchover.has(self, change: Change) -> Bool {
   match change {
-    :price(at) | :discount(at) => at < @items.size
+    :price(at) | :discount(at) | :eligibility(at) => at < @items.size
     :coupon(at) => at < @coupons.size
   }
 }
@@ -264,6 +285,8 @@ pub spec fn Switchover.differs_only_in(self, changes: [Change], before: Switchov
     and (every at in 0..@items.size {
       (changes.has(:price(at)) or @items[at].price == before.items[at].price)
         and (changes.has(:discount(at)) or @items[at].discount == before.items[at].discount)
+        and (changes.has(:eligibility(at))
+          or @items[at].eligibility == before.items[at].eligibility)
     })
     and every at in 0..@coupons.size {
       changes.has(:coupon(at)) or @coupons[at].progress == before.coupons[at].progress
@@ -274,6 +297,7 @@ pub fn Switchover.progress(self, change: Change) -> Progress {
   match change {
     :price(at) => @items[at].price
     :discount(at) => @items[at].discount
+    :eligibility(at) => @items[at].eligibility
     :coupon(at) => @coupons[at].progress
   }
 }
@@ -281,7 +305,7 @@ pub fn Switchover.progress(self, change: Change) -> Progress {
 // Returns the SKU or the coupon's id.
 pub fn Switchover.id_of(self, change: Change) -> Text {
   match change {
-    :price(at) | :discount(at) => @items[at].sku
+    :price(at) | :discount(at) | :eligibility(at) => @items[at].sku
     :coupon(at) => @coupons[at].coupon.id
   }
 }
@@ -289,11 +313,16 @@ pub fn Switchover.id_of(self, change: Change) -> Text {
 // Lists every change, even those that are done.
 pub fn Switchover.changes(self) -> List<Change> {
   var changes = List.filled_by(@coupons.size, at => Change.coupon(at))
-  for at in 0..@items.size { changes.extend([:price(at), :discount(at)]) }
+  for at in 0..@items.size {
+    changes.extend([:price(at), :discount(at), :eligibility(at)])
+  }
+
   changes
 }
 
-pub fn Item.is_done(self) -> Bool { @price is :done and @discount is :done }
+pub fn Item.is_done(self) -> Bool {
+  @price is :done and @discount is :done and @eligibility is :done
+}
 
 pub fn Switchover.is_complete(self) -> Bool {
   @items.all(item => item.is_done()) and @coupons.all(each => each.progress is :done)
@@ -318,11 +347,20 @@ pub spec fn Item.can_bear_discount(self, coupons: List<CouponSwitch>) -> Bool {
   )
 }
 
+pub spec fn Item.can_bear_eligibility(self, coupons: List<CouponSwitch>) -> Bool {
+  is_safe_step(
+    @floor,
+    @lowest_price(running(coupons)),
+    Item { ..self, eligibility: in_flight }.lowest_price(running(coupons)),
+  )
+}
+
 // Returns an item that sending this change could take below its floor, or none if it's safe.
 pub fn Switchover.breach(self, change: Change) -> Breach? {
   match change {
     :price(at) => @item_breach(@items[at], Item { ..@items[at], price: in_flight })
     :discount(at) => @item_breach(@items[at], Item { ..@items[at], discount: in_flight })
+    :eligibility(at) => @item_breach(@items[at], Item { ..@items[at], eligibility: in_flight })
     :coupon(at) => if @coupons[at].may_run() { none } else { @new_coupon_breach(at) }
   }
 }
@@ -346,7 +384,7 @@ fn Switchover.new_coupon_breach(self, at: Size) -> Breach? {
 
   // The worst sellers switch last, so they're the likeliest to be in the way.
   for item in reverse @items {
-    if item.breach(coupons) is some(breach) { return breach }
+    if item.may_take_coupons() and item.breach(coupons) is some(breach) { return breach }
   }
 
   none
@@ -389,6 +427,9 @@ pub fn Switchover.begin(edit self, change: Change) -> Bool {
   // An item's change is only ever refused for the sake of its own floor.
   claim if change is :price(at) { result == (old @items)[at].can_bear_price(old @coupons) }
   claim if change is :discount(at) { result == (old @items)[at].can_bear_discount(old @coupons) }
+  claim if change is :eligibility(at) {
+    result == (old @items)[at].can_bear_eligibility(old @coupons)
+  }
 
   // A coupon may always be stopped.
   claim if change is :coupon(at) and not @coupons[at].should_run { result }
@@ -424,6 +465,7 @@ fn set_progress(
   match change {
     :price(at) => items[at].price = progress
     :discount(at) => items[at].discount = progress
+    :eligibility(at) => items[at].eligibility = progress
     :coupon(at) => coupons[at].progress = progress
   }
 }
@@ -434,27 +476,30 @@ pub proof fn no_buyer_pays_less(
   item: Item,
   has_new_price: Bool,
   has_new_discount: Bool,
+  has_new_eligibility: Bool,
   coupons: List<CouponSwitch>,
   is_new: [Bool],
   basket: Fen,
 ) {
   require could_be(item.price, has_new_price), could_be(item.discount, has_new_discount)
+  require could_be(item.eligibility, has_new_eligibility)
   require is_new.size == coupons.size
   require every at in 0..coupons.size { could_be(coupons[at].progress, is_new[at]) }
-  require basket >= item.offer(has_new_price, has_new_discount).sale_price()
-  claim item.lowest_price(running(coupons)) <= pricing.checkout_price(
-    item.offer(has_new_price, has_new_discount).sale_price(),
-    basket,
-    real_savings(coupons, is_new, basket),
-  )
 
-  sale_price = item.offer(has_new_price, has_new_discount).sale_price()
+  spec offer = item.offer(has_new_price, has_new_discount, has_new_eligibility)
+  spec saved = if offer.takes_coupons { real_savings(coupons, is_new, basket) } else { 0 }
+
+  require basket >= offer.sale_price()
+
+  claim item.lowest_price(running(coupons))
+    <= pricing.checkout_price(offer.sale_price(), basket, saved)
+
   real_savings_are_counted(coupons, is_new, basket)
   pricing.share_grows(
     item.lowest_sale_price(),
     pricing.savings(running(coupons), basket),
-    sale_price,
-    real_savings(coupons, is_new, basket),
+    offer.sale_price(),
+    saved,
     basket,
   )
 }

@@ -62,3 +62,40 @@ test "an absent item has to bear a new coupon along with any that may still be r
   switch.record(:coupon(0), :done)
   expect switch.begin(:coupon(1))
 }
+
+const left_out = Offer { price: 100, takes_coupons: false }
+
+test "an item holds a coupon back until it's confirmed to be left out, whatever its floor" {
+  floor: Fen? = each(none, 100, 101)
+  var switch = one_item(Offer { price: 100 }, left_out, floor)
+  expect switch.begin(:eligibility(0)) and not switch.begin(:coupon(1))
+
+  outcome: Progress = each(:done, :failed("locked"), :unconfirmed("timed out"))
+  switch.record(:eligibility(0), outcome)
+  expect switch.begin(:coupon(1)) == (outcome is :done)
+}
+
+test "an item takes coupons as soon as a call to let it in is out, unless that fails" {
+  var switch = one_item(left_out, Offer { price: 100 }, 70)
+  expect switch.begin(:eligibility(0)) and not switch.begin(:coupon(1))
+
+  switch.record(:eligibility(0), :failed("locked"))
+  expect switch.begin(:coupon(1))
+}
+
+test "an item is only let in if it can bear every coupon that may be running" {
+  var switch = one_item(left_out, Offer { price: 100 }, 80)
+  expect switch.begin(:coupon(0)) and switch.begin(:coupon(1))
+  expect switch.breach(:eligibility(0)) == Breach { sku: "tea", lowest: 50, floor: 80 }
+
+  switch.record(:coupon(0), :done)
+  expect switch.begin(:eligibility(0))
+}
+
+test "an item that's below its floor is let in only if that makes it no cheaper" {
+  var switch = one_item(left_out, Offer { price: 100 }, 101)
+  expect switch.begin(:coupon(0)) and not switch.begin(:eligibility(0))
+
+  switch.record(:coupon(0), :done)
+  expect switch.begin(:eligibility(0))
+}

@@ -89,9 +89,8 @@ proof fn only_the_first_run(coupons: List<CouponSwitch>, live: [Coupon]) {
 }
 
 proof fn still_pictures(before: Switchover, items: [Item], coupons: [CouponSwitch]) {
-  require items.size == before.items.size and every at, item in items {
-    item == Item { ..before.items[at], price: item.price, discount: item.discount }
-  }
+  require items.size == before.items.size
+    and every at, item in items { item.has_same_plan(before.items[at]) }
 
   require coupons.size == before.coupons.size and every at, each in coupons {
     each == CouponSwitch { ..before.coupons[at], progress: each.progress }
