@@ -2,9 +2,15 @@
 import csv
 import ./pricing { Coupon, Discount, Fen, Offer, Percent, PositiveFen, Yuan }
 
-// What the festival does to one item. With no `price`, it keeps its normal one. A shop may have a
-// price of 0, but in a sheet that's probably a slip.
-pub data Wish { floor: Fen, price: PositiveFen?, discount: DiscountWish }
+// What the festival does to one item. With no `price` or `takes_coupons`, it keeps its normal one.
+// A shop may have a price of 0, but in a sheet that's probably a slip.
+pub data Wish {
+  floor: Fen,
+  price: PositiveFen?,
+  discount: DiscountWish,
+  takes_coupons: Bool? = none,
+}
+
 pub type DiscountWish = keep | remove | set(Discount)
 
 pub data Invalid { line: Int, problem: Text }
@@ -21,6 +27,10 @@ pub spec fn Wish.is_met_by(self, offer: Offer, normal: Offer) -> Bool {
       :remove => offer.discount is none
       :set(wanted) => offer.discount == wanted
     }
+    and match @takes_coupons {
+      none => offer.takes_coupons == normal.takes_coupons
+      some(wanted) => offer.takes_coupons == wanted
+    }
 }
 
 pub fn Wish.offer(self, normal: Offer) -> Offer {
@@ -32,13 +42,14 @@ pub fn Wish.offer(self, normal: Offer) -> Offer {
     :set(wanted) => wanted
   }
 
-  Offer { ..normal, price: @price else normal.price, discount }
+  takes_coupons = @takes_coupons else normal.takes_coupons
+  Offer { price: @price else normal.price, discount, takes_coupons }
 }
 
 // Returns each SKU's row.
 pub fn read_items(text: Str) -> Map<Text, Wish> {
   var wishes = Map<Text, Wish>()
-  each_row(text, ["sku", "floor", "price", "discount"], row => {
+  each_row(text, ["sku", "floor", "price", "discount"], ["coupons"], row => {
     sku = row.name("sku")
     if wishes.has(sku) { fail row.invalid("{sku} already has a row") }
 
@@ -48,7 +59,12 @@ pub fn read_items(text: Str) -> Map<Text, Wish> {
       row.positive_amount("price")
     }
 
-    wishes[sku] = Wish { floor: row.amount("floor"), price, discount: row.discount() }
+    wishes[sku] = Wish {
+      floor: row.amount("floor"),
+      price,
+      discount: row.discount(),
+      takes_coupons: row.takes_coupons(),
+    }
   })
 
   wishes
@@ -56,7 +72,7 @@ pub fn read_items(text: Str) -> Map<Text, Wish> {
 
 pub fn read_coupons(text: Str) -> List<Coupon> {
   var coupons = List<Coupon>()
-  each_row(text, ["id", "min_spend", "off"], row => {
+  each_row(text, ["id", "min_spend", "off"], [], row => {
     id = row.name("id")
     if coupons.any(coupon => coupon.id == id) { fail row.invalid("{id} already has a row") }
 
@@ -70,12 +86,12 @@ type Row { names: [Text], reader: read csv.Reader }
 
 // Other columns are ignored, and so are the empty rows that spreadsheets leave. The header is read
 // here because `csv.named_reader` refuses any name that's repeated, even one of those others.
-fn each_row(text: Str, columns: [Str], handle: fn(Row) fails Invalid) {
+fn each_row(text: Str, required: [Str], optional: [Str], handle: fn(Row) fails Invalid) {
   var reader = csv.reader(text, ',')
   names: List<Text> = if reader.next() { reader.row } else { [] }
-  for column in columns {
+  for column in required + optional {
     count = names.count(name => name == column)
-    if count == 0 {
+    if count == 0 and required.has(column) {
       fail Invalid { line: 1, problem: "there's no column {column}" }
     }
 
@@ -124,6 +140,16 @@ fn Row.discount(self) -> DiscountWish {
       parse_discount(text)
         else fail @invalid("discount must be 1% to 100%, an amount above 0, none or blank")
     )
+  }
+}
+
+fn Row.takes_coupons(self) -> Bool? {
+  if not @names.has("coupons") { return none }
+  match @cell("coupons") {
+    "" => none
+    "yes" => true
+    "no" => false
+    else => fail @invalid("coupons must be yes, no or blank")
   }
 }
 

@@ -11,6 +11,23 @@ test "a blank cell keeps what's normal" {
   expect offer_for("tea,1,0.29,0.07") == Offer { price: 29, discount: :amount_off(7) }
 }
 
+test "a coupons cell says yes or no, and a blank or missing one keeps what's normal" {
+  normal = Offer { price: 100_00, takes_coupons: each(true, false) }
+  (cell, expected) = each(("yes", true), (" no ", false), ("", normal.takes_coupons))
+  wish = read_items("coupons,{header}{cell},tea,1,,")["tea"]
+  expect wish.offer(normal) == Offer { ..normal, takes_coupons: expected }
+  expect read_items("{header}tea,1,,")["tea"].offer(normal) == normal
+}
+
+test "any other coupons cell is refused, and so is a second such column" {
+  cell = each("maybe", "false", "No", "none", "0")
+  expect read_items("coupons,{header}{cell},tea,1,,") fails Invalid { line: 2, .. }
+  expect read_items("coupons,coupons,{header}") fails Invalid { line: 1, .. }
+
+  // The other sheet has no such column.
+  expect read_coupons("id,min_spend,off,coupons,coupons\nbig,300,50,{cell},").size == 1
+}
+
 test "a spreadsheet's export is read" {
   wishes =
     read_items("\u{feff}name,discount,price,floor,sku\r\n\"Tea, green\",,, 60 , 龙井\r\n,,,,\r\n")
@@ -76,9 +93,15 @@ fn discount_cell(discount: DiscountWish) -> Text {
 }
 
 test "every item's row is read as it was written" (wishes: List<Wish>) {
-  var text = "discount,price,sku,floor\n", expected = Map<Text, Wish>()
+  var text = "coupons,discount,price,sku,floor\n", expected = Map<Text, Wish>()
   for at, wish in wishes {
     price = if wish.price is some(fen) { amount_cell(fen) } else { "" }
+    text += match wish.takes_coupons {
+      none => ","
+      some(true) => "yes,"
+      some(false) => "no,"
+    }
+
     text += "{discount_cell(wish.discount)},{price},\"tea, {at}\",{amount_cell(wish.floor)}\n"
     expected["tea, {at}"] = wish
   }
