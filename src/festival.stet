@@ -3,7 +3,7 @@ import json { Json }
 import ./pricing { Coupon, Fen, Offer }
 import ./sheets { Wish }
 import ./shop { PriceList, Shop }
-import ./switchover { AbsentItem, Switchover }
+import ./switchover { AbsentItem, Lows, Switchover }
 
 pub type Festival {
   pub readonly shop_id: Text,
@@ -12,9 +12,10 @@ pub type Festival {
   pub readonly normal: PriceList,
   pub readonly special: PriceList,
 
-  // Each item's lowest sale price before the latest start, which replaced `special`. Older files
-  // don't have this.
+  // Each item's lowest sale price before the latest start, which replaced `special`: first among
+  // its offers that took coupons, and then among those that didn't. Older files lack these.
   pub readonly earlier_lows: Map<Text, Fen> = Map(),
+  pub readonly earlier_left_out_lows: Map<Text, Fen> = Map(),
 }
 
 pub Festival is Json
@@ -33,32 +34,67 @@ pub fn Festival.new(live: Shop, now: Moment) -> Festival {
   Festival { shop_id: live.id, saved_at: now, floors: Map(), normal, special: normal }
 }
 
-// Returns each saved item's lowest sale price, at its normal offer or any that a start meant for
+// Returns each saved item's lowest sale prices, at its normal offer or any that a start meant for
 // it.
-pub fn Festival.lows(self) -> Map<Text, Fen> {
+pub fn Festival.lows(self) -> Map<Text, Lows> {
   claim every sku: Text { result.has(sku) == @normal.offers.has(sku) }
-  claim every sku, low in result { @is_lowest(sku, low) }
+  claim every sku, lows in result {
+    @is_lowest(sku, true, lows.with_coupons) and @is_lowest(sku, false, lows.left_out)
+  }
 
-  var lows = Map<Text, Fen>()
-  for sku, usual in @normal.offers {
-    var low = usual.sale_price()
-    if @special.offers.get(sku) is some(offer) { low = min(low, offer.sale_price()) }
-    if @earlier_lows.get(sku) is some(earlier) { low = min(low, earlier) }
-    lows[sku] = low
+  var lows = Map<Text, Lows>()
+  for sku, _ in @normal.offers {
+    lows[sku] = Lows { with_coupons: @low(sku, true), left_out: @low(sku, false) }
   }
 
   lows
 }
 
-spec fn Festival.is_lowest(self, sku: Text, low: Fen) -> Bool {
+// Returns one side of `lows`, as it's saved.
+fn Festival.lows_with(self, takes_coupons: Bool) -> Map<Text, Fen> {
+  claim every sku, _ in @normal.offers { @is_lowest(sku, takes_coupons, result.get(sku)) }
+
+  var lows = Map<Text, Fen>()
+  for sku, _ in @normal.offers {
+    if @low(sku, takes_coupons) is some(low) { lows[sku] = low }
+  }
+
+  lows
+}
+
+fn Festival.low(self, sku: Text, takes_coupons: Bool) -> Fen? {
+  claim @is_lowest(sku, takes_coupons, result)
+
+  var low = if takes_coupons { @earlier_lows.get(sku) } else { @earlier_left_out_lows.get(sku) }
+  if @normal.offers.get(sku) is some(usual) and usual.takes_coupons == takes_coupons {
+    low = pricing.lower(low, usual.sale_price())
+  }
+
+  if @special.offers.get(sku) is some(offer) and offer.takes_coupons == takes_coupons {
+    low = pricing.lower(low, offer.sale_price())
+  }
+
+  low
+}
+
+spec fn sale_price_if(known: Offer?, takes_coupons: Bool) -> Fen? {
+  if known is some(offer) and offer.takes_coupons == takes_coupons {
+    offer.sale_price()
+  } else {
+    none
+  }
+}
+
+// Whether `low` is the least of the item's sale prices with this setting, or none if it has none.
+spec fn Festival.is_lowest(self, sku: Text, takes_coupons: Bool, low: Fen?) -> Bool {
   prices = [
-    @normal.offers.get(sku)?.sale_price(),
-    @special.offers.get(sku)?.sale_price(),
-    @earlier_lows.get(sku),
+    sale_price_if(@normal.offers.get(sku), takes_coupons),
+    sale_price_if(@special.offers.get(sku), takes_coupons),
+    if takes_coupons { @earlier_lows.get(sku) } else { @earlier_left_out_lows.get(sku) },
   ]
 
   prices.has(low) and every known in prices {
-    if known is some(price) { low <= price }
+    if known is some(price) { low is some(least) and least <= price }
   }
 }
 
@@ -134,14 +170,22 @@ pub fn Festival.with_sheets(
   }
 
   if not objections.is_empty() { fail Unsafe { objections } }
-  Festival { ..self, floors, normal, special, earlier_lows: @lows() }
+  Festival {
+    ..self,
+    floors,
+    normal,
+    special,
+    earlier_lows: @lows_with(true),
+    earlier_left_out_lows: @lows_with(false),
+  }
 }
 
 // Whether this has all of `earlier`'s normal prices, and adds only live offers to them. An item
 // that's no longer in the shop keeps its floor too, and no item's lowest price is forgotten.
 pub spec fn Festival.builds_on(self, earlier: Festival, live: Shop) -> Bool {
   @shop_id == earlier.shop_id
-    and identical(@earlier_lows, earlier.lows())
+    and identical(@earlier_lows, earlier.lows_with(true))
+    and identical(@earlier_left_out_lows, earlier.lows_with(false))
     and @normal.coupons == earlier.normal.coupons
     and (every sku, offer in earlier.normal.offers { @normal.offers.get(sku) == offer })
     and (every sku, offer in @normal.offers {
@@ -221,13 +265,13 @@ fn check_floor(
 }
 
 // Where one switch is headed, and the floors on its way. `lows` has every saved item's lowest sale
-// price. As long as the `skippable` items aren't in the shop, they hold nothing back, and it can
+// prices. As long as the `skippable` items aren't in the shop, they hold nothing back, and it can
 // finish without them.
 pub data Goal {
   season: Season,
   prices: PriceList,
   floors: Map<Text, Fen>,
-  lows: Map<Text, Fen>,
+  lows: Map<Text, Lows>,
   skippable: Set<Text> = Set(),
 }
 
@@ -316,7 +360,7 @@ pub fn Goal.unplanned_in(self, live: Shop) -> List<Text> {
   live.listings.filter(listing => not @prices.offers.has(listing.sku)).map(listing => listing.sku)
 }
 
-// Whether these are just the saved items that aren't in the shop, each with its own floor and low.
+// Whether these are just the saved items that aren't in the shop, each with its own floor and lows.
 pub spec fn Goal.has_absent(self, absent: [AbsentItem], live: Shop) -> Bool {
   (every sku, _ in @lows {
     live.lists(sku) or any item in absent { item.sku == sku }
@@ -324,7 +368,7 @@ pub spec fn Goal.has_absent(self, absent: [AbsentItem], live: Shop) -> Bool {
     and every item in absent {
       not live.lists(item.sku)
         and item.floor == @floors.get(item.sku)
-        and @lows.get(item.sku) == item.low
+        and @lows.get(item.sku) == item.lows
         and item.is_skipped == @skippable.has(item.sku)
     }
 }
@@ -334,9 +378,9 @@ fn Goal.absent_from(self, live: Shop) -> List<AbsentItem> {
 
   listed = live.price_list().offers
   var absent = List<AbsentItem>()
-  for sku, low in @lows {
+  for sku, lows in @lows {
     if listed.has(sku) { continue }
-    absent.push(AbsentItem { sku, floor: @floors.get(sku), low, is_skipped: @skippable.has(sku) })
+    absent.push(AbsentItem { sku, floor: @floors.get(sku), lows, is_skipped: @skippable.has(sku) })
   }
 
   absent

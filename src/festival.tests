@@ -35,7 +35,11 @@ test "an item's low is the cheapest of its normal offer and every start's, even 
   var festival = Festival.new(live, Moment.epoch())
   festival = festival.with_sheets(live, wishes_of("cup,1,60,50%\npot,1,70,\ntea,1,90,"), [])
   festival = festival.with_sheets(live, wishes_of("cup,1,38,\npot,1,60,\ntea,1,,15"), [])
-  lows: Map<Text, Fen> = Map.of_pairs([("cup", 30_00), ("pot", 50_00), ("tea", 85_00)])
+  lows: Map<Text, Lows> = Map.of_pairs([
+    ("cup", Lows { with_coupons: 30_00 }),
+    ("pot", Lows { with_coupons: 50_00 }),
+    ("tea", Lows { with_coupons: 85_00 }),
+  ])
   expect festival.lows() == lows
 
   // The cup's row is skipped, so it isn't an offer that the cup could have.

@@ -934,6 +934,68 @@ test "in a file from before the setting was saved, every offer takes coupons" {
   })
 }
 
+test "a sold-out doorbuster doesn't keep the normal coupons from coming back" {
+  with_doorbuster(() => {
+    expect run_command(start_festival).exit_code == 0
+    Peers.sell_out(["cup"])
+    for _ in 0..each(0, 2) { expect run_command(start_festival).exit_code == 0 }
+
+    run = run_command("end")
+    expect run.exit_code == 1 and Peers.items == [usual_tea] and run.stdout == """
+      Not in the shop: cup, whose normal price is 40.00, with discount none
+      Items at their normal prices: 1 of 1
+      Coupons: member (20.00 off 100.00)
+      The switch isn't complete. Run this again to go on.
+
+      """
+  })
+}
+
+test "a sold-out doorbuster holds back a coupon that its normal offer couldn't bear" {
+  with_doorbuster(() => {
+    expect run_command(start_festival).exit_code == 0
+    Peers.sell_out(["cup"])
+    write_doorbusters("cup,30,30,,no\ntea,60,90,,", "big,300,50\nlate,200,30")
+    run = run_command(start_festival)
+    expect run.exit_code == 1 and Peers.items[0].price == 90_00 and Peers.coupons == [big]
+    expect lines_with("Held back", run) == [
+      "Held back: start coupon late (30.00 off 200.00): "
+        + "cup could sell for 29.33, under its floor of 30.00",
+    ]
+  })
+}
+
+test "an earlier left-out offer that's under a later floor is a risk, and holds nothing back" {
+  with_doorbuster(() => {
+    expect run_command(start_festival).exit_code == 0
+    write_doorbusters("cup,31,31,,no\ntea,60,80,,")
+    for _ in 0..2 { expect run_command(start_festival).exit_code == 0 }
+
+    Peers.sell_out(["cup"])
+    expect risks(run_command("end"))
+      == ["At risk: cup could come back at 30.00, under its floor of 31.00"]
+    expect Peers.coupons == [member]
+  })
+}
+
+// The small festival after a second start raised the cup from 30.00, as the program saved it before
+// any item could be left out.
+const saved_before_eligibility: [u8] = embed "before_eligibility.json"
+
+test "the earlier offers in a file from before the setting was saved take coupons too" {
+  with_small_festival("38", () => {
+    write_file("/teahouse/festival.json", saved_before_eligibility)
+    write_doorbusters(doorbuster_rows)
+    if each(true, false) { expect run_command(start_festival).exit_code == 0 }
+
+    Peers.sell_out(["cup"])
+    expect run_command("end").stdout.starts_with("{member_is_held}cup could sell for 24.00")
+
+    Peers.sell_out([])
+    expect run_command("end").exit_code == 0 and Peers.items == cup_and_tea
+  })
+}
+
 // ## Generated shops and festivals
 
 data Terms { price: u8, discount: Markdown }

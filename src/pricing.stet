@@ -24,6 +24,11 @@ pub type Yuan = Decimal(2)
 
 pub fn yuan(amount: Fen) -> Text { Yuan.units(amount).text() }
 
+// Returns the lower of two prices, or the only one that there is.
+pub fn lower(first: Fen?, second: Fen?) -> Fen? {
+  if first is some(a) and second is some(b) { min(a, b) } else { first else second }
+}
+
 // Returns the price after the item's own discount. A fraction of a fen goes to the buyer.
 pub fn Offer.sale_price(self) -> Fen {
   claim match @discount {

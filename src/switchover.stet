@@ -36,11 +36,21 @@ pub data Item {
 // The item as it was read from the marketplace.
 pub spec fn Item.listing(self) -> Listing { Listing { sku: @sku, offer: @from, sold: @sold } }
 
-// A saved item that isn't in the shop. It may come back with a sale price of as little as `low`.
-pub data AbsentItem { sku: Text, floor: Fen?, low: Fen, is_skipped: Bool }
+// An item's lowest sale price among its offers that take coupons, and among those that don't. Each
+// is none if it has no such offer.
+pub data Lows { with_coupons: Fen? = none, left_out: Fen? = none }
+
+// A saved item that isn't in the shop. It may come back at either of its `lows`.
+pub data AbsentItem { sku: Text, floor: Fen?, lows: Lows, is_skipped: Bool }
 
 pub spec fn AbsentItem.can_bear(self, coupons: List<CouponSwitch>) -> Bool {
-  @floor is some(floor) and pricing.lowest_price(@low, running(coupons)) >= floor
+  if @lows.with_coupons is some(low) {
+    @floor is some(floor) and pricing.lowest_price(low, running(coupons)) >= floor
+  }
+}
+
+pub spec fn AbsentItem.clears_floor(self, coupons: List<CouponSwitch>) -> Bool {
+  @can_bear(coupons) and if @lows.left_out is some(low) { @floor is some(floor) and low >= floor }
 }
 
 pub data CouponSwitch { coupon: Coupon, was_running: Bool, should_run: Bool, progress: Progress }
@@ -394,8 +404,17 @@ fn Item.breach(self, coupons: [Coupon]) -> Breach? {
   floor_breach(@sku, @lowest_price(coupons), @floor)
 }
 
+fn AbsentItem.price_under(self, coupons: [Coupon]) -> Fen? {
+  pricing.lowest_price(try @lows.with_coupons, coupons)
+}
+
+// A left-out offer holds no coupon back, even if it's below the floor.
 fn AbsentItem.breach(self, coupons: [Coupon]) -> Breach? {
-  floor_breach(@sku, pricing.lowest_price(@low, coupons), @floor)
+  floor_breach(@sku, try @price_under(coupons), @floor)
+}
+
+fn AbsentItem.risk(self, coupons: [Coupon]) -> Breach? {
+  floor_breach(@sku, try pricing.lower(@price_under(coupons), @lows.left_out), @floor)
 }
 
 fn floor_breach(sku: Str, lowest: Fen, floor: Fen?) -> Breach? {
@@ -403,18 +422,18 @@ fn floor_breach(sku: Str, lowest: Fen, floor: Fen?) -> Breach? {
   Breach { sku, lowest, floor }
 }
 
-// Returns the absent items, skipped or not, that couldn't bear the coupons that may be running.
+// Returns the absent items, skipped or not, that could come back below their floors.
 pub fn Switchover.at_risk(self) -> List<Breach> {
   claim every item in @absent {
-    item.can_bear(@coupons) or any breach in result { breach.sku == item.sku }
+    item.clears_floor(@coupons) or any breach in result { breach.sku == item.sku }
   }
 
   claim every breach in result {
-    any item in @absent { item.sku == breach.sku and not item.can_bear(@coupons) }
+    any item in @absent { item.sku == breach.sku and not item.clears_floor(@coupons) }
   }
 
   coupons = running(@coupons)
-  @absent.filter_map(item => item.breach(coupons))
+  @absent.filter_map(item => item.risk(coupons))
 }
 
 // Marks a change as unconfirmed, so that it may be sent. Returns false if that wouldn't be safe.

@@ -54,7 +54,7 @@ test "no coupon starts while an item has no floor" {
 }
 
 test "an absent item has to bear a new coupon along with any that may still be running" {
-  cup = AbsentItem { sku: "cup", floor: 60, low: 80, is_skipped: false }
+  cup = AbsentItem { sku: "cup", floor: 60, lows: Lows { with_coupons: 80 }, is_skipped: false }
   var switch = one_item(Offer { price: 100 }, Offer { price: 100 }, 0, [cup])
   expect switch.begin(:coupon(0))
   expect switch.breach(:coupon(1)) == Breach { sku: "cup", lowest: 30, floor: 60 }
@@ -98,4 +98,17 @@ test "an item that's below its floor is let in only if that makes it no cheaper"
 
   switch.record(:coupon(0), :done)
   expect switch.begin(:eligibility(0))
+}
+
+test "an absent item's left-out offer holds no coupon back, but can put it at risk" {
+  (lows, held_at, risk): (Lows, Fen?, Fen) = each(
+    (Lows { left_out: 59 }, none, 59),
+    (Lows { with_coupons: 110, left_out: 59 }, none, 59),
+    (Lows { with_coupons: 109, left_out: 40 }, 59, 40),
+    (Lows { with_coupons: 80, left_out: 59 }, 30, 50),
+  )
+  cup = AbsentItem { sku: "cup", floor: 60, lows, is_skipped: false }
+  switch = one_item(Offer { price: 100 }, Offer { price: 100 }, 0, [cup])
+  expect switch.breach(:coupon(1))?.lowest == held_at
+  expect switch.at_risk() == [Breach { sku: "cup", lowest: risk, floor: 60 }]
 }
