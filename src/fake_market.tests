@@ -117,6 +117,7 @@ fn Market.write(edit self, request: PeerRequest) -> FakeResponse {
       })
 
       for item in @sold_out {
+        if not item.coupons { continue }
         expect @skips_sold_out or cheapest_checkout(item, @coupons) >= @floors[item.sku]
       }
     }

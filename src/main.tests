@@ -998,7 +998,7 @@ test "the earlier offers in a file from before the setting was saved take coupon
 
 // ## Generated shops and festivals
 
-data Terms { price: u8, discount: Markdown }
+data Terms { price: u8, discount: Markdown, is_left_out: Bool }
 type Markdown = full_price | percent(u8) | amount(u8)
 type Spend = Int where 0 <= it <= 3  // in hundreds of yuan
 
@@ -1013,7 +1013,8 @@ fn Prices.item_list(self) -> List<Item> {
       :amount(n) => :amount_off(Int(n) * 7 + 1)
     }
 
-    Item { ..normal_items[at], price: 70_00 + Int(@offers[at].price) * 37, discount }
+    price = 70_00 + Int(@offers[at].price) * 37
+    Item { ..normal_items[at], price, discount, coupons: not @offers[at].is_left_out }
   })
 }
 
@@ -1041,11 +1042,12 @@ fn write_sheets(wanted: Prices, floors: Map<Text, Int>) {
       some(:amount_off(fen)) => yuan(fen)
     }
 
-    "{item.sku},{yuan(floors[item.sku])},{yuan(item.price)},{discount}\n"
+    setting: Str = if item.coupons { "yes" } else { "no" }
+    "{item.sku},{yuan(floors[item.sku])},{yuan(item.price)},{discount},{setting}\n"
   })
 
   coupons = wanted.coupon_list().map(each => "{each.id},{yuan(each.min_spend)},{yuan(each.off)}\n")
-  write_file("items.csv", "sku,floor,price,discount\n" + rows.join(""))
+  write_file("items.csv", "sku,floor,price,discount,coupons\n" + rows.join(""))
   write_file("coupons.csv", "id,min_spend,off\n" + coupons.join(""))
 }
 
@@ -1151,10 +1153,11 @@ test "whatever sells out between runs, no coupon starts that it couldn't come ba
       expect run.exit_code == if run.stdout.ends_with("The switch is complete.\n") { 0 } else { 1 }
       expect risks(run) == expected_risks(meant, Peers.coupons)
 
-      // A coupon is only left out for a reason.
+      // A coupon is only held back for an offer that would take it.
+      taking = meant.filter(item => item.coupons)
       for coupon in (later.wanted else normal).coupon_list() {
         if Peers.coupons.has(coupon) or later.refused is not none { continue }
-        expect not later.skips and not expected_risks(meant, Peers.coupons + [coupon]).is_empty()
+        expect not later.skips and not expected_risks(taking, Peers.coupons + [coupon]).is_empty()
       }
 
       if later.wanted is none and run.exit_code == 0 { return }
@@ -1373,5 +1376,75 @@ test "a flaky marketplace never gets a floor broken, or a false report" {
     if not is_normal() { expect run_command("end").exit_code == 0 }
     wait(1m)
     expect is_normal()
+  })
+}
+
+// The cup is left out for the festival, and the card is let in. Either would break its floor if it
+// took the coupons at its lower price, and the card can't bear the normal coupon at any price.
+const gift_card = Item { sku: "card", price: 50_00, coupons: false, sold: 30 }
+
+fn with_swap(story: fn()) {
+  with_doorbuster(() => {
+    Peers.items.insert(0, gift_card)
+    Peers.floors["card"] = 50_00
+    write_doorbusters(doorbuster_rows + "card,50,60,,yes")
+    story()
+  })
+}
+
+fn is_swapped() -> Bool {
+  Peers.items == [Item { ..gift_card, price: 60_00, coupons: true }, doorbuster, cheap_tea]
+    and Peers.coupons == [big]
+}
+
+fn is_swapped_back() -> Bool {
+  Peers.items == [gift_card, usual_cup, usual_tea] and Peers.coupons == [member]
+}
+
+test "a killed run's call to let an item in can't land on the next run's doorbuster" {
+  with_doorbuster(() => {
+    expect run_command(start_festival).exit_code == 0
+    set_peer_behavior("market", Behavior { path: "/eligibility", response: :slow(25s) })
+    process = start_command("end")
+    wait(3s)
+    process.signal(:kill)
+    set_peer("market", :ok)
+
+    Peers.changed = []
+    expect run_command(start_festival).exit_code == 0
+    wait(1m)
+    expect Peers.changed.first() == "cup" and is_doorbuster_on()
+  })
+}
+
+test "whatever fails, no item gets coupons that it can't bear, and the end restores its setting" {
+  set_time_limit(120s)
+  with_swap(() => {
+    is_complete = simulate(() => {
+      if run_command(start_festival).exit_code == 0 { expect is_swapped() }
+      run_command("end").exit_code == 0
+    })
+
+    if not is_complete and not is_swapped_back() { expect run_command("end").exit_code == 0 }
+    expect is_swapped_back()
+  })
+}
+
+test "a flaky marketplace never gives an item coupons that it can't bear" {
+  set_time_limit(120s)
+  with_swap(() => {
+    set_peer("market", :flaky(each(30, 60)))
+    simulate(
+      only: [],
+      () => for _ in 0..2 {
+        if run_command(start_festival).exit_code == 0 { expect is_swapped() }
+        if run_command("end").exit_code == 0 { expect is_swapped_back() }
+      },
+    )
+
+    set_peer("market", :ok)
+    if not is_swapped_back() { expect run_command("end").exit_code == 0 }
+    wait(1m)
+    expect is_swapped_back()
   })
 }

@@ -25,6 +25,8 @@ festival_coupons = [coupon("basket", 300, 40), coupon("big", 600, 50), coupon("s
 def lowest(item, coupons):
     price, discount = item["price"], item["discount"] or {}
     price = price * (100 - discount.get("percent_off", 0)) // 100 - discount.get("amount_off", 0)
+    if not item["coupons"]:
+        return price
     baskets = [max(price, coupon["min_spend"]) for coupon in coupons] + [price]
     return min(
         price * (basket - sum(each["off"] for each in coupons if each["min_spend"] <= basket)) // basket
@@ -34,7 +36,7 @@ def lowest(item, coupons):
 
 def random_offer():
     discount = rng.choice([None, {"percent_off": rng.randint(1, 60)}, {"amount_off": rng.randint(1, 10_00)}])
-    return {"price": rng.randint(30_00, 900_00), "discount": discount}
+    return {"price": rng.randint(30_00, 900_00), "discount": discount, "coupons": rng.random() < 0.75}
 
 
 def yuan(fen):
@@ -54,9 +56,10 @@ special = {sku: {**normal[sku], **random_offer()} for sku in skus}
 floors = {sku: min(lowest(normal[sku], normal_coupons), lowest(special[sku], festival_coupons)) for sku in skus}
 
 with open("items.csv", "w", encoding="utf-8") as sheet:
-    sheet.write("sku,floor,price,discount\n")
+    sheet.write("sku,floor,price,discount,coupons\n")
     for sku, item in special.items():
-        sheet.write(f"{sku},{yuan(floors[sku])},{yuan(item['price'])},{discount_cell(item['discount'])}\n")
+        setting = "yes" if item["coupons"] else "no"
+        sheet.write(f"{sku},{yuan(floors[sku])},{yuan(item['price'])},{discount_cell(item['discount'])},{setting}\n")
 
 with open("coupons.csv", "w") as sheet:
     sheet.write("id,min_spend,off\n")
@@ -97,7 +100,7 @@ assert is_live(normal, normal_coupons) and not os.path.exists("price-switch-stat
 run("start", "items.csv", "coupons.csv")
 assert is_live(special, festival_coupons)
 best_seller = max(skus, key=lambda sku: normal[sku]["sold"])
-assert changed[0] == best_seller and best_seller not in changed[2 * market.MAX_BATCH:]
+assert changed[0] == best_seller and best_seller not in changed[3 * market.MAX_BATCH:]
 
 assert run("status").count("  festival\n") == sum(special[sku] != normal[sku] for sku in skus)
 assert "Held back" not in run("plan-end")

@@ -47,6 +47,8 @@ class Shop:
             return self.set_field("price", body["items"])
         if route == ("POST", "/discounts"):
             return self.set_field("discount", body["items"])
+        if route == ("POST", "/eligibility"):
+            return self.set_field("coupons", body["items"])
         if route == ("POST", "/coupons/stop"):
             self.coupons.pop(body["id"], None)
             return 200, {"done": [body["id"]], "refused": {}}
