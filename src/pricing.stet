@@ -46,7 +46,21 @@ pub fn Offer.sale_price(self) -> Fen {
 
 // Returns the least that a buyer can pay for an item at this offer, while these coupons run.
 pub fn Offer.lowest_price(self, coupons: [Coupon]) -> Fen {
+  claim every basket: Fen {
+    if basket >= @sale_price() { result <= @paid_in(basket, coupons) }
+  }
+
+  claim any basket: Fen {
+    basket >= @sale_price() and result == @paid_in(basket, coupons)
+  }
+
+  prove if not @takes_coupons { @paid_in(@sale_price(), coupons) == @sale_price() }
   if @takes_coupons { lowest_price(@sale_price(), coupons) } else { @sale_price() }
+}
+
+// A left-out item gets no share of its basket's savings.
+spec fn Offer.paid_in(self, basket: Int, coupons: [Coupon]) -> Int {
+  checkout_price(@sale_price(), basket, if @takes_coupons { savings(coupons, basket) } else { 0 })
 }
 
 // What a basket with this total saves, if its buyer uses every coupon that it qualifies for.
@@ -74,6 +88,9 @@ pub fn lowest_price(sale_price: Fen, coupons: [Coupon]) -> Fen {
   claim any basket: Fen {
     basket >= sale_price and result == checkout_price(sale_price, basket, savings(coupons, basket))
   }
+
+  // So leaving an item out never makes it cheaper.
+  claim result <= sale_price
 
   // More in the basket only dilutes the savings, unless it unlocks a coupon. So the best basket is
   // the item alone, or one that just reaches a coupon's minimum.

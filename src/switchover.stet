@@ -450,8 +450,17 @@ pub fn Switchover.begin(edit self, change: Change) -> Bool {
     result == (old @items)[at].can_bear_eligibility(old @coupons)
   }
 
-  // A coupon may always be stopped.
+  // An item may always be left out, and a coupon may always be stopped.
+  claim if change is :eligibility(at) and not @items[at].to.takes_coupons { result }
   claim if change is :coupon(at) and not @coupons[at].should_run { result }
+
+  // A coupon is only held back for an item that may take it.
+  claim if change is :coupon(_) and (old self).breach(change) is some(breach) {
+    (any item in old @items { item.sku == breach.sku and item.may_take_coupons() })
+      or any item in @absent {
+        item.sku == breach.sku and item.lows.with_coupons is not none
+      }
+  }
 
   if @breach(change) is not none { return false }
   spec before = @coupons
@@ -472,6 +481,7 @@ pub fn Switchover.record(edit self, change: Change, outcome: Progress) {
   spec before = self
   set_progress(edit @items, edit @coupons, change, outcome)
   proof knowing_more_costs_more(before, @items, @coupons)
+  proof absent_items_bear_fewer(@absent, before.coupons, @coupons)
   proof still_pictures(before, @items, @coupons)
 }
 

@@ -24,13 +24,18 @@ spec fn runs_no_more(after: [CouponSwitch], before: [CouponSwitch]) -> Bool {
   }
 }
 
+spec fn offers_no_more(after: Item, before: Item) -> Bool {
+  before.lowest_sale_price() <= after.lowest_sale_price()
+    and (before.may_take_coupons() or not after.may_take_coupons())
+}
+
 proof fn item_costs_more(
   cheap: Item,
   before: List<CouponSwitch>,
   dear: Item,
   after: List<CouponSwitch>,
 ) {
-  require runs_no_more(after, before), cheap.lowest_sale_price() <= dear.lowest_sale_price()
+  require runs_no_more(after, before), offers_no_more(dear, cheap)
   claim cheap.lowest_price(running(before)) <= dear.lowest_price(running(after))
 
   pricing.less_off_costs_more(
@@ -61,15 +66,28 @@ proof fn fewer_coupons_cost_more(
   }
 }
 
+proof fn absent_items_bear_fewer(
+  absent: [AbsentItem],
+  before: List<CouponSwitch>,
+  after: List<CouponSwitch>,
+) {
+  require runs_no_more(after, before)
+  claim every item in absent {
+    if item.can_bear(before) { item.can_bear(after) }
+  } by {
+    if item.lows.with_coupons is some(low) {
+      pricing.less_off_costs_more(low, running(before), low, running(after))
+    }
+  }
+}
+
 proof fn knowing_more_costs_more(
   before: Switchover,
   items: List<Item>,
   coupons: List<CouponSwitch>,
 ) {
   require runs_no_more(coupons, before.coupons), items.size == before.items.size
-  require every at in 0..items.size {
-    before.items[at].lowest_sale_price() <= items[at].lowest_sale_price()
-  }
+  require every at in 0..items.size { offers_no_more(items[at], before.items[at]) }
 
   claim every at in 0..items.size {
     before.items[at].lowest_price(running(before.coupons))
