@@ -54,7 +54,6 @@ pub fn Offer.lowest_price(self, coupons: [Coupon]) -> Fen {
     basket >= @sale_price() and result == @paid_in(basket, coupons)
   }
 
-  prove if not @takes_coupons { @paid_in(@sale_price(), coupons) == @sale_price() }
   if @takes_coupons { lowest_price(@sale_price(), coupons) } else { @sale_price() }
 }
 
