@@ -39,17 +39,17 @@ SPEC.md is a brief, so these were decided without the owner.
 ## Other rules
 - Old coupons stop first. A new one starts once they've all stopped and every item can bear it.
 - A price goes up before its discount changes, and comes down after. An item is left out of the
-  coupons before both, and let in after both. Each change waits for the earlier ones to be confirmed,
-  even if the floor would allow it, and its `Held back` line names the first that isn't.
-- Letting an item in must clear its floor under every coupon that may be running, unless it makes the
-  item no cheaper.
+  coupons before both, and let in after both. Each change waits for the earlier ones to be
+  confirmed, even if the floor would allow it, and its `Held back` line names the first that isn't.
+- Letting an item in must clear its floor under every coupon that may be running, unless it makes
+  the item no cheaper.
 - Leaving out and letting in are one kind of call, so a batch may have both.
 - The best seller that's ready decides each batch's kind, and the next best fill it. The marketplace's
   `sold` ranks them, and the SKU breaks a tie.
 - An item that someone else has put below its floor may be made dearer, but no cheaper. No coupon
   starts until it's back at its floor, or is left out.
-- A left-out item needs a row and must clear its floor, at its price after its own discount. It holds
-  no coupon back, even if it has no floor or is below it.
+- A left-out item needs a row and must clear its floor, at its price after its own discount. It
+  holds no coupon back, even if it has no floor or is below it.
 - Whether an item takes coupons is part of its offer. In a file that was saved without that setting,
   every offer takes them.
 - `start` and `plan-start` report a bad sheet before they look at the marketplace's settings.

@@ -1,8 +1,8 @@
 # Festival Price Switch
-`price-switch` moves a shop's prices, item discounts and coupons to a festival's and back, through a rate-limited marketplace. Discounts stack, so it works out the lowest checkout price before every call, and orders its batches so that no item ever falls below its floor. The best sellers go first.
+`price-switch` moves a shop's prices, item discounts and coupons to a festival's and back, through a rate-limited marketplace. Discounts stack, so it works out the lowest checkout price before every call, and orders its batches so that no item ever falls below its floor. The best sellers go first. Doorbusters, which are priced at or near their floors, can be left out of the coupons.
 
 ## Try it
-`stet build` writes the program to tmp/main. This runs it against a stand-in marketplace with four items:
+`stet build` writes the program to tmp/main. This runs it against a stand-in marketplace with four items, of which the cup is a doorbuster:
 
     python3 test/market.py 8099 & sleep 1
     export MARKET_URL=http://127.0.0.1:8099 MARKET_TOKEN=placeholder
@@ -16,9 +16,9 @@
 | Command | What it does |
 |-|-|
 | `start ITEMS COUPONS` | Saves the normal prices, and switches to the festival's. It refuses if an item has no floor, or if its festival price or its normal one would break that floor. |
-| `end` | Restores the saved prices, discounts and coupons. |
+| `end` | Restores the saved prices, discounts and coupons, and which items take coupons. |
 | `plan-start ITEMS COUPONS`, `plan-end` | Lists the calls, with the lowest prices after each, and changes nothing. |
-| `status` | Shows what's live, and each item's lowest checkout price. |
+| `status` | Shows what's live, whether each item takes coupons, and its lowest checkout price. |
 
 `start` and `end` read the shop back when they finish, and list each change that failed or was held back. Run either again to go on, even after a crash. They exit with 0 if the switch is complete, 1 if it isn't, 2 if they stopped before changing anything, and 3 if the report couldn't be printed.
 
@@ -29,34 +29,37 @@ Every command needs `--state`, with the full path of the folder for the saved pr
 `--rate` sets the calls a second (5) and `--batch` the items in a call (50). Don't edit the shop by hand during a run. Run the command again whenever an item is listed or comes back.
 
 ## Sold-out items
-A saved item that isn't in the shop still counts whenever a coupon is to start. Its offer can't be seen, so it's judged against its saved floor at the cheapest of its normal offer and every offer that a `start` of this festival meant to give it. A coupon that it couldn't bear is held back, and the run exits with 1. Everything else goes ahead, and a coupon that's already running isn't stopped for it.
+A saved item that isn't in the shop still counts whenever a coupon is to start. Its offer can't be seen, so it's judged against its saved floor at the cheapest of its normal offer and every offer that a `start` of this festival meant to give it, each with its own `coupons` setting. A coupon that it couldn't bear is held back, and the run exits with 1, but a left-out offer holds none back. Everything else goes ahead, and a coupon that's already running isn't stopped for it.
 
-With `--skip-missing`, which `start`, `end` and both plans take, the items that are missing when the run begins hold nothing back. With or without it, the report or plan names each missing saved item that would be below its floor under the coupons left running. That doesn't change the exit code.
+With `--skip-missing`, which `start`, `end` and both plans take, the items that are missing when the run begins hold nothing back. With or without it, the report or plan names each missing saved item that would be below its floor at any of those offers, under the coupons left running. That doesn't change the exit code.
 
     At risk: cup could come back at 24.00, under its floor of 30.00
 
-**An item can still come back below its floor** if it was never saved, was skipped, or was made cheaper by hand. A file from a version that didn't keep earlier offers has only the normal ones and those of its last `start`.
+**An item can still come back below its floor** if it was never saved, was skipped, or was made cheaper or let in by hand. A file from a version that didn't keep earlier offers has only the normal ones and those of its last `start`. In one from before items could be left out, every offer takes coupons.
 
 ## The sheets
 Both are CSV in UTF-8, with amounts in yuan. Other columns are ignored.
 
-    sku,floor,price,discount        id,min_spend,off
-    tea,60,80,10%                   midnight,300,45
-    cup,25,35,
+    sku,floor,price,discount,coupons        id,min_spend,off
+    tea,60,80,10%,                          midnight,300,45
+    cup,25,25,,no
 
-Every item in the shop needs a row, since coupons apply to them all. A `discount` is a whole percentage off (`10%`), an amount off (`15.00`) or `none`. A blank `price` or `discount` keeps the normal one. A `floor` may be 0, as for a free gift, but a `price` of 0 is refused as a likely slip, so leave it blank to keep a gift free. The coupons sheet lists all that run during the festival, so any others are stopped until it ends.
+Every item in the shop needs a row, even one that takes no coupons. A `discount` is a whole percentage off (`10%`), an amount off (`15.00`) or `none`. A blank `price` or `discount` keeps the normal one. A `floor` may be 0, as for a free gift, but a `price` of 0 is refused as a likely slip, so leave it blank to keep a gift free. The coupons sheet lists all that run during the festival, so any others are stopped until it ends.
 
-The lowest price assumes the cleverest buyer. Above, tea costs 72.00 after its discount. In a basket that's filled to exactly 300.00, it gets its share of the 45.00 and costs 61.20.
+The column `coupons` is optional. A cell is `yes`, `no` to leave the item out of all coupons, or blank to keep its normal setting. An item is left out before its price or discount changes, and is let in after both have.
+
+The lowest price assumes the cleverest buyer. Above, tea costs 72.00 after its discount. In a basket that's filled to exactly 300.00, it gets its share of the 45.00 and costs 61.20. The cup is left out, so its lowest price is its own 25.00.
 
 ## The marketplace's API
-Bodies are JSON, amounts are in fen, and MARKET_TOKEN is sent as a bearer token. A discount is `{"percent_off":10}`, `{"amount_off":1500}` or `null`. A coupon is `{"id","min_spend","off"}`. A price may be 0, an amount off is at least 1, and a SKU has no space at either end.
+Bodies are JSON, amounts are in fen, and MARKET_TOKEN is sent as a bearer token. A discount is `{"percent_off":10}`, `{"amount_off":1500}` or `null`. A coupon is `{"id","min_spend","off"}`. A price may be 0, an amount off is at least 1, and a SKU has no space at either end. An item's `coupons` is `true`, or `false` if it's left out. In a listing without that field, it's `true`.
 
 | Call | Body | Reply |
 |-|-|-|
 | `GET /shop` | | `{"id","item_count","coupons":[…]}` |
-| `GET /items`, `GET /items?after=SKU` | | `{"items":[{"sku","price","discount","sold"}]}`, a page in SKU order, which is empty at the end |
+| `GET /items`, `GET /items?after=SKU` | | `{"items":[{"sku","price","discount","coupons","sold"}]}`, a page in SKU order, which is empty at the end |
 | `POST /prices` | `{"items":[{"sku","price"}]}` | results |
 | `POST /discounts` | `{"items":[{"sku","discount"}]}` | results |
+| `POST /eligibility` | `{"items":[{"sku","coupons"}]}` | results |
 | `POST /coupons/start` | a coupon | results |
 | `POST /coupons/stop` | `{"id"}` | results |
 
@@ -68,19 +71,20 @@ The proofs are about what the program reads, sends and saves. That the real shop
 - **The lowest price is exact.** No basket gets an item for less, and some basket gets it for that. With unconfirmed changes, nobody pays less than it, whichever of them are really live.
 - **The program's picture begins as the shop.** Each round of calls starts from a reading that's newer than the run's last call, with every item once, at its live offer and with its own floor, and every running coupon. A reading has as many different items as the marketplace counts, each as a page gave it. The paths that it reads, and their JSON, are only tested.
 - **No step breaks a floor.** In that picture, no step takes a listed item's lowest price below its floor, or any lower if it's already below or has none. No coupon starts until the old ones are confirmed stopped.
-- **Sold-out items count.** No coupon starts unless every saved item that the round's reading lacks would clear its saved floor, under that coupon and all that may be running. Each is taken at the cheapest of its normal offer and those of every `start`, and a later `start` forgets none. Only `--skip-missing` lets an item off, and only if it was missing when the run began. That the program never leaves an item cheaper than that, and holds back no more coupons than it has to, is only tested.
+- **No item gets coupons that it can't bear.** The floors above hold for letting an item in too, and an item whose setting is unconfirmed is priced as taking coupons. Its price and discount aren't sent until leaving it out is confirmed, and it isn't let in until they're confirmed. No floor keeps an item from being left out, and one that's left out holds no coupon back.
+- **Sold-out items count.** No coupon starts unless every saved item that the round's reading lacks would clear its saved floor at each of its offers that take coupons, under that coupon and all that may be running. Its offers are its normal one and those of every `start`, and a later `start` forgets none. Only `--skip-missing` lets an item off, and only if it was missing when the run began. That the program never leaves an item cheaper than that, and holds back no more coupons than it has to, is only tested.
 - **Only checked changes are sent.** A request's path and body carry just one batch of such steps, with their new values. That the bodies' fields have the names above is only tested.
 - **Silence confirms nothing.** A change that was sent is recorded as done or failed only as its own call's answer says, and otherwise counts as possibly live until the shop is read again. Results come only from the body of a 200. Which errors show that a call did nothing, and whether it was repeated, are the HTTP library's word, and only tested.
 - **Late calls are waited for.** After a call that may still land, the program waits over 30 seconds before it reads the shop, or clears the saved mark that calls may be out. A run that finds that mark also waits before it reads, unless it's `status`.
 - **The best sellers go first.** An item is ready for a change if its floor allows that, and any change that has to come first is confirmed. Each batch of items begins with the best seller that's ready. It leaves out one that's ready for the same kind of change only if it's full of items that rank higher.
-- **The festival is the one in the sheets.** `start` switches to the rows' prices, discounts and coupons, under the rows' floors. Every item in the shop has a floor, and clears it at its festival price and at its normal one, and the prices are only called unsafe if one doesn't. Turning CSV text into rows is only tested.
+- **The festival is the one in the sheets.** `start` switches to the rows' prices, discounts, `coupons` settings and coupons, under the rows' floors. Every item in the shop has a floor, and clears it at its festival price and at its normal one, each with its own setting, and the prices are only called unsafe if one doesn't. Turning CSV text into rows is only tested.
 - **The normal prices are kept.** A first `start` saves the live ones before any change is sent. A second keeps every saved one, and adds only newly listed items. What was written to the file loads as it was. That the file survives a crash is only tested.
 - **The state folder is the one that `--state` names.** A run locks, loads and saves only there. Without a full path, it doesn't do those, read a sheet or connect to the marketplace. Its message and exit code are only tested.
-- **`end` goes back to exactly the saved prices,** discounts and coupons, under the saved floors, and only in the shop that they were saved from. `--skip-missing` leaves out just the items that weren't in the shop when the run began, and still aren't at its last reading.
-- **Complete means complete.** A switch only exits with 0, and a festival only counts as over, if the last reading of the shop showed exactly the intended offers and coupons. For `start`, that covers every item in the reading, and each clears its floor. This is checked on every run. If the saved festival is already over, `end` checks only that it was this shop's. An exit code of 2 means that no change was sent.
+- **`end` goes back to exactly the saved prices,** discounts, `coupons` settings and coupons, under the saved floors, and only in the shop that they were saved from. `--skip-missing` leaves out just the items that weren't in the shop when the run began, and still aren't at its last reading.
+- **Complete means complete.** A switch only exits with 0, and a festival only counts as over, if the last reading of the shop showed exactly the intended offers, with their `coupons` settings, and coupons. For `start`, that covers every item in the reading, and each clears its floor. This is checked on every run. If the saved festival is already over, `end` checks only that it was this shop's. An exit code of 2 means that no change was sent.
 - **`plan-start`, `plan-end` and `status` send no change and save nothing.**
 
 ## What's only tested
-Besides what's named above: that a switch finishes when every call works, that a new coupon starts as early as it can, that a price of 0 is accepted, the reports with their `At risk` and `Kept` lines, the retries, the rate limit, and that the lock keeps a second run out.
+Besides what's named above: that a switch finishes when every call works, that a new coupon starts as early as it can, that a price of 0 is accepted, that older saved files open, the plans, the status, the reports with their `At risk` and `Kept` lines, the retries, the rate limit, and that the lock keeps a second run out.
 
-The tests run the whole program against a fake marketplace that checks the floors after each entry. They include generated festivals with the tightest floors, items that sell out, kills, power cuts, lost or late calls, and long waits for the rate limit. A script runs the built program on 20,000 items. Nothing has been tried against a real marketplace.
+The tests run the whole program against a fake marketplace that checks the floors after each entry. They include generated festivals with the tightest floors, items that are left out or sell out, kills, power cuts, lost or late calls, and long waits for the rate limit. A script runs the built program on 20,000 items. Nothing has been tried against a real marketplace.
