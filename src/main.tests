@@ -1154,10 +1154,12 @@ test "whatever sells out between runs, no coupon starts that it couldn't come ba
       expect risks(run) == expected_risks(meant, Peers.coupons)
 
       // A coupon is only held back for an offer that would take it.
-      taking = meant.filter(item => item.coupons)
+      taking = meant.filter(item => item.coupons and later.sold_out().has(item.sku))
       for coupon in (later.wanted else normal).coupon_list() {
         if Peers.coupons.has(coupon) or later.refused is not none { continue }
-        expect not later.skips and not expected_risks(taking, Peers.coupons + [coupon]).is_empty()
+        expect not later.skips and taking.any(item => {
+          cheapest_checkout(item, Peers.coupons + [coupon]) < Peers.floors[item.sku]
+        })
       }
 
       if later.wanted is none and run.exit_code == 0 { return }
