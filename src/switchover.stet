@@ -272,6 +272,12 @@ fn Item.lowest_sale_price(self) -> Fen {
 // An item only counts as left out once that's confirmed or shown, and not while a call to let it in
 // is unconfirmed.
 pub fn Item.may_take_coupons(self) -> Bool {
+  claim result == match @eligibility {
+    :waiting | :failed(_) => @from.takes_coupons
+    :unconfirmed(_) => @from.takes_coupons or @to.takes_coupons
+    :done => @to.takes_coupons
+  }
+
   (@from.takes_coupons and may_be_live(@eligibility, false))
     or (@to.takes_coupons and may_be_live(@eligibility, true))
 }
