@@ -1,22 +1,7 @@
 # Notes
 
 ## Open questions
-SPEC.md is a brief, so these were decided without the owner.
-
-1. **Which marketplace?** None is named, so the program speaks a small API of its own, which
-   README.md gives. It relies on the marketplace to carry out a call within 30 seconds or never.
-   Without some such limit, a lost call could start a coupon at any later time, and no order of
-   calls would be safe.
-2. **How do discounts stack?** The item's one discount comes off first. Then every coupon whose
-   minimum spend the basket reaches comes off the basket, and the basket's items share that in
-   proportion to their prices. A left-out item gets no share, and is taken not to count toward a
-   minimum spend. If it did count, the other items could sell for less than the program works out.
-   A buyer may fill the basket with anything. Fractions of a fen go to the buyer. Percentage
-   coupons, and subsidies that the marketplace pays for, aren't modeled.
-3. **What if an item's normal price is below its floor?** Restoring it would break the floor, and
-   not restoring it would break the promise of exact prices. So the festival is refused.
-4. **Should the end undo changes made by hand during the festival?** It does: a saved item gets its
-   saved offer, and a coupon that wasn't saved is stopped.
+None.
 
 ## Rules that must always hold
 1. No step takes an item below its floor, in whole fen, whatever else is in the buyer's basket and
@@ -37,6 +22,12 @@ SPEC.md is a brief, so these were decided without the owner.
 10. Ending the festival restores exactly which items take coupons.
 
 ## Other rules
+- An item's one discount comes off first. Then every coupon whose minimum spend the basket reaches
+  comes off the basket, and the items that take coupons share that in proportion to their prices. A
+  buyer may fill the basket with anything. Fractions of a fen go to the buyer. Percentage coupons,
+  and subsidies that the marketplace pays for, aren't modeled.
+- `end` undoes changes that were made by hand during the festival: a saved item gets its saved offer,
+  and a coupon that wasn't saved is stopped.
 - Old coupons stop first. A new one starts once they've all stopped and every item can bear it.
 - A price goes up before its discount changes, and comes down after. An item is left out of the
   coupons before both, and let in after both. Each change waits for the earlier ones to be

@@ -63,7 +63,7 @@ Bodies are JSON, amounts are in fen, and MARKET_TOKEN is sent as a bearer token.
 | `POST /coupons/start` | a coupon | results |
 | `POST /coupons/stop` | `{"id"}` | results |
 
-Results are a 200 with `{"done":["tea"],"refused":{"pot":"a reason"}}`. A batch may be applied in part. The marketplace has to keep these promises: what it calls done is live, a repeated call is harmless, a 4xx (or a 503 with Retry-After) did nothing, and a call takes effect within 30 seconds or never.
+Results are a 200 with `{"done":["tea"],"refused":{"pot":"a reason"}}`. A batch may be applied in part. The marketplace has to keep these promises: what it calls done is live, a repeated call is harmless, a 4xx (or a 503 with Retry-After) did nothing, a call takes effect within 30 seconds or never, and a left-out item doesn't count toward a coupon's minimum spend.
 
 ## What's proved
 The proofs are about what the program reads, sends and saves. That the real shop follows rests on the marketplace's promises above, and on nobody else editing the shop or the saved file.
