@@ -1,7 +1,11 @@
 # Notes
 
 ## Open questions
-None.
+1. **What if an item that `--only` names can't bear the running coupons at its saved offer?** `start`
+   only checks that offer under the normal coupons, and `--only` may not stop the festival's. The
+   floor wins: the item's changes go in the usual order, the one that would break its floor is held
+   back, and the run exits with 1. So a doorbuster may get its price back and stay left out, and
+   another item may be left between its two offers, until a plain `end` or a `start`.
 
 ## Rules that must always hold
 1. No step takes an item below its floor, in whole fen, whatever else is in the buyer's basket and
@@ -20,14 +24,16 @@ None.
    lost or land late. It counts as left out only once the marketplace has confirmed or shown that,
    and not while a call to let it in is unconfirmed.
 10. Ending the festival restores exactly which items take coupons.
+11. `--only` changes no coupon, and no item that I didn't name.
+12. `--only` never ends the festival.
 
 ## Other rules
 - An item's one discount comes off first. Then every coupon whose minimum spend the basket reaches
   comes off the basket, and the items that take coupons share that in proportion to their prices. A
   buyer may fill the basket with anything. Fractions of a fen go to the buyer. Percentage coupons,
   and subsidies that the marketplace pays for, aren't modeled.
-- `end` undoes changes that were made by hand during the festival: a saved item gets its saved offer,
-  and a coupon that wasn't saved is stopped.
+- A plain `end` undoes changes that were made by hand during the festival: a saved item gets its
+  saved offer, and a coupon that wasn't saved is stopped.
 - Old coupons stop first. A new one starts once they've all stopped and every item can bear it.
 - A price goes up before its discount changes, and comes down after. An item is left out of the
   coupons before both, and let in after both. Each change waits for the earlier ones to be
@@ -66,6 +72,13 @@ None.
   it's back. `end --skip-missing` ends the festival without it, unless it's back before that run
   finishes.
 - `--skip-missing` lasts for one run, so the next one counts the missing items again.
+- `--only` takes the coupons as each reading of the shop shows them, so one that starts or stops
+  during the run is left that way, and doesn't keep the switch from being complete.
+- `--only` is complete once the named items are at their saved offers, even if a change by hand has
+  left one below its floor there.
+- `--only` matches a SKU exactly. Its refusal names every SKU that wasn't saved, and comes once the
+  shop has been read, and its festival is known to be on.
+- An item that sells out after `--only` has restored it is still judged at its festival offers too.
 - `end` after the festival is over changes nothing and exits with 0, once it has read the shop and
   seen that the festival was that shop's. It doesn't read `--floors`, and prints no `Kept` or
   `At risk` line. The saved prices stay in the state folder until the next `start`, for any shop,
