@@ -32,17 +32,21 @@ type Command =
   | start(items: cli.File, coupons: cli.File, Starting)
   | status            // show what's live
   | plan_end(Ending)  // show the calls that would restore the normal prices
-  | end(Ending)       // restore the normal prices
+  | end(Ending)       // restore the normal prices, or with --only just those of some items
 
 data Starting is cli.Cli {
   skip_missing: Bool,  // hold no coupon back for the saved items that are no longer in the shop
 }
 
-data Ending is cli.Cli {
+data Ending {
   floors: cli.File?,   // an items sheet, with floors for items that were listed during the festival
   skip_missing: Bool,  // finish without the saved items that are no longer in the shop
+  only: List<Text>,    // restore just this item, and leave the coupons and the festival on
 }
+  where only.is_empty() or floors is none, "--only can't be used with --floors",
+    only.is_empty() or not skip_missing, "--only can't be used with --skip-missing"
 
+Ending is cli.Cli { only as "--only SKU" }
 Options is cli.Cli { state as "--state FOLDER", command as "COMMAND" }
 
 // Every call that changes the shop, and every save, is made under `Runner.switch`'s claims.
@@ -111,8 +115,16 @@ claim before Runner.switch(_, planned, live, goal) {
       and saved.phase is not :over
       and saved.festival.shop_id == live.id
       and identical(planned, saved.festival)
-      and goal.restores(saved.festival, live, ending.skip_missing)
+      and is_way_back(goal, saved.festival, live, ending)
     :plan_start(_, _, _) | :plan_end(_) | :status => false
+  }
+}
+
+spec fn is_way_back(goal: Goal, saved: Festival, live: Shop, ending: Ending) -> Bool {
+  if ending.only.is_empty() {
+    goal.restores(saved, live, ending.skip_missing)
+  } else {
+    goal.restores_only(saved, ending.only)
   }
 }
 
@@ -262,13 +274,21 @@ const already_over = Finished { report: "The festival has already ended. Nothing
 data WayBack { goal: Goal, notice: Text }
 
 fn way_back(planned: Festival, live: Shop, ending: Ending) -> WayBack {
-  claim if succeeds { result.goal.restores(planned, live, ending.skip_missing) }
+  claim if succeeds { is_way_back(result.goal, planned, live, ending) }
   claim if succeeds {
     match ending.floors {
       none => every sku: Text { result.goal.floors.get(sku) == planned.floors.get(sku) }
       some(named) =>
         last read_wishes(named) returned rows and result.goal.adds_floors(planned, rows)
     }
+  }
+
+  if not ending.only.is_empty() {
+    goal = planned.closing_only(ending.only) catch e {
+      fail Refusal { lines: e.skus.map(sku => report.line("{sku} has no saved price")).join("") }
+    }
+
+    return WayBack { goal, notice: "" }
   }
 
   wishes = if ending.floors is some(file) { read_wishes(file) } else { Map<Text, Wish>() }
@@ -325,16 +345,26 @@ spec fn has_started() -> Bool {
     and every listing in seen.listings { planned.special.offers.get(listing.sku) == listing.offer }
 }
 
-// The loaded file is this shop's. Unless its festival was already over, the shop's coupons and
-// items were as it had saved them, and no saved item was missing without `--skip-missing`.
+// The loaded file is this shop's. Unless its festival was already over, the shop was seen restored.
 spec fn has_ended(ending: Ending) -> Bool {
   last state.load(_) returned some(saved)
     and (any Marketplace.read_shop(_) returned live { live.id == saved.festival.shop_id })
     and (saved.phase is :over
       or (has_reached_goal()
         and last Marketplace.read_shop(_) returned seen
-        and shop.agrees(seen, saved.festival.normal)
-        and (ending.skip_missing or shop.shows(seen, saved.festival.normal))))
+        and is_restored(seen, saved.festival.normal, ending)))
+}
+
+// The shop's coupons and items are as they were saved, and no saved item is missing without
+// `--skip-missing`. With `--only`, each named item is in the shop, at its saved offer.
+spec fn is_restored(seen: Shop, normal: shop.PriceList, ending: Ending) -> Bool {
+  if ending.only.is_empty() {
+    shop.agrees(seen, normal) and (ending.skip_missing or shop.shows(seen, normal))
+  } else {
+    (every sku in ending.only { seen.lists(sku) }) and every listing in seen.listings {
+      if ending.only.has(listing.sku) { normal.offers.get(listing.sku) == listing.offer }
+    }
+  }
 }
 
 fn connect(options: Options) -> Runner {

@@ -996,6 +996,124 @@ test "the earlier offers in a file from before the setting was saved take coupon
   })
 }
 
+// ## Ending a doorbuster early
+
+test "--only is checked before the marketplace's settings are, and only the end takes it" {
+  (command, problem) = each(
+    ("end --only cup --only tea", "MARKET_URL"),
+    ("end --only cup --skip-missing", "--only can't be used with --skip-missing"),
+    ("plan-end --skip-missing --only cup", "--only can't be used with --skip-missing"),
+    ("end --only cup --floors missing.csv", "--only can't be used with --floors"),
+    ("plan-end --floors items.csv --only cup", "--only can't be used with --floors"),
+    ("start items.csv coupons.csv --only cup", "--only"),
+    ("plan-start items.csv coupons.csv --only cup", "--only"),
+    ("status --only cup", "--only"),
+    ("end --only", "--only"),
+  )
+  scenarios.run(main, autostart: false, () => {
+    write_doorbusters(doorbuster_rows)
+    run = run_command(command)
+    expect run.exit_code == 2 and run.stdout == "" and run.stderr.contains(problem)
+  })
+}
+
+test "the help names --only" {
+  scenarios.run(main, autostart: false, () => {
+    run = run_command(each("--help", "end --help", "plan-end --help"))
+    expect run.exit_code == 0 and run.stdout.contains("--only")
+  })
+}
+
+// Begins after the doorbuster's festival has started.
+fn with_doorbuster_on(story: fn()) {
+  with_doorbuster(() => {
+    expect run_command(start_festival).exit_code == 0
+    Peers.changed = []
+    story()
+  })
+}
+
+fn is_festival_on() -> Bool {
+  run_command("status").stdout.starts_with("A festival is on.")
+}
+
+test "--only restores one item, and leaves the rest of the festival on" {
+  with_doorbuster_on(() => {
+    plan = """
+      Call 1:
+        cup's price 30.00 -> 40.00: lowest 40.00, floor 30.00
+      Call 2:
+        cup's coupons no -> yes: lowest 33.33, floor 30.00
+      That's 2 calls. Nothing was changed.
+
+      """
+    expect run_command("plan-end --only cup") == CommandResult { stdout: plan }
+    expect is_doorbuster_on()
+
+    since = checkpoint()
+    for command in ["end --only cup", "end --only cup --only cup"] {
+      run = run_command(command)
+      expect run.exit_code == 0 and run.stdout == """
+        Items at their normal prices: 1 of 1
+        Coupons: big (50.00 off 300.00)
+        The switch is complete.
+
+        """
+      expect since.outgoing_calls("POST").size == 2 and Peers.items == [usual_cup, cheap_tea]
+      expect is_festival_on()
+      expect status_row("cup").ends_with("normal") and status_row("tea").ends_with("festival")
+    }
+  })
+}
+
+test "the festival stays on even if --only names every item" {
+  with_doorbuster_on(() => {
+    since = checkpoint()
+    run = run_command("end --only tea --only cup")
+    expect run.exit_code == 0 and run.stdout.starts_with("Items at their normal prices: 2 of 2\n")
+    expect since.outgoing_calls("POST").size == 2 and Peers.changed == ["cup", "tea", "cup"]
+    expect is_festival_on()
+
+    expect run_command("end").exit_code == 0 and is_doorbuster_over()
+    expect Peers.changed[3..] == ["big", "member"]
+  })
+}
+
+test "--only leaves changes by hand alone, and a later start applies its sheets to every item" {
+  with_doorbuster_on(() => {
+    Peers.items[1].price = 90_00
+    Peers.coupons = []
+    run = run_command("end --only cup")
+    expect run.exit_code == 0 and lines_with("Coupons", run) == ["Coupons: none"]
+    expect Peers.items == [usual_cup, Item { ..usual_tea, price: 90_00 }]
+
+    expect run_command(start_festival).exit_code == 0 and is_doorbuster_on()
+  })
+}
+
+test "--only refuses an item that wasn't saved, and misses just the items that it names" {
+  with_doorbuster_on(() => {
+    Peers.sell_out(["tea"])
+    expect run_command("end --only cup --only pot")
+      == CommandResult { exit_code: 2, stderr: "price-switch: pot has no saved price\n" }
+    expect Peers.items == [doorbuster]
+
+    run = run_command("end --only cup")
+    expect run.exit_code == 0 and not run.stdout.contains("tea") and Peers.items == [usual_cup]
+
+    expect run_command("end --only tea") == CommandResult {
+      exit_code: 1,
+      stdout: """
+        Not in the shop: tea, whose normal price is 100.00, with discount none
+        Items at their normal prices: 0 of 0
+        Coupons: big (50.00 off 300.00)
+        The switch isn't complete. Run this again to go on.
+
+        """,
+    }
+  })
+}
+
 // ## Generated shops and festivals
 
 data Terms { price: u8, discount: Markdown, is_left_out: Bool }

@@ -81,7 +81,7 @@ fn phase_text(saved: State?) -> Text {
 
 // Lists the sheet's rows that name no item in the shop.
 pub fn skipped_rows(skus: [Text], goal: Goal) -> Text {
-  skipped = skus.filter(sku => not goal.prices.offers.has(sku))
+  skipped = skus.filter(sku => not goal.offers.has(sku))
   skipped.map(sku => line("Skipped: {sku} isn't in the shop")).join("")
 }
 
@@ -212,7 +212,7 @@ fn unfinished(switch: Switchover) -> Text {
 
 fn missing(skus: [Text], goal: Goal) -> Text {
   lines = skus.map(sku => {
-    offer = goal.prices.offers[sku]
+    offer = goal.offers[sku]
     line(
       "Not in the shop: {sku}, whose {goal.season.name} price is {yuan(offer.price)}, with discount {discount_text(offer.discount)}"
     )
@@ -231,10 +231,11 @@ pub fn outcome(ended: Outcome, goal: Goal) -> Text {
   if ended.interruption is some(why) { text += line("Interrupted: {why}") }
 
   // An unplanned item has no change to make, so the switchover counts it as done.
-  done = switch.items.count(item => item.is_done()) - ended.unplanned.size
+  done = switch.items.count(item => goal.covers(item.sku) and item.is_done()) - ended.unplanned.size
+  total = switch.items.count(item => goal.covers(item.sku))
   is_sure = switch.coupons.all(each => each.progress is not :unconfirmed(_))
   coupons = coupons_text(switchover.running(switch.coupons))
-  text += line("Items at their {goal.season.name} prices: {done} of {switch.items.size}")
+  text += line("Items at their {goal.season.name} prices: {done} of {total}")
   text += line(
     if is_sure { "Coupons: {coupons}" } else { "Coupons that may be running: {coupons}" }
   )

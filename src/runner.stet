@@ -65,7 +65,7 @@ pub fn Runner.switch(self, festival: Festival, live: Shop, goal: Goal) -> Outcom
   // Every round is guarded by a new picture, made under the goal's floors from a reading that no
   // call has outdated.
   claim before Switchover.new(pictured, prices, floors, absent) {
-    identical(prices, goal.prices)
+    identical(prices, goal.prices_for(pictured))
       and identical(floors, goal.floors)
       and goal.has_absent(absent, pictured)
       and is_latest_reading(pictured, live)
@@ -91,6 +91,7 @@ pub fn Runner.switch(self, festival: Festival, live: Shop, goal: Goal) -> Outcom
   claim before state.save(_, saved) {
     saved.phase is not :over
       or (goal.season is :normal
+        and goal.scope is :whole_shop(_)
         and last Marketplace.read_shop(_) returned seen
         and goal.is_shown_by(seen))
   }
@@ -99,11 +100,7 @@ pub fn Runner.switch(self, festival: Festival, live: Shop, goal: Goal) -> Outcom
   state.save(@folder, State { phase: :sending, festival })
 
   var outcome = @run_rounds(live, goal)
-  phase: state.Phase = if goal.season is :normal and outcome.is_complete() {
-    :over
-  } else {
-    :running
-  }
+  phase: state.Phase = if goal.ends_festival() and outcome.is_complete() { :over } else { :running }
 
   state.save(@folder, State { phase, festival }) catch e {
     outcome.interruption = "can't record the outcome: {e}"
