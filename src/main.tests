@@ -50,9 +50,9 @@ fn start_command(command: Str) -> scenarios.HostProcess {
   scenarios.start_command("--state /teahouse {command}")
 }
 
-// Runs a switch, and edits the shop while its first change is on its way.
-fn run_during(command: Str, edit_shop: fn()) -> CommandResult {
-  set_peer_behavior("market", Behavior { path: "/coupons/stop", response: :slow(5s) })
+// Runs a switch, and edits the shop while its first change is on its way to `path`.
+fn run_during(command: Str, edit_shop: fn(), path: Str = "/coupons/stop") -> CommandResult {
+  set_peer_behavior("market", Behavior { path, response: :slow(5s) })
   process = start_command(command)
   wait(2s)
   edit_shop()
@@ -1114,6 +1114,95 @@ test "--only refuses an item that wasn't saved, and misses just the items that i
   })
 }
 
+test "each SKU that wasn't saved is named once, even if it's in the shop, and nothing changes" {
+  with_doorbuster_on(() => {
+    Peers.items.push(Item { sku: "whisk", price: 10_00 })
+    saved = scenarios.read_file("/teahouse/festival.json")
+    command = each("end", "plan-end")
+    expect run_command("{command} --only whisk --only cup --only Cup --only whisk")
+      == CommandResult {
+        exit_code: 2,
+        stderr: "price-switch: whisk has no saved price\nCup has no saved price\n",
+      }
+
+    // An empty shell variable mustn't turn this into a plain end.
+    expect run_command("{command} --only ''").exit_code == 2
+    expect Peers.changed.is_empty() and scenarios.read_file("/teahouse/festival.json") == saved
+  })
+}
+
+test "with nothing saved, or after the festival, --only answers as a plain end does" {
+  with_doorbuster(() => {
+    is_over = each(true, false)
+    if is_over {
+      expect run_command(start_festival).exit_code == 0 and run_command("end").exit_code == 0
+    }
+
+    Peers.items[0].price = 44_00
+    for command in ["end", "plan-end"] {
+      run = run_command("{command} --only cup --only pot")
+      expect run == run_command(command) and run.exit_code == if is_over { 0 } else { 2 }
+    }
+
+    expect Peers.items[0].price == 44_00 and not is_festival_on()
+  })
+}
+
+test "--only doesn't let an item in to coupons that its normal price can't bear" {
+  with_doorbuster(() => {
+    write_doorbusters("cup,30,30,,no\ntea,60,,,", "big,300,90")
+    expect run_command(start_festival).exit_code == 0
+
+    held = "Held back: cup's coupons no -> yes: cup could sell for 28.00, under its floor of 30.00"
+    expect lines_with("Held back", run_command("plan-end --only cup")) == [held]
+    run = run_command("end --only cup")
+    expect Peers.items[0] == Item { ..usual_cup, coupons: false }
+    expect run.exit_code == 1 and run.stdout == """
+      {held}
+      Items at their normal prices: 0 of 1
+      Coupons: big (90.00 off 300.00)
+      The switch isn't complete. Run this again to go on.
+
+      """
+
+    expect run_command("end").exit_code == 0 and is_doorbuster_over()
+  })
+}
+
+test "--only still says that an item that it doesn't name is at risk" {
+  with_doorbuster(() => {
+    write_doorbusters("cup,30,30,,no\ntea,65,80,,")
+    expect run_command(start_festival).exit_code == 0
+    Peers.sell_out(["tea"])
+    Peers.coupons.push(member)
+    for command in ["plan-end", "end"] {
+      run = run_command("{command} --only cup")
+      expect run.exit_code == 0 and lines_with("Not in the shop", run).is_empty()
+      expect risks(run) == ["At risk: tea could come back at 61.33, under its floor of 65.00"]
+    }
+  })
+}
+
+test "what changes while --only is running isn't undone, even by a second round" {
+  with_doorbuster_on(() => {
+    has_more_rounds = each(true, false)
+    since = checkpoint()
+    run = run_during("end --only cup", path: "/prices", edit_shop: () => {
+      Peers.coupons = [member]
+      Peers.items[1].price = 90_00
+      Peers.items.push(Item { sku: "whisk", price: 10_00 })
+      if has_more_rounds {
+        set_peer_behavior("market", Behavior { path: "/eligibility", response: :status(403) })
+      }
+    })
+
+    expect since.outgoing_calls("POST /eligibility").size == if has_more_rounds { 3 } else { 1 }
+    expect run.exit_code == if has_more_rounds { 1 } else { 0 }
+    expect Peers.changed.all(id => id == "cup")
+    expect lines_with("Coupons", run) == ["Coupons: member (20.00 off 100.00)"]
+  })
+}
+
 // ## Generated shops and festivals
 
 data Terms { price: u8, discount: Markdown, is_left_out: Bool }
@@ -1288,6 +1377,40 @@ test "whatever sells out between runs, no coupon starts that it couldn't come ba
   })
 }
 
+test "in any festival, --only restores just the named items that can bear its coupons" (
+  normal: Prices,
+  wanted: Prices,
+  is_named: [Bool; 4],
+) {
+  set_time_limit(120s)
+  named = List.filled_by(4, at => at).filter(at => is_named[at])
+  if named.is_empty() { return }
+
+  with_shop(() => {
+    (usual, special, coupons) = (normal.item_list(), wanted.item_list(), wanted.coupon_list())
+    Peers.items = usual
+    Peers.coupons = normal.coupon_list()
+    Peers.floors = tightest_floors(normal, wanted)
+    write_sheets(wanted, Peers.floors)
+    expect reaches(wanted, start_festival, none)
+
+    Peers.changed = []
+    skus = named.map(at => usual[at].sku)
+    run = run_command("--batch 2 --rate 1000 end --only {skus.join(" --only ")}")
+    expect Peers.changed.all(id => skus.has(id)) and is_festival_on()
+
+    bearing =
+      named.filter(at => cheapest_checkout(usual[at], coupons) >= Peers.floors[usual[at].sku])
+    for at, item in Peers.items {
+      expect if is_named[at] { (item == usual[at]) == bearing.has(at) } else { item == special[at] }
+    }
+
+    expect run.stdout.contains("Items at their normal prices: {bearing.size} of {named.size}\n")
+    expect run.exit_code == if bearing == named { 0 } else { 1 }
+    expect reaches(normal, "end", none)
+  })
+}
+
 // ## When things fail
 
 test "an unconfirmed removal is treated as a coupon that's still running" {
@@ -1368,7 +1491,7 @@ test "after a killed run, status warns at once, and every other command waits be
     expect Peers.call_times.all(time => time - killed_at < 5s)
 
     next_call = Peers.call_times.size
-    command = each(start_festival, "plan-{start_festival}", "end", "plan-end")
+    command = each(start_festival, "plan-{start_festival}", "end", "plan-end", "end --only cup")
     expect run_command(command).exit_code == 0
     expect Peers.call_times[next_call] - Peers.call_times[next_call - 1] > 30s
   })
@@ -1429,7 +1552,7 @@ test "the lock is held while calls are out, and while they're waited for" {
       expect becomes_true(2m, () => process.stderr().contains("to settle"))
     }
 
-    for second in [start_festival, "end"] {
+    for second in [start_festival, "end", "end --only cup"] {
       expect run_command(second) == CommandResult {
         exit_code: 2,
         stderr: "price-switch: another run is switching this shop's prices\n",
@@ -1566,5 +1689,20 @@ test "a flaky marketplace never gives an item coupons that it can't bear" {
     if not is_swapped_back() { expect run_command("end").exit_code == 0 }
     wait(1m)
     expect is_swapped_back()
+  })
+}
+
+test "whatever fails, --only changes nothing else, and leaves the festival on" {
+  set_time_limit(120s)
+  with_doorbuster_on(() => {
+    simulate(() => {
+      run = run_command("end --only cup")
+      if run.exit_code == 0 { expect Peers.items[0] == usual_cup }
+      if run.exit_code == 2 { expect Peers.changed.is_empty() }
+    })
+
+    expect is_festival_on() and run_command("end --only cup").exit_code == 0
+    expect Peers.items == [usual_cup, cheap_tea] and Peers.changed.all(id => id == "cup")
+    expect run_command("end").exit_code == 0 and is_doorbuster_over()
   })
 }

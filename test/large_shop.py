@@ -105,6 +105,18 @@ assert changed[0] == best_seller and best_seller not in changed[3 * market.MAX_B
 assert run("status").count("  festival\n") == sum(special[sku] != normal[sku] for sku in skus)
 assert "Held back" not in run("plan-end")
 
+# Half of the items end early. One that can't bear the festival's coupons at its normal offer is held back.
+named = set(skus[::2])
+only = [f"--only={sku}" for sku in skus[::2]]
+bearing = {sku for sku in named if lowest(normal[sku], festival_coupons) >= floors[sku]}
+assert "Held back" in run("plan-end", *only)
+assert f"normal prices: {len(bearing)} of {len(named)}\n" in run("end", *only, exit_code=1)
+assert {sku for sku in named if shop.items[sku] == normal[sku]} == bearing
+assert is_live({**special, **{sku: shop.items[sku] for sku in named}}, festival_coupons)
+
+run("start", "items.csv", "coupons.csv")
+assert is_live(special, festival_coupons)
+
 # Half of the items sell out, and have to clear their floors when they come back.
 shop.skus = sorted(skus[::2])
 assert "Held back: start coupon" in run("end", exit_code=1)
