@@ -128,6 +128,23 @@ spec fn is_way_back(goal: Goal, saved: Festival, live: Shop, ending: Ending) -> 
   }
 }
 
+// `--only` changes no coupon, and no item that it doesn't name.
+claim before Marketplace.send(_, call) {
+  last cli.read<Options>(_, _, _, _, _) returned options
+    and if options.command is :end(ending) and not ending.only.is_empty() {
+      call.changes_only(ending.only)
+    }
+}
+
+// Only a plain `end` ends the festival, so `--only` never does.
+claim before state.save(_, saved) {
+  if saved.phase is :over {
+    last cli.read<Options>(_, _, _, _, _) returned options
+      and options.command is :end(ending)
+      and ending.only.is_empty()
+  }
+}
+
 // During a festival, the normal prices are those that it saved. Otherwise they're the live ones.
 spec fn keeps_normal_prices(planned: Festival, saved: State?, live: Shop) -> Bool {
   planned.shop_id == live.id

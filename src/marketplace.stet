@@ -117,6 +117,16 @@ pub type Call =
   | set_discounts(List<NewDiscount>)
   | set_eligibility(List<NewEligibility>)
 
+// Whether the call changes no coupon, and no item but these.
+pub spec fn Call.changes_only(self, skus: [Text]) -> Bool {
+  match self {
+    :stop_coupon(_) | :start_coupon(_) => false
+    :set_prices(entries) => every entry in entries { skus.has(entry.sku) }
+    :set_discounts(entries) => every entry in entries { skus.has(entry.sku) }
+    :set_eligibility(entries) => every entry in entries { skus.has(entry.sku) }
+  }
+}
+
 data StopBody is Json { id: Text }
 data PricesBody is Json { items: List<NewPrice> }
 data DiscountsBody is Json { items: List<NewDiscount> }

@@ -79,6 +79,11 @@ pub fn Runner.switch(self, festival: Festival, live: Shop, goal: Goal) -> Outcom
 
   claim never uses Marketplace.send except [Runner.send_all]
 
+  // A switch of named items sends nothing about a coupon, or about any other item.
+  claim before Marketplace.send(_, call) {
+    if goal.scope is :named_items { call.changes_only(goal.offers.keys()) }
+  }
+
   // While a call may still land, the shop isn't read, and that mark stays on the disk.
   claim before Marketplace.read_shop(_) { are_calls_settled() }
   claim before state.save(_, saved) { saved.phase is :sending or are_calls_settled() }
@@ -120,6 +125,9 @@ fn Runner.run_rounds(self, live: Shop, goal: Goal) -> Outcome {
 
   var switch = goal.switchover(live), unplanned = List<Text>(), rounds = 0
   loop {
+    invariant identical(switch.goal.offers, goal.offers)
+    invariant if goal.scope is :named_items { switch.goal.coupons == switch.live.coupons }
+
     rounds += 1
     round = @send_all(edit switch)
     if round.may_land_late { settle() }
@@ -153,6 +161,13 @@ fn Runner.send_all(self, edit switch: Switchover) -> Round {
       and is_latest_batch_unsent()
   }
 
+  // If the goal's coupons are the live ones, only the goal's items are changed.
+  claim before Marketplace.send(_, call) {
+    if (old switch).goal.coupons == (old switch).live.coupons {
+      call.changes_only((old switch).goal.offers.keys())
+    }
+  }
+
   // A change is recorded as its own call's answer says, or as failed if that call was never made.
   claim before Switchover.record(so_far, change, outcome) {
     last schedule.begin_batch(_, _) returned some(batch)
@@ -174,6 +189,7 @@ fn Runner.send_all(self, edit switch: Switchover) -> Round {
 
   var round = Round {}, failures_in_a_row = Map<Kind, Int>()
   while schedule.begin_batch(edit switch, @batch_size) is some(batch) {
+    invariant switch.has_same_plan(old switch)
     invariant remembers_batches(switch)
     invariant round.may_land_late
       or every Marketplace.send(_, sent) returned reply { reply.is_final(sent) }
@@ -189,7 +205,9 @@ fn Runner.send_all(self, edit switch: Switchover) -> Round {
       continue
     }
 
-    answer = @market.send(call_for(switch, batch))
+    call = call_for(switch, batch)
+    proof carries_only_the_goal(call, batch, switch)
+    answer = @market.send(call)
     if answer is :results(_, is_repeat) {
       failures = 0
       if is_repeat { round.may_land_late = true }
@@ -265,6 +283,17 @@ spec fn carries(call: Call, batch: Batch, switch: Switchover) -> Bool {
         and entry.sku == item.sku
         and entry.coupons == item.to.takes_coupons
     }
+  }
+}
+
+proof fn carries_only_the_goal(call: Call, batch: Batch, switch: Switchover) {
+  require carries(call, batch, switch)
+  require every change in batch.changes {
+    switch.has(change) and switch.progress(change) is :unconfirmed(_)
+  }
+
+  claim if switch.goal.coupons == switch.live.coupons {
+    call.changes_only(switch.goal.offers.keys())
   }
 }
 

@@ -81,6 +81,13 @@ pub type Switchover {
   claim every each in @coupons { each.was_running or each.should_run }
   claim shop.is_ranked(@items.map(item => item.listing()))
 
+  // There's never a change to send for an item that the goal doesn't list, or a coupon that's
+  // right.
+  claim every item in @items { @goal.offers.has(item.sku) or item.is_done() }
+  claim every each in @coupons {
+    each.was_running != each.should_run or each.progress is :done
+  }
+
   // However far it has come, each item is at or above its floor, or else no cheaper than it was in
   // the shop that was read.
   claim every item in @items {
