@@ -8,6 +8,7 @@
     export MARKET_URL=http://127.0.0.1:8099 MARKET_TOKEN=placeholder
     tmp/main --state "$PWD/price-switch-state" plan-start example/items.csv example/coupons.csv
     tmp/main --state "$PWD/price-switch-state" start example/items.csv example/coupons.csv
+    tmp/main --state "$PWD/price-switch-state" end --only cup
     tmp/main --state "$PWD/price-switch-state" status
     tmp/main --state "$PWD/price-switch-state" plan-end
     tmp/main --state "$PWD/price-switch-state" end
@@ -17,6 +18,7 @@
 |-|-|
 | `start ITEMS COUPONS` | Saves the normal prices, and switches to the festival's. It refuses if an item has no floor, or if its festival price or its normal one would break that floor. |
 | `end` | Restores the saved prices, discounts and coupons, and which items take coupons. |
+| `end --only SKU` | Restores just that item, and leaves the festival on. |
 | `plan-start ITEMS COUPONS`, `plan-end` | Lists the calls, with the lowest prices after each, and changes nothing. |
 | `status` | Shows what's live, whether each item takes coupons, and its lowest checkout price. |
 
@@ -27,6 +29,13 @@ Every command needs `--state`, with the full path of the folder for the saved pr
 `end --floors ITEMS` and `plan-end --floors ITEMS` give floors to items that were listed during the festival. A saved floor always stands. A row that differs from one is named, as in `Kept: tea's saved floor of 60.00, not 90.00`, which doesn't change the exit code.
 
 `--rate` sets the calls a second (5) and `--batch` the items in a call (50). Don't edit the shop by hand during a run. Run the command again whenever an item is listed or comes back.
+
+## Ending a doorbuster early
+`end --only cup` gives the cup its saved price, discount and `coupons` setting back, and `plan-end --only cup` lists the calls. Repeat the option to name more items. Every other item and every coupon stays as it's live, even after a change by hand. The festival stays on, even if you name every item, so a later `start` applies its sheets to these items too, and a plain `end` restores everything.
+
+The report and the exit codes are `end`'s, but only the named items count in `Items at their normal prices`, in `Not in the shop` lines, and for whether the switch is complete. A SKU that wasn't saved is refused, as in `pot has no saved price`, and so is `--only` with `--skip-missing` or `--floors`. Nothing changes then, and the exit code is 2. If nothing was saved, or the festival is over, it answers as a plain `end` or `plan-end` does.
+
+The floors still hold. If an item's normal offer can't bear the coupons that are running, the change that would break its floor is held back, and `end` exits with 1. So a doorbuster may get its price back, and stay left out until the festival ends.
 
 ## Sold-out items
 A saved item that isn't in the shop still counts whenever a coupon is to start. Its offer can't be seen, so it's judged against its saved floor at the cheapest of its normal offer and every offer that a `start` of this festival meant to give it, each with its own `coupons` setting. A coupon that it couldn't bear is held back, and the run exits with 1, but a left-out offer holds none back. Everything else goes ahead, and a coupon that's already running isn't stopped for it.
@@ -80,11 +89,13 @@ The proofs are about what the program reads, sends and saves. That the real shop
 - **The festival is the one in the sheets.** `start` switches to the rows' prices, discounts, `coupons` settings and coupons, under the rows' floors. Every item in the shop has a floor, and clears it at its festival price and at its normal one, each with its own setting, and the prices are only called unsafe if one doesn't. Turning CSV text into rows is only tested.
 - **The normal prices are kept.** A first `start` saves the live ones before any change is sent. A second keeps every saved one, and adds only newly listed items. What was written to the file loads as it was. That the file survives a crash is only tested.
 - **The state folder is the one that `--state` names.** A run locks, loads and saves only there. Without a full path, it doesn't do those, read a sheet or connect to the marketplace. Its message and exit code are only tested.
-- **`end` goes back to exactly the saved prices,** discounts, `coupons` settings and coupons, under the saved floors, and only in the shop that they were saved from. `--skip-missing` leaves out just the items that weren't in the shop when the run began, and still aren't at its last reading.
-- **Complete means complete.** A switch only exits with 0, and a festival only counts as over, if the last reading of the shop showed exactly the intended offers, with their `coupons` settings, and coupons. For `start`, that covers every item in the reading, and each clears its floor. This is checked on every run. If the saved festival is already over, `end` checks only that it was this shop's. An exit code of 2 means that no change was sent.
+- **A plain `end` goes back to exactly the saved prices,** discounts, `coupons` settings and coupons, under the saved floors, and only in the shop that they were saved from. `--skip-missing` leaves out just the items that weren't in the shop when the run began, and still aren't at its last reading.
+- **`--only` changes no coupon, and no item that you didn't name.** No call of such a run starts or stops a coupon, or has an entry for another SKU. The named items go back to exactly their saved offers, under the saved floors, and only in the shop that they were saved from. Nothing is sent or saved if one of them wasn't saved.
+- **`--only` never ends the festival.** Only a plain `end` saves it as over.
+- **Complete means complete.** A switch only exits with 0, and a festival only counts as over, if the last reading of the shop showed exactly the intended offers, with their `coupons` settings, and coupons. For `start`, that covers every item in the reading, and each clears its floor. For `end --only`, it covers just the named items, which all have to be in the shop. This is checked on every run. If the saved festival is already over, `end` checks only that it was this shop's. An exit code of 2 means that no change was sent.
 - **`plan-start`, `plan-end` and `status` send no change and save nothing.**
 
 ## What's only tested
-Besides what's named above: that a switch finishes when every call works, that a new coupon starts as early as it can, that a price of 0 is accepted, that older saved files open, the plans, the status, the reports with their `At risk` and `Kept` lines, the retries, the rate limit, and that the lock keeps a second run out.
+Besides what's named above: that a switch finishes when every call works (with `--only`, for each item that can bear the running coupons), reading the command line, the refusals' messages, that a new coupon starts as early as it can, that a price of 0 is accepted, that older saved files open, the plans, the status, the reports with their `At risk` and `Kept` lines, the retries, the rate limit, and that the lock keeps a second run out.
 
 The tests run the whole program against a fake marketplace that checks the floors after each entry. They include generated festivals with the tightest floors, items that are left out or sell out, kills, power cuts, lost or late calls, and long waits for the rate limit. A script runs the built program on 20,000 items. Nothing has been tried against a real marketplace.
