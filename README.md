@@ -75,24 +75,34 @@ Bodies are JSON, amounts are in fen, and MARKET_TOKEN is sent as a bearer token.
 Results are a 200 with `{"done":["tea"],"refused":{"pot":"a reason"}}`. A batch may be applied in part. The marketplace has to keep these promises: what it calls done is live, a repeated call is harmless, a 4xx (or a 503 with Retry-After) did nothing, a call takes effect within 30 seconds or never, and a left-out item doesn't count toward a coupon's minimum spend.
 
 ## What's proved
-The proofs are about what the program reads, sends and saves. That the real shop follows rests on the marketplace's promises above, and on nobody else editing the shop or the saved file.
+The proofs are about what the program reads, sends and saves. They have three limits:
+
+- They assume that the marketplace keeps its promises above, and that nobody else edits the shop or the saved file. They also assume that an item's own discount comes off first, and that the items that take coupons share them in proportion to their prices.
+- They cover only items that the program has read or saved. One that was sold out before the first `start`, or is listed after the shop was read, can sell below its floor.
+- They say which offers a switch aims for, and that it's never wrongly called complete. That it gets there is only tested.
+
+A run works in rounds. Each sends what it safely can, and then reads the shop again.
 
 - **The lowest price is exact.** No basket gets an item for less, and some basket gets it for that. With unconfirmed changes, nobody pays less than it, whichever of them are really live.
-- **The program's picture begins as the shop.** Each round of calls starts from a reading that's newer than the run's last call, with every item once, at its live offer and with its own floor, and every running coupon. A reading has as many different items as the marketplace counts, each as a page gave it. The paths that it reads, and their JSON, are only tested.
-- **No step breaks a floor.** In that picture, no step takes a listed item's lowest price below its floor, or any lower if it's already below or has none. No coupon starts until the old ones are confirmed stopped.
-- **No item gets coupons that it can't bear.** The floors above hold for letting an item in too, and an item whose setting is unconfirmed is priced as taking coupons. Its price and discount aren't sent until leaving it out is confirmed, and it isn't let in until they're confirmed. No floor keeps an item from being left out, and one that's left out holds no coupon back.
-- **Sold-out items count.** No coupon starts unless every saved item that the round's reading lacks would clear its saved floor at each of its offers that take coupons, under that coupon and all that may be running. Its offers are its normal one and those of every `start`, and a later `start` forgets none. Only `--skip-missing` lets an item off, and only if it was missing when the run began. That the program never leaves an item cheaper than that, and holds back no more coupons than it has to, is only tested.
-- **Only checked changes are sent.** A request's path and body carry just one batch of such steps, with their new values. That the bodies' fields have the names above is only tested.
+- **Each round starts from the shop as it was read.** That reading is newer than the run's last call. It has every running coupon, and as many different items as the marketplace counts. Each item is judged at the offer that was listed, against its own floor. The paths that are read, and their JSON, are only tested.
+- **No step breaks a floor.** No step takes an item's lowest price below its floor. One that's already below it, or has none, gets no cheaper. No coupon starts until the old ones are confirmed stopped.
+- **No item gets coupons that it can't bear.** Letting an item in counts as a step, and an item whose setting is unconfirmed is priced as taking coupons. If it's to be left out, that's confirmed before its price or discount is sent. If it's to be let in, those are confirmed first. No floor keeps an item from being left out, and one that's left out holds no coupon back.
+- **Sold-out items count.** No coupon starts if a saved item that's missing could come back below its saved floor, with that coupon and all that may be running. The item is judged at its normal offer and at that of every `start` of this festival, wherever those take coupons. Only `--skip-missing` lets an item off, and only if it was missing when the run began. That the program never leaves an item cheaper than those offers, and holds back no more coupons than it has to, is only tested.
+- **Only checked changes are sent.** Each request carries just one batch of changes that passed these checks, with their new values. That the bodies' fields have the names above is only tested.
 - **Silence confirms nothing.** A change that was sent is recorded as done or failed only as its own call's answer says, and otherwise counts as possibly live until the shop is read again. Results come only from the body of a 200. Which errors show that a call did nothing, and whether it was repeated, are the HTTP library's word, and only tested.
-- **Late calls are waited for.** After a call that may still land, the program waits over 30 seconds before it reads the shop, or clears the saved mark that calls may be out. A run that finds that mark also waits before it reads, unless it's `status`.
-- **The best sellers go first.** An item is ready for a change if its floor allows that, and any change that has to come first is confirmed. Each batch of items begins with the best seller that's ready. It leaves out one that's ready for the same kind of change only if it's full of items that rank higher.
-- **The festival is the one in the sheets.** `start` switches to the rows' prices, discounts, `coupons` settings and coupons, under the rows' floors. Every item in the shop has a floor, and clears it at its festival price and at its normal one, each with its own setting, and the prices are only called unsafe if one doesn't. Turning CSV text into rows is only tested.
-- **The normal prices are kept.** A first `start` saves the live ones before any change is sent. A second keeps every saved one, and adds only newly listed items. What was written to the file loads as it was. That the file survives a crash is only tested.
+- **Late calls are waited for.** After a call that may still land, the program waits over 30 seconds before it reads the shop. If it's cut off before then, the next run waits too, unless it's `status`.
+- **The best sellers go first.** An item is ready for a change if its floor allows that, and any change that has to come first is confirmed. Each batch of items begins with the best seller that's ready. It passes over one that's ready for the same kind of change only if it's full of items that rank higher.
+- **The festival is the one in the sheets.** `start` aims for the rows' prices, discounts, `coupons` settings and coupons, and uses the rows' floors. Every item in the shop must have a floor, and clear it both at its festival offer with the festival's coupons, and at its normal offer with the normal ones. The prices are only called unsafe if one doesn't. Turning CSV text into rows, which includes finding the columns, is only tested.
+- **The normal prices are kept until the festival is over.** A first `start` saves the live ones before any change is sent. Another during the festival keeps every saved one, and adds only newly listed items. Once it's over, the next `start` replaces them all, even that of an item that `--skip-missing` left unrestored. What was written to the file loads as it was. That the file survives a crash is only tested.
 - **The state folder is the one that `--state` names.** A run locks, loads and saves only there. Without a full path, it doesn't do those, read a sheet or connect to the marketplace. Its message and exit code are only tested.
-- **A plain `end` goes back to exactly the saved prices,** discounts, `coupons` settings and coupons, under the saved floors, and only in the shop that they were saved from. `--skip-missing` leaves out just the items that weren't in the shop when the run began, and still aren't at its last reading.
-- **`--only` changes no coupon, and no item that you didn't name.** No call of such a run starts or stops a coupon, or has an entry for another SKU. The named items go back to exactly their saved offers, under the saved floors, and only in the shop that they were saved from. Nothing is sent or saved if one of them wasn't saved.
+- **A plain `end` aims for exactly what was saved:** the prices, discounts, `coupons` settings and coupons. It uses the saved floors, and runs only on the shop that they were saved from. `--skip-missing` skips just the items that were missing both when the run began and at its last reading.
+- **`--only` changes no coupon, and no item that you didn't name.** It aims for exactly the named items' saved offers, though a saved floor can hold a change back. It runs only on the shop that they were saved from, and sends and saves nothing if one of them wasn't saved.
 - **`--only` never ends the festival.** Only a plain `end` saves it as over.
-- **Complete means complete.** A switch only exits with 0, and a festival only counts as over, if the last reading of the shop showed exactly the intended offers, with their `coupons` settings, and coupons. For `start`, that covers every item in the reading, and each clears its floor. For `end --only`, it covers just the named items, which all have to be in the shop. This is checked on every run. If the saved festival is already over, `end` checks only that it was this shop's. An exit code of 2 means that no change was sent.
+- **A switch is only called complete if the shop shows it.** This is checked on every run: it exits with 0, or saves the festival as over, only if its last reading showed exactly what it aimed for.
+  - For `start`, that's the coupons and every item in the reading, and each clears its floor.
+  - For a plain `end`, it's the coupons and every saved item that wasn't skipped. For `end --only`, it's just the named items, which all have to be in the shop.
+  - Neither kind of `end` promises that every item is then at or above its floor, since a change by hand or a new listing may have put one below it. If the festival is already over, `end` checks only that it was this shop's.
+- **An exit code of 2 means that no change was sent.**
 - **`plan-start`, `plan-end` and `status` send no change and save nothing.**
 
 ## What's only tested
