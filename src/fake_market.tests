@@ -35,6 +35,8 @@ data Entry is Json {
 data Entries is Json { items: List<Entry> }
 data Results is Json { done: List<Text> = [], refused: Map<Text, Text> = Map() }
 
+pub type Turnover = listed(Item) | delisted(sku: Text)
+
 pub shared type Market {
   pub shop_id: Text = "teahouse",
   pub items: List<Item> = normal_items,  // in the order of their SKUs
@@ -48,6 +50,9 @@ pub shared type Market {
   pub skips_sold_out: Bool = false,   // whether the merchant has given up their floors
   pub call_times: List<Moment> = [],
   pub changed: List<Text> = [],  // the SKUs and coupons that were changed, in order
+  pub page_size: Size = 3,
+  pub pages_read: Int = 0,
+  pub after_page: Map<Int, Turnover> = Map(),  // what happens once that many pages have been read
 }
 
 // Delists these items, and relists all the others.
@@ -143,6 +148,20 @@ fn Market.write(edit self, request: PeerRequest) -> FakeResponse {
   FakeResponse { body: json.encode(results) }
 }
 
+fn Market.read_page(edit self, after: Str) -> List<Item> {
+  var page = @items.filter(item => item.sku > after)
+  page.truncate(@page_size)
+
+  @pages_read += 1
+  match @after_page.get(@pages_read) {
+    some(:listed(new)) => @items = (@items + [new]).sorted_by(item => item.sku[..])
+    some(:delisted(sku)) => @items.retain(item => item.sku != sku)
+    none => {}
+  }
+
+  page
+}
+
 pub Market is Peers {
   fn respond(edit self, request: PeerRequest) -> FakeResponse {
     if request.header("authorization") != "Bearer placeholder-token" {
@@ -160,9 +179,7 @@ pub Market is Peers {
         FakeResponse { body: about.put("coupons", @coupons).finish() }
       }
       ["GET", "items"] => {
-        after = request.query.get("after") else ""
-        var page = @items.filter(item => item.sku > after)
-        page.truncate(3)
+        page = @read_page(request.query.get("after") else "")
         FakeResponse { body: json.object().put("items", page).finish() }
       }
       else => @write(request)

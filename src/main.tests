@@ -1203,6 +1203,76 @@ test "what changes while --only is running isn't undone, even by a second round"
   })
 }
 
+// ## Items that come and go during a reading
+
+// Lists x00000, x00001 and so on, and returns their rows.
+fn list_more_items(count: Int) -> Text {
+  var rows = ""
+  for n in 0..count {
+    sku = "x{n.zero_pad(5)}"
+    Peers.items.push(Item { sku, price: 100_00 })
+    Peers.floors[sku] = 60_00
+    rows += "{sku},60,80,,\n"
+  }
+
+  rows
+}
+
+const new_pot = Item { sku: "pot", price: 50_00 }
+const pages_per_reading = 5  // The last is empty.
+
+// Begins before the doorbuster's festival, with 300 more items, and a row for the pot.
+fn with_long_listing(story: fn()) {
+  with_doorbuster(() => {
+    Peers.page_size = 100
+    write_doorbusters(doorbuster_rows + list_more_items(300) + "pot,45,60,,no")
+    story()
+  })
+}
+
+test "a start isn't complete if an item is listed on a page that it has just read back" {
+  with_long_listing(() => {
+    Peers.after_page[pages_per_reading + 1] = :listed(new_pot)
+    run = run_command(start_festival)
+    expect run.exit_code == 1
+    expect lines_with("Listed", run)
+      == ["Listed during this run: pot, whose price wasn't checked or switched"]
+  })
+}
+
+test "an item isn't skipped if it comes back on a page that the end has just read back" {
+  with_long_listing(() => {
+    expect run_command(start_festival).exit_code == 0
+    cup = Peers.items.remove(0)
+    Peers.pages_read = 0
+    Peers.after_page[pages_per_reading + 1] = :listed(cup)
+    expect run_command("end --skip-missing").exit_code == 1 and is_festival_on()
+    expect run_command("end").exit_code == 0 and Peers.items[0] == usual_cup
+  })
+}
+
+test "a shop that grows during three readings in a row is refused" {
+  with_long_listing(() => {
+    expect run_command(start_festival).exit_code == 0
+    Peers.pages_read = 0
+    for n in 0..4 {
+      Peers.after_page[n * pages_per_reading + 1] = :listed(Item { ..new_pot, sku: "pot{n}" })
+    }
+
+    since = checkpoint()
+    run = run_command("end")
+    expect run.exit_code == 2 and run.stderr.contains("can't read the shop")
+    expect Peers.pages_read == 3 * pages_per_reading and since.outgoing_calls("POST").is_empty()
+  })
+}
+
+test "an item that sells out once its page has been read causes no second reading" {
+  with_long_listing(() => {
+    Peers.after_page[1] = :delisted("tea")
+    expect run_command("status").exit_code == 0 and Peers.pages_read == pages_per_reading
+  })
+}
+
 // ## Generated shops and festivals
 
 data Terms { price: u8, discount: Markdown, is_left_out: Bool }
