@@ -54,6 +54,9 @@ pub fn Marketplace.read_shop(self) -> Shop {
     }
   }
 
+  // An item may be listed on a page that has been read, so a count from before then isn't enough.
+  claim if succeeds { is_fully_counted(result.listings) }
+
   // Each is as one of the pages gave it.
   claim if succeeds {
     every listing in result.listings { was_on_a_page(listing) }
@@ -91,6 +94,15 @@ pub fn Marketplace.read_shop(self) -> Shop {
   }
 
   Shop { id: about.id, listings, coupons: about.coupons }
+}
+
+// Whether the marketplace has counted its items since the last page, and had no more than these.
+pub spec fn is_fully_counted(listings: [Listing]) -> Bool {
+  (after web.Client.get_json<ItemsReply>(_, _) returned _ {
+    web.Client.get_json<ShopReply> returned _
+  })
+    and last web.Client.get_json<ShopReply>(_, _) returned about
+    and about.item_count <= listings.size
 }
 
 spec fn was_on_a_page(listing: Listing) -> Bool {
