@@ -16,7 +16,8 @@
 4. Ending the festival restores exactly the prices, discounts and coupons that were saved, even a
    price of 0.
 5. My best sellers switch first.
-6. I'm only told that a switch is complete when the marketplace shows that it is.
+6. I'm only told that a switch is complete when the marketplace shows that it is, and after its last
+   page counts no more items than were read.
 7. Looking at a plan or the status changes nothing.
 8. Unless I say to skip it, no coupon starts that would put a saved item below its floor when it
    comes back as the program left it.

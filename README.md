@@ -30,6 +30,8 @@ Every command needs `--state`, with the full path of the folder for the saved pr
 
 `--rate` sets the calls a second (5) and `--batch` the items in a call (50). Don't edit the shop by hand during a run. Run the command again whenever an item is listed or comes back.
 
+If the marketplace's count of items has grown by the end of a reading, the shop is read again. If it grows during three readings in a row, the run says that it can't read the shop, and stops. **An item can still be missed** if it comes as another goes, or after the last count.
+
 ## Ending a doorbuster early
 `end --only cup` gives the cup its saved price, discount and `coupons` setting back, and `plan-end --only cup` lists the calls. Repeat the option to name more items. Every other item and every coupon stays as it's live, even after a change by hand. The festival stays on, even if you name every item, so a later `start` applies its sheets to these items too, and a plain `end` restores everything.
 
@@ -78,13 +80,13 @@ Results are a 200 with `{"done":["tea"],"refused":{"pot":"a reason"}}`. A batch 
 The proofs are about what the program reads, sends and saves. They have three limits:
 
 - They assume that the marketplace keeps its promises above, and that nobody else edits the shop or the saved file. They also assume that an item's own discount comes off first, and that the items that take coupons share them in proportion to their prices.
-- They cover only items that the program has read or saved. One that was sold out before the first `start`, or is listed after the shop was read, can sell below its floor.
+- They cover only items that the program has read or saved. One that was sold out before the first `start`, is listed after the shop was read, or comes as another goes during a reading, can sell below its floor.
 - They say which offers a switch aims for, and that it's never wrongly called complete. That it gets there is only tested.
 
 A run works in rounds. Each sends what it safely can, and then reads the shop again.
 
 - **The lowest price is exact.** No basket gets an item for less, and some basket gets it for that. With unconfirmed changes, nobody pays less than it, whichever of them are really live.
-- **Each round starts from the shop as it was read.** That reading is newer than the run's last call. It has every running coupon, and as many different items as the marketplace counts. Each item is judged at the offer that was listed, against its own floor. The paths that are read, and their JSON, are only tested.
+- **Each round starts from the shop as it was read.** That reading is newer than the run's last call. It has every running coupon, and as many different items as the marketplace counted when it began. After its last page, the marketplace counted no more than that. Each item is judged at the offer that was listed, against its own floor. The paths that are read, and their JSON, are only tested.
 - **No step breaks a floor.** No step takes an item's lowest price below its floor. One that's already below it, or has none, gets no cheaper. No coupon starts until the old ones are confirmed stopped.
 - **No item gets coupons that it can't bear.** Letting an item in counts as a step, and an item whose setting is unconfirmed is priced as taking coupons. If it's to be left out, that's confirmed before its price or discount is sent. If it's to be let in, those are confirmed first. No floor keeps an item from being left out, and one that's left out holds no coupon back.
 - **Sold-out items count.** No coupon starts if a saved item that's missing could come back below its saved floor, with that coupon and all that may be running. The item is judged at its normal offer and at that of every `start` of this festival, wherever those take coupons. Only `--skip-missing` lets an item off, and only if it was missing when the run began. That the program never leaves an item cheaper than those offers, and holds back no more coupons than it has to, is only tested.
@@ -98,7 +100,7 @@ A run works in rounds. Each sends what it safely can, and then reads the shop ag
 - **A plain `end` aims for exactly what was saved:** the prices, discounts, `coupons` settings and coupons. It uses the saved floors, and runs only on the shop that they were saved from. `--skip-missing` skips just the items that were missing both when the run began and at its last reading.
 - **`--only` changes no coupon, and no item that you didn't name.** It aims for exactly the named items' saved offers, though a saved floor can hold a change back. It runs only on the shop that they were saved from, and sends and saves nothing if one of them wasn't saved.
 - **`--only` never ends the festival.** Only a plain `end` saves it as over.
-- **A switch is only called complete if the shop shows it.** This is checked on every run: it exits with 0, or saves the festival as over, only if its last reading showed exactly what it aimed for.
+- **A switch is only called complete if the shop shows it.** This is checked on every run: it exits with 0, or saves the festival as over, only if its last reading showed exactly what it aimed for, and the marketplace then counted no more items than were read.
   - For `start`, that's the coupons and every item in the reading, and each clears its floor.
   - For a plain `end`, it's the coupons and every saved item that wasn't skipped. For `end --only`, it's just the named items, which all have to be in the shop.
   - Neither kind of `end` promises that every item is then at or above its floor, since a change by hand or a new listing may have put one below it. If the festival is already over, `end` checks only that it was this shop's.
@@ -106,6 +108,6 @@ A run works in rounds. Each sends what it safely can, and then reads the shop ag
 - **`plan-start`, `plan-end` and `status` send no change and save nothing.**
 
 ## What's only tested
-Besides what's named above: that a switch finishes when every call works (with `--only`, for each item that can bear the running coupons), reading the command line, the refusals' messages, that a new coupon starts as early as it can, that a price of 0 is accepted, that older saved files open, the plans, the status, the reports with their `At risk` and `Kept` lines, the retries, the rate limit, and that the lock keeps a second run out.
+Besides what's named above: that a switch finishes when every call works (with `--only`, for each item that can bear the running coupons), that a shop that has grown is read again, reading the command line, the refusals' messages, that a new coupon starts as early as it can, that a price of 0 is accepted, that older saved files open, the plans, the status, the reports with their `At risk` and `Kept` lines, the retries, the rate limit, and that the lock keeps a second run out.
 
 The tests run the whole program against a fake marketplace that checks the floors after each entry. They include generated festivals with the tightest floors, items that are left out or sell out, kills, power cuts, lost or late calls, and long waits for the rate limit. A script runs the built program on 20,000 items. Nothing has been tried against a real marketplace.

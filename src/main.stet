@@ -351,7 +351,6 @@ spec fn has_reached_goal() -> Bool {
   last Runner.switch(_, _, _, goal) returned _
     and last Marketplace.read_shop(_) returned seen
     and goal.is_shown_by(seen)
-    and marketplace.is_fully_counted(seen.listings)
 }
 
 // Every item that the shop showed was at its festival offer, and that clears its floor.

@@ -1251,18 +1251,47 @@ test "an item isn't skipped if it comes back on a page that the end has just rea
   })
 }
 
+// Lists a pot just after the first page of each of these readings, of which the next is number 0.
+fn list_pots_during(readings: [Int]) {
+  Peers.pages_read = 0
+  for n in readings {
+    Peers.after_page[n * pages_per_reading + 1] = :listed(Item { ..new_pot, sku: "pot{n}" })
+  }
+}
+
 test "a shop that grows during three readings in a row is refused" {
   with_long_listing(() => {
     expect run_command(start_festival).exit_code == 0
-    Peers.pages_read = 0
-    for n in 0..4 {
-      Peers.after_page[n * pages_per_reading + 1] = :listed(Item { ..new_pot, sku: "pot{n}" })
-    }
-
+    list_pots_during(readings: [0, 1, 2, 3])
     since = checkpoint()
     run = run_command("end")
     expect run.exit_code == 2 and run.stderr.contains("can't read the shop")
     expect Peers.pages_read == 3 * pages_per_reading and since.outgoing_calls("POST").is_empty()
+  })
+}
+
+test "an item is read whatever its SKU, and whichever page it's listed after" {
+  with_shop(() => {
+    // It may come before the first page, on the second or after the last.
+    sku = each("bowl", "tin", "whisk")
+    Peers.after_page[each(1..=3)] = :listed(Item { ..new_pot, sku })
+    if each(true, false) {
+      Peers.after_page[4] = :listed(Item { ..new_pot, sku: "jar" })
+    }
+
+    run = run_command("status")
+    expect run.exit_code == 0 and Peers.items.size > normal_items.size
+    for item in Peers.items { expect lines_with("{item.sku} ", run).size == 1 }
+  })
+}
+
+test "the festival stays on if the shop keeps growing as the end reads it back" {
+  with_long_listing(() => {
+    expect run_command(start_festival).exit_code == 0
+    list_pots_during(readings: [1, 2, 3])
+    run = run_command("end")
+    expect run.exit_code == 1 and run.stdout.starts_with("Interrupted: can't read the shop back")
+    expect is_festival_on()
   })
 }
 

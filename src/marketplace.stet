@@ -42,6 +42,9 @@ data ItemReply is Json {
 
 type Sku = Text where not it.is_empty(), "can't be blank"
 
+const max_readings = 3
+
+// Reads the shop again if its count of items has grown by the end of a reading.
 pub fn Marketplace.read_shop(self) -> Shop {
   claim never uses network except [web.Client.get_json]
 
@@ -62,13 +65,33 @@ pub fn Marketplace.read_shop(self) -> Shop {
     every listing in result.listings { was_on_a_page(listing) }
   }
 
-  about = @api.get_json<ShopReply>("/shop")
-  if Set.of(about.coupons.map(coupon => coupon.id)).size < about.coupons.size {
-    fail error.other("the marketplace listed a coupon twice")
+  for _ in 0..max_readings {
+    about = @api.get_json<ShopReply>("/shop")
+    if Set.of(about.coupons.map(coupon => coupon.id)).size < about.coupons.size {
+      fail error.other("the marketplace listed a coupon twice")
+    }
+
+    listings = @read_pages()
+    if @api.get_json<ShopReply>("/shop").item_count > about.item_count { continue }
+
+    // A coupon would apply to any item that was left out, and nobody would have checked its floor.
+    if listings.size != about.item_count {
+      fail error.other("the marketplace listed {listings.size} of {about.item_count} items")
+    }
+
+    return Shop { id: about.id, listings, coupons: about.coupons }
   }
+
+  fail error.other("the marketplace listed new items during {max_readings} readings in a row")
+}
+
+fn Marketplace.read_pages(self) -> List<Listing> {
+  claim if succeeds { shop.are_distinct(result) }
 
   var listings = List<Listing>(), seen = Set<Text>()
   loop {
+    invariant shop.are_distinct(listings) and every listing in listings { seen.has(listing.sku) }
+
     // An offset would skip an item if an earlier one were delisted between two pages.
     page = match listings.last() {
       none => @api.get_json<ItemsReply>("/items")
@@ -78,6 +101,8 @@ pub fn Marketplace.read_shop(self) -> Shop {
     if page.items.is_empty() { break }
 
     for item in page.items {
+      invariant shop.are_distinct(listings) and every listing in listings { seen.has(listing.sku) }
+
       if seen.has(item.sku) {
         fail error.other("the marketplace listed the item {item.sku} twice")
       }
@@ -88,12 +113,7 @@ pub fn Marketplace.read_shop(self) -> Shop {
     }
   }
 
-  // A coupon would apply to any item that was left out, and nobody would have checked its floor.
-  if listings.size != about.item_count {
-    fail error.other("the marketplace listed {listings.size} of {about.item_count} items")
-  }
-
-  Shop { id: about.id, listings, coupons: about.coupons }
+  listings
 }
 
 // Whether the marketplace has counted its items since the last page, and had no more than these.

@@ -90,7 +90,9 @@ pub fn Runner.switch(self, festival: Festival, live: Shop, goal: Goal) -> Outcom
 
   // A switch only counts as complete, and a festival as over, once the shop shows the goal.
   claim if succeeds and result.is_complete() {
-    last Marketplace.read_shop(_) returned seen and goal.is_shown_by(seen)
+    last Marketplace.read_shop(_) returned seen
+      and goal.is_shown_by(seen)
+      and marketplace.is_fully_counted(seen.listings)
   }
 
   claim before state.save(_, saved) {

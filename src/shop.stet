@@ -14,9 +14,11 @@ pub spec fn Shop.lists(self, sku: Text) -> Bool {
   any listing in @listings { listing.sku == sku }
 }
 
-pub spec fn Shop.has_no_repeats(self) -> Bool {
-  every later in 0..@listings.size {
-    every earlier in 0..later { @listings[earlier].sku != @listings[later].sku }
+pub spec fn Shop.has_no_repeats(self) -> Bool { are_distinct(@listings) }
+
+pub spec fn are_distinct(listings: [Listing]) -> Bool {
+  every later in 0..listings.size {
+    every earlier in 0..later { listings[earlier].sku != listings[later].sku }
   }
 }
 
