@@ -1302,6 +1302,30 @@ test "an item that sells out once its page has been read causes no second readin
   })
 }
 
+// ## Starting while a festival is on
+
+fn festival_line() -> Text { run_command("status").stdout.cut('\n').0 }
+
+test "a start says that it keeps the prices of a festival that never ended" {
+  with_doorbuster_on(() => {
+    Peers.sell_out(["cup"])
+    expect run_command("end").exit_code == 1 and is_festival_on()
+    Peers.items[0].price = 120_00
+
+    is_on = festival_line()
+    kept = "Kept: tea's normal price of 100.00, not 120.00"
+    skipped = "Skipped: cup isn't in the shop"
+    for command in ["plan-{start_festival}", start_festival] {
+      run = run_command(command)
+      expect run.exit_code == 0 and run.stdout.starts_with("{is_on}\n{kept}\n{skipped}\n")
+    }
+
+    expect run_command(start_festival).stdout.starts_with("{is_on}\n{skipped}\n")
+    expect run_command("end --skip-missing").exit_code == 0 and Peers.items == [usual_tea]
+    expect run_command(start_festival).stdout.starts_with("{skipped}\nItems at")
+  })
+}
+
 // ## Generated shops and festivals
 
 data Terms { price: u8, discount: Markdown, is_left_out: Bool }
