@@ -1433,9 +1433,11 @@ test "any festivals, finished or not, keep the tightest floors and give the firs
 data LaterRun { is_sold_out: [Bool; 4], wanted: Prices?, refused: Refused?, skips: Bool }
 type LaterRuns = List<LaterRun> where 1 <= it.size <= 3
 
-fn LaterRun.sold_out(self) -> List<Text> {
-  List.filled_by(4, at => at).filter(at => @is_sold_out[at]).map(at => normal_items[at].sku)
+fn skus_of(is_chosen: [Bool; 4]) -> List<Text> {
+  List.filled_by(4, at => at).filter(at => is_chosen[at]).map(at => normal_items[at].sku)
 }
+
+fn LaterRun.sold_out(self) -> List<Text> { skus_of(@is_sold_out) }
 
 // The warnings that these coupons call for, if an item may have any of its offers in `meant`.
 fn expected_risks(meant: [Item], coupons: [fake_market.Coupon]) -> List<Text> {
@@ -1497,6 +1499,57 @@ test "whatever sells out between runs, no coupon starts that it couldn't come ba
 
     Peers.sell_out([])
     expect reaches(normal, "end", none)
+  })
+}
+
+type ByHand = untouched | back_to_normal | repriced(u8) | discounted
+
+// What happens to each of the four items before a start, and what that start wants.
+data Restart { is_sold_out: [Bool; 4], edits: [ByHand; 4], wanted: Prices }
+type Restarts = List<Restart> where 2 <= it.size <= 3
+
+test "a start names each price that the end would replace, unless the last start set it" (
+  starts: Restarts,
+) {
+  set_time_limit(120s)
+  with_shop(() => {
+    Peers.floors = Map.of(normal_items, item => (item.sku, 0))
+    var saved = Map<Text, Int>(), previous = Map<Text, Int>()
+    for n, next in starts {
+      Peers.sell_out(skus_of(next.is_sold_out))
+      var notice = if n == 0 { "" } else { "{festival_line()}\n" }, meant = Map<Text, Int>()
+      for at, wanted in next.wanted.item_list() {
+        sku = wanted.sku
+        place = Peers.items.find_where(item => item.sku == sku) else continue
+        match next.edits[at] {
+          :untouched => {}
+          :back_to_normal => Peers.items[place].price = normal_items[at].price
+          :repriced(fen) => Peers.items[place].price = 70_00 + Int(fen)
+          :discounted => Peers.items[place].discount = :percent_off(5)
+        }
+
+        live = Peers.items[place].price
+        usual = saved.get_or_insert(sku, live)
+        if live != usual and live != previous.get(sku) {
+          notice += "Kept: {sku}'s normal price of {yuan(usual)}, not {yuan(live)}\n"
+        }
+
+        meant[sku] = wanted.price
+      }
+
+      previous = meant
+      write_sheets(next.wanted, Peers.floors)
+      for command in ["plan-{start_festival}", start_festival] {
+        run = run_command("--rate 1000 {command}")
+        expect run.exit_code == 0 and run.stdout.starts_with(notice)
+        rest = run.stdout.trim_prefix(notice)
+        expect not rest.contains("Kept") and not rest.contains("festival is on")
+      }
+    }
+
+    Peers.sell_out([])
+    _ = run_command("--rate 1000 end")
+    for item in Peers.items { expect item.price == (saved.get(item.sku) else item.price) }
   })
 }
 
