@@ -59,6 +59,9 @@
   that's simply refused doesn't cause one.
 - `start` during a festival applies the new sheets and floors, and keeps the saved prices. An item
   that was listed since is saved at its present offer.
+- A `start`'s `Kept` lines compare only prices, before any discount. The previous `start`'s price is
+  the one that it meant to set, even if that failed. It has none for an item that it skipped, so one
+  that comes back at an earlier `start`'s price is named.
 - A row for an item that isn't in the shop is named and skipped, and so is its floor. If the item
   was saved earlier, it keeps the floor that it had, and the row's price doesn't count as an offer
   that it could come back at.

@@ -32,6 +32,14 @@ Every command needs `--state`, with the full path of the folder for the saved pr
 
 If the marketplace's count of items has grown by the end of a reading, the shop is read again. If it grows during three readings in a row, the run says that it can't read the shop, and stops. **An item can still be missed** if it comes as another goes, or after the last count.
 
+## Starting while a festival is on
+A festival is on until a plain `end` is complete, and until then every `start` keeps the saved prices. Its report, and `plan-start`'s plan, begin by saying so. Then they name, in SKU order, each saved item whose live price was neither its saved one nor the previous `start`'s. That doesn't change the exit code.
+
+    A festival is on. The normal prices were saved at 2026-11-10T16:00:00Z.
+    Kept: tea's normal price of 100.00, not 120.00
+
+**To begin afresh when a festival can't be ended,** as when a saved coupon has expired, first set the shop's prices, discounts and coupons as you normally want them. Then use a new state folder, for that `start` and every later run.
+
 ## Ending a doorbuster early
 `end --only cup` gives the cup its saved price, discount and `coupons` setting back, and `plan-end --only cup` lists the calls. Repeat the option to name more items. Every other item and every coupon stays as it's live, even after a change by hand. The festival stays on, even if you name every item, so a later `start` applies its sheets to these items too, and a plain `end` restores everything.
 

@@ -255,8 +255,8 @@ fn plan_start(tool: Runner, wanted: Sheets, starting: Starting) -> Finished {
   saved = load_if_on(tool)
   live = read_settled_shop(tool, saved)
   goal = prepare(saved, live, wanted).opening(live, starting.skip_missing)
-  skipped = report.skipped_rows(wanted.wishes.keys(), goal)
-  Finished { report: skipped + report.rehearse(live, goal, tool.batch_size) }
+  notice = report.kept_prices(live, saved) + report.skipped_rows(wanted.wishes.keys(), goal)
+  Finished { report: notice + report.rehearse(live, goal, tool.batch_size) }
 }
 
 fn start(tool: Runner, wanted: Sheets, starting: Starting) -> Finished {
@@ -268,8 +268,9 @@ fn start(tool: Runner, wanted: Sheets, starting: Starting) -> Finished {
   live = read_settled_shop(tool, saved)
   planned = prepare(saved, live, wanted)
   goal = planned.opening(live, starting.skip_missing)
+  notice = report.kept_prices(live, saved) + report.skipped_rows(wanted.wishes.keys(), goal)
   finished = switch(tool, planned, live, goal)
-  Finished { ..finished, report: report.skipped_rows(wanted.wishes.keys(), goal) + finished.report }
+  Finished { ..finished, report: notice + finished.report }
 }
 
 fn status(tool: Runner) -> Finished {

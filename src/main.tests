@@ -466,7 +466,7 @@ test "a skipped row's floor, which nobody checked, can't keep the saved prices f
     cup = Peers.items.remove(0)
     write_file("items.csv", items_sheet.replace("cup,25,35,", "cup,50,70,"))
     run = run_command(start_festival)
-    expect run.exit_code == 0 and run.stdout.starts_with("Skipped: cup")
+    expect run.exit_code == 0 and run.stdout.starts_with("{festival_line()}\nSkipped: cup")
 
     Peers.items.insert(0, cup)
     expect run_command("end").exit_code == 0 and is_normal()
@@ -862,7 +862,8 @@ test "a doorbuster that's let in by hand is shown, and no start is complete unti
 
     Peers.ignored = ["cup"]
     run = run_command(start_festival)
-    expect run.exit_code == 1 and run.stdout.starts_with("Failed: cup's coupons yes -> no")
+    expect run.exit_code == 1
+    expect run.stdout.starts_with("{festival_line()}\nFailed: cup's coupons yes -> no")
 
     Peers.ignored = []
     Peers.changed = []
@@ -1323,6 +1324,29 @@ test "a start says that it keeps the prices of a festival that never ended" {
     expect run_command(start_festival).stdout.starts_with("{is_on}\n{skipped}\n")
     expect run_command("end --skip-missing").exit_code == 0 and Peers.items == [usual_tea]
     expect run_command(start_festival).stdout.starts_with("{skipped}\nItems at")
+  })
+}
+
+test "a start that's refused during a festival prints only its refusal" {
+  with_doorbuster_on(() => {
+    Peers.items[1].price = 120_00
+    write_doorbusters("cup,30,30,,no")
+    expect run_command(each(start_festival, "plan-{start_festival}")) == CommandResult {
+      exit_code: 2,
+      stderr: "price-switch: these prices aren't safe:\n  tea has no row, so it has no floor\n",
+    }
+  })
+}
+
+test "a start that has waited for a killed run's calls doesn't say that more may land" {
+  with_doorbuster(() => {
+    set_peer_behavior("market", Behavior { path: "/prices", response: :stall })
+    process = start_command(start_festival)
+    wait(3s)
+    process.signal(:kill)
+    set_peer("market", :ok)
+
+    expect run_command(start_festival).stdout.starts_with("{festival_line()}\nItems at")
   })
 }
 

@@ -74,9 +74,30 @@ pub fn status(live: Shop, saved: State?) -> Text {
 
 fn phase_text(saved: State?) -> Text {
   state = saved else return line("No festival is on.")
-  text = line("A festival is on. The normal prices were saved at {state.festival.saved_at}.")
+  text = festival_is_on(state.festival)
   if state.phase is not :sending { return text }
   text + line("A switch is under way or was cut off, so more changes may land.")
+}
+
+fn festival_is_on(saved: Festival) -> Text {
+  line("A festival is on. The normal prices were saved at {saved.saved_at}.")
+}
+
+// Tells the merchant that a start builds on `saved`, the festival that's on, if there is one. A
+// live price that isn't that festival's may have been meant as a new normal one, so each is named.
+pub fn kept_prices(live: Shop, saved: State?) -> Text {
+  state = saved else return ""
+  earlier = state.festival
+  var text = festival_is_on(earlier)
+  for listing in live.listings.sorted_by(each => each.sku[..]) {
+    (sku, price) = (listing.sku, listing.offer.price)
+    usual = earlier.normal.offers.get(sku) else continue
+    if price != usual.price and price != earlier.special.offers.get(sku)?.price {
+      text += line("Kept: {sku}'s normal price of {yuan(usual.price)}, not {yuan(price)}")
+    }
+  }
+
+  text
 }
 
 // Lists the sheet's rows that name no item in the shop.
