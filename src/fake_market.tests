@@ -44,10 +44,11 @@ pub shared type Market {
   pub coupons: List<Coupon> = [member],
   pub floors: Map<Text, Int> =
     Map.of_pairs([("cup", 25_00), ("pot", 150_00), ("tea", 60_00), ("tray", 30_00)]),
-  pub locked: List<Text> = [],        // the SKUs and coupons whose changes are refused
-  pub ignored: List<Text> = [],       // those whose changes are confirmed, but not made
-  pub pauses: Map<Int, Int> = Map(),  // the seconds that a 429 asks for, by the call's position
-  pub skips_sold_out: Bool = false,   // whether the merchant has given up their floors
+  pub locked: List<Text> = [],         // the SKUs and coupons whose changes are refused
+  pub ignored: List<Text> = [],        // those whose changes are confirmed, but not made
+  pub pauses: Map<Int, Int> = Map(),   // the seconds that a 429 asks for, by the call's position
+  pub gets_502: List<Bool> = [false],  // by the call's position, over and over
+  pub skips_sold_out: Bool = false,    // whether the merchant has given up their floors
   pub call_times: List<Moment> = [],
   pub changed: List<Text> = [],  // the SKUs and coupons that were changed, in order
   pub page_size: Size = 3,
@@ -172,6 +173,8 @@ pub Market is Peers {
     if @pauses.get(@call_times.size - 1) is some(seconds) {
       return FakeResponse { status: 429, headers: [("retry-after", "{seconds}")] }
     }
+
+    if @gets_502[(@call_times.size - 1) % @gets_502.size] { return FakeResponse { status: 502 } }
 
     match request.route {
       ["GET", "shop"] => {

@@ -1664,6 +1664,18 @@ test "a kind of call that keeps failing is given up, and the others go on" {
   })
 }
 
+test "the end restores the shop even if every second request gets a 502" {
+  with_doorbuster(() => {
+    write_doorbusters(doorbuster_rows + list_more_items(300))
+    expect run_command("--rate 1000 {start_festival}").exit_code == 0
+
+    // It has as many pages as a real shop of 10,000 items.
+    Peers.gets_502 = [true, false]
+    run = run_command("end")
+    expect run.exit_code == 0 and run.stdout.starts_with("Items at their normal prices: 302 of 302")
+  })
+}
+
 test "a call from a killed run can't land behind the next run's back" {
   with_shop(() => {
     set_peer_behavior("market", Behavior { path: "/coupons/start", response: :slow(25s) })
