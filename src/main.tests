@@ -1676,6 +1676,26 @@ test "the end restores the shop even if every second request gets a 502" {
   })
 }
 
+// How many tries fail for each call in turn, over and over.
+type FailedTries = Int where 0 <= it <= 4
+type Flakiness = List<FailedTries> where 1 <= it.size <= 3
+
+test "every call gets its five tries, at the rate, however many others have failed" (
+  flakiness: Flakiness,
+) {
+  set_time_limit(120s)
+  with_doorbuster(() => {
+    write_doorbusters(doorbuster_rows + list_more_items(20))
+    Peers.page_size = 1
+    Peers.gets_502 = flakiness.flat_map(count => List.filled(count, true) + [false])
+    process = start_command("--batch 2 {start_festival}")
+    expect process.wait_for_exit(1h) == 0 and not process.stderr().contains(": 0 of")
+
+    times = Peers.call_times
+    for at in 5..times.size { expect times[at] - times[at - 5] >= 990ms }
+  })
+}
+
 test "a call from a killed run can't land behind the next run's back" {
   with_shop(() => {
     set_peer_behavior("market", Behavior { path: "/coupons/start", response: :slow(25s) })
