@@ -51,8 +51,9 @@
 - Whether an item takes coupons is part of its offer. In a file that was saved without that setting,
   every offer takes them.
 - `start` and `plan-start` report a bad sheet before they look at the marketplace's settings.
-- A call is tried up to five times, and waits as long as Retry-After asks, up to a day in all. After
-  three calls of one kind fail in a row, the round makes no more of that kind.
+- A call is tried up to five times, however many others have failed, and waits as long as
+  Retry-After asks, up to a day in all. After three calls of one kind fail in a row, the round makes
+  no more of that kind.
 - After a round with an unconfirmed or repeated call, or a run that was cut off, the program waits 31
   seconds before it reads the shop. `status` doesn't wait, and says that more changes may land.
 - A round in which a call failed or was repeated is followed by another, up to three in all. A change

@@ -118,4 +118,4 @@ A run works in rounds. Each sends what it safely can, and then reads the shop ag
 ## What's only tested
 Besides what's named above: that a switch finishes when every call works (with `--only`, for each item that can bear the running coupons), that a shop that has grown is read again, reading the command line, the refusals' messages, that a new coupon starts as early as it can, that a price of 0 is accepted, that older saved files open, the plans, the status, the reports with their `At risk` and `Kept` lines, the retries, the rate limit, and that the lock keeps a second run out.
 
-The tests run the whole program against a fake marketplace that checks the floors after each entry. They include generated festivals with the tightest floors, items that are left out or sell out, kills, power cuts, lost or late calls, and long waits for the rate limit. A script runs the built program on 20,000 items. Nothing has been tried against a real marketplace.
+The tests run the whole program against a fake marketplace that checks the floors after each entry. They include generated festivals with the tightest floors, items that are left out or sell out, kills, power cuts, lost or late calls, and long waits for the rate limit. A script runs the built program on 20,000 items. Another, slow/flaky_market.py, is run by hand, and restores 10,002 while every second request fails. Nothing has been tried against a real marketplace.

@@ -17,6 +17,9 @@ const retry = web.Retry {
   // With no limit given, a call gives up once Retry-After has asked for a minute in all. A day is
   // the longest that the rate limiter will pause.
   time_limit: 24h,
+  // A budget would take a call's tries away when others have failed. The rate limit already keeps
+  // retries from flooding the marketplace.
+  budget: false,
 }
 
 pub type CallsPerSecond = Int where 1 <= it <= 0x7fff_ffff  // The top is the rate limiter's.
