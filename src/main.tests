@@ -738,6 +738,37 @@ test "the column coupons is checked before the marketplace's settings are" {
   })
 }
 
+test "a heading with spaces or capitals still names its column" {
+  (command, sheet, problem) = each(
+    (
+      "start",
+      "sku,floor,price,discount,coupons \ncup,20,30,,maybe\ntea,60,80,,\n",
+      "line 2: coupons must be yes, no or blank",
+    ),
+    (
+      "plan-start",
+      "sku,floor,price,discount,Coupons\ncup,20,30,,no\ntea,60,80,,maybe\n",
+      "line 3: coupons must be yes, no or blank",
+    ),
+    (
+      "start",
+      "sku,floor,price,discount,coupons, COUPONS\ncup,20,30,,no,yes\ntea,60,80,,,\n",
+      "more than one column coupons",
+    ),
+    (
+      "plan-start",
+      " SKU , Floor,PRICE,Discount,Note,note\ncup,20,30,,a,b\ntea,60,80,,,\n",
+      "MARKET_URL",
+    ),
+  )
+  scenarios.run(main, autostart: false, () => {
+    write_file("items.csv", sheet)
+    write_file("deals.csv", "{each("id,min_spend,off", "ID, Min_Spend ,Off")}\nbig,300,50\n")
+    run = run_command("{command} items.csv deals.csv")
+    expect run.exit_code == 2 and run.stdout == "" and run.stderr.contains(problem)
+  })
+}
+
 const usual_cup = Item { sku: "cup", price: 40_00, sold: 20 }
 const usual_tea = Item { sku: "tea", price: 100_00, sold: 9 }
 const doorbuster = Item { ..usual_cup, price: 30_00, coupons: false }
@@ -803,6 +834,14 @@ test "a doorbuster is left out before its price is cut, and let in once that's r
     expect run_command("plan-end") == CommandResult { stdout: closing }
     expect run_command("end").exit_code == 0 and is_doorbuster_over()
     expect Peers.changed[5..] == ["big", "member", "cup", "tea", "cup"]
+  })
+}
+
+test "a doorbuster is left out even if that column's heading has a space or a capital" {
+  with_doorbuster(() => {
+    heading = each("coupons ", "Coupons")
+    write_file("items.csv", "sku,floor,price,discount,{heading}\ncup,20,30,,no\ntea,60,80,,\n")
+    expect run_command(start_festival).exit_code == 0 and is_doorbuster_on()
   })
 }
 
