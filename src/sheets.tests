@@ -144,3 +144,46 @@ test "no other columns change what a sheet says" (others: OtherColumns) {
   coupons = with_columns(["id", "min_spend", "off"], ["midnight", "300", "45"], others)
   expect read_coupons(coupons) == [Coupon { id: "midnight", min_spend: 300_00, off: 45_00 }]
 }
+
+// How someone might type a heading. The longest has nine characters.
+data Spelling { before: Padding, is_capital: [Bool; 9], after: Padding }
+
+table Padding | spaces: Str {
+  bare        | ""
+  space       | " "
+  mixed       | " \t "
+}
+
+fn Spelling.apply(self, name: Str) -> Text {
+  letters = List.filled_by(name.size, at => {
+    if @is_capital[at] { name[at..at + 1].upper_ascii() } else { Text(name[at..at + 1]) }
+  })
+
+  "{@before.spaces}{letters.join("")}{@after.spaces}"
+}
+
+// The items sheet's columns and then the coupons sheet's, each of which ignores the other's.
+const all_columns: List<Text> = [
+  "sku", "floor", "price", "discount", "coupons", "id", "min_spend", "off",
+]
+
+test "each column is found, and can't be repeated, however its heading is typed" (
+  spellings: [Spelling; 8],
+  again: Spelling,
+) {
+  top = List.filled_by(8, at => spellings[at].apply(all_columns[at])).join(",")
+  sheet = "{top}\ntea,60,80,none,no,big,300,50\n"
+  wish = Wish { floor: 60_00, price: 80_00, discount: :remove, takes_coupons: false }
+  expect read_items(sheet) == Map.of_pairs([("tea", wish)])
+  expect read_coupons(sheet) == [Coupon { id: "big", min_spend: 300_00, off: 50_00 }]
+
+  for at, column in all_columns {
+    repeated = "{top},{again.apply(column)}\n"
+    refusal = Invalid { line: 1, problem: "there's more than one column {column}" }
+    if at < 5 {
+      expect read_items(repeated) fails Invalid(e) and e == refusal
+    } else {
+      expect read_coupons(repeated) fails Invalid(e) and e == refusal
+    }
+  }
+}
