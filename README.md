@@ -57,7 +57,7 @@ With `--skip-missing`, which `start`, `end` and both plans take, the items that 
 **An item can still come back below its floor** if it was never saved, was skipped, or was made cheaper or let in by hand. A file from a version that didn't keep earlier offers has only the normal ones and those of its last `start`. In one from before items could be left out, every offer takes coupons.
 
 ## The sheets
-Both are CSV in UTF-8, with amounts in yuan. Other columns are ignored.
+Both are CSV in UTF-8, with amounts in yuan. Headings are trimmed as cells are, and match with or without capitals. Two that name the same column are refused. Other columns are ignored, even if they're repeated.
 
     sku,floor,price,discount,coupons        id,min_spend,off
     tea,60,80,10%,                          midnight,300,45

@@ -88,7 +88,8 @@ type Row { names: [Text], reader: read csv.Reader }
 // here because `csv.named_reader` refuses any name that's repeated, even one of those others.
 fn each_row(text: Str, required: [Str], optional: [Str], handle: fn(Row) fails Invalid) {
   var reader = csv.reader(text, ',')
-  names: List<Text> = if reader.next() { reader.row } else { [] }
+  headings: List<Text> = if reader.next() { reader.row } else { [] }
+  names = headings.map(heading => heading.trim().lower_ascii())
   for column in required + optional {
     count = names.count(name => name == column)
     if count == 0 and required.has(column) {
