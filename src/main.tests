@@ -1209,6 +1209,53 @@ test "--only doesn't let an item in to coupons that its normal price can't bear"
   })
 }
 
+const marked_down_tea = Item { ..usual_tea, discount: :percent_off(30) }
+
+// Begins during a festival, in a shop that normally has no coupon, and 30% off tea. Under the
+// festival's coupon, that would sell for 58.33.
+fn with_marked_down_tea(floor: Int, story: fn()) {
+  with_doorbuster(() => {
+    Peers.items[1] = marked_down_tea
+    Peers.coupons = []
+    Peers.floors["tea"] = floor
+    write_doorbusters("cup,30,30,,no\ntea,{yuan(floor)},80,none,")
+    expect run_command(start_festival).exit_code == 0
+    story()
+  })
+}
+
+const tea_is_held = """
+  Held back: tea's price 80.00 -> 100.00: tea could sell for 58.33, under its floor of 60.00
+  Held back: tea's discount none -> 30%: tea could sell for 58.33, under its floor of 60.00
+  """
+const floors_are_all = "The switch isn't complete. The rest can't be done while these coupons run."
+
+test "--only doesn't raise a price if a floor would hold the discount back" {
+  with_marked_down_tea(60_00, () => {
+    since = checkpoint()
+    run = run_command("end --only tea --only cup")
+    expect Peers.items == [usual_cup, cheap_tea] and since.outgoing_calls("POST").size == 2
+    expect run.exit_code == 1 and run.stdout == """
+      {tea_is_held}
+      Items at their normal prices: 1 of 2
+      Coupons: big (50.00 off 300.00)
+      {floors_are_all}
+
+      """
+
+    expect run_command("plan-end --only tea")
+      == CommandResult { stdout: "{tea_is_held}\nThat's 0 calls. Nothing was changed.\n" }
+    expect run_command("end").exit_code == 0 and Peers.items == [usual_cup, marked_down_tea]
+  })
+}
+
+test "--only restores a price and a discount that come to exactly the floor" {
+  with_marked_down_tea(58_33, () => {
+    expect run_command("end --only tea").exit_code == 0
+    expect Peers.items == [doorbuster, marked_down_tea]
+  })
+}
+
 test "--only still says that an item that it doesn't name is at risk" {
   with_doorbuster(() => {
     write_doorbusters("cup,30,30,,no\ntea,65,80,,")
