@@ -1691,6 +1691,11 @@ test "in any festival, --only restores just the named items that can bear its co
       expect if is_named[at] { (item == usual[at]) == bearing.has(at) } else { item == special[at] }
     }
 
+    // No item is left with one offer's price and the other's discount.
+    for at, item in Peers.items {
+      expect [usual[at], special[at]].any(offer => item == Item { ..offer, coupons: item.coupons })
+    }
+
     expect run.stdout.contains("Items at their normal prices: {bearing.size} of {named.size}\n")
     expect run.exit_code == if bearing == named { 0 } else { 1 }
     expect reaches(normal, "end", none)

@@ -84,6 +84,11 @@ pub fn Runner.switch(self, festival: Festival, live: Shop, goal: Goal) -> Outcom
     if goal.scope is :named_items { call.changes_only(goal.offers.keys()) }
   }
 
+  // So its batches are chosen by the rule that no floor can leave an item halfway.
+  claim before schedule.begin_batch(so_far, _) {
+    if goal.scope is :named_items { switchover.are_fixed(so_far.coupons) }
+  }
+
   // While a call may still land, the shop isn't read, and that mark stays on the disk.
   claim before Marketplace.read_shop(_) { are_calls_settled() }
   claim before state.save(_, saved) { saved.phase is :sending or are_calls_settled() }

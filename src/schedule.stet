@@ -104,6 +104,17 @@ pub spec fn is_in_order(changes: [Change]) -> Bool {
   }
 }
 
+// Whether, once this kind of call has set the item's price or discount, its floor allows the other.
+spec fn can_finish(item: Item, kind: Kind, coupons: List<CouponSwitch>) -> Bool {
+  match kind {
+    :set_prices =>
+      item.discount is :done or Item { ..item, price: :done }.can_bear_discount(coupons)
+    :set_discounts =>
+      item.price is :done or Item { ..item, discount: :done }.can_bear_price(coupons)
+    :set_eligibility | :stop_coupon | :start_coupon => true
+  }
+}
+
 // Whether this kind of call could take the item now: its change is waiting, any that has to come
 // first is confirmed, and its floor allows it.
 spec fn is_ready(item: Item, kind: Kind, coupons: List<CouponSwitch>) -> Bool {
@@ -178,6 +189,15 @@ pub fn begin_batch(edit switch: Switchover, max_size: BatchSize) -> Batch? {
         every change in batch.changes {
           (old switch.items)[change.position()].sold >= left_out.sold
         }
+      }
+    }
+  }
+
+  // If no coupon is to change, as with `--only`, no floor can leave an item halfway.
+  claim if result is some(batch) and switchover.are_fixed(old switch.coupons) {
+    every change in batch.changes {
+      if (old switch.items).get(change.position()) is some(item) {
+        can_finish(item, batch.kind, old switch.coupons)
       }
     }
   }

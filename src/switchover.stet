@@ -247,6 +247,11 @@ pub fn running(coupons: [CouponSwitch]) -> List<Coupon> {
   coupons.filter(each => each.may_run()).map(each => each.coupon)
 }
 
+// Whether no coupon is to start or stop.
+pub fn are_fixed(coupons: [CouponSwitch]) -> Bool {
+  coupons.all(each => each.was_running == each.should_run)
+}
+
 fn Item.offer(
   self,
   has_new_price: Bool,
