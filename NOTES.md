@@ -1,11 +1,10 @@
 # Notes
 
 ## Open questions
-1. **What if an item that `--only` names can't bear the running coupons at its saved offer?** `start`
-   only checks that offer under the normal coupons, and `--only` may not stop the festival's. The
-   floor wins: the item's changes go in the usual order, the one that would break its floor is held
-   back, and the run exits with 1. So a doorbuster may get its price back and stay left out, and
-   another item may be left between its two offers, until a plain `end` or a `start`.
+1. **Should a full-width or no-break space be trimmed too?** Cells are only trimmed of ASCII spaces,
+   and headings are trimmed as cells are. So `coupons` with a full-width space after it counts as
+   another column, and is ignored without a word, though the floors still hold. If such spaces were
+   trimmed, a SKU that ends in one could no longer have a row.
 
 ## Rules that must always hold
 1. No step takes an item below its floor, in whole fen, whatever else is in the buyer's basket and
@@ -27,6 +26,8 @@
 10. Ending the festival restores exactly which items take coupons.
 11. `--only` changes no coupon, and no item that I didn't name.
 12. `--only` never ends the festival.
+13. When every call works and nobody else edits the shop, `--only` gives an item both its saved
+    price and its saved discount, or changes neither.
 
 ## Other rules
 - An item's one discount comes off first. Then every coupon whose minimum spend the basket reaches
@@ -81,6 +82,8 @@
   during the run is left that way, and doesn't keep the switch from being complete.
 - `--only` is complete once the named items are at their saved offers, even if a change by hand has
   left one below its floor there.
+- When `--only` holds back both a price and a discount, both lines give the lowest price after the
+  first of the two that would break the floor.
 - `--only` matches a SKU exactly. Its refusal names every SKU that wasn't saved, and comes once the
   shop has been read, and its festival is known to be on.
 - An item that sells out after `--only` has restored it is still judged at its festival offers too.

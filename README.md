@@ -45,7 +45,7 @@ A festival is on until a plain `end` is complete, and until then every `start` k
 
 The report and the exit codes are `end`'s, but only the named items count in `Items at their normal prices`, in `Not in the shop` lines, and for whether the switch is complete. A SKU that wasn't saved is refused, as in `pot has no saved price`, and so is `--only` with `--skip-missing` or `--floors`. Nothing changes then, and the exit code is 2. If nothing was saved, or the festival is over, it answers as a plain `end` or `plan-end` does.
 
-The floors still hold. If an item's normal offer can't bear the coupons that are running, the change that would break its floor is held back, and `end` exits with 1. So a doorbuster may get its price back, and stay left out until the festival ends.
+The floors still hold. If an item's normal offer can't bear the coupons that are running, the change that would break its floor is held back, and `end` exits with 1. If that's its price or its discount, neither is sent, and each gets a `Held back` line with that floor's reason. The other named items go ahead. A doorbuster may get its price back, and stay left out until the festival ends. If floors are all that's in the way, the report ends with `The switch isn't complete. The rest can't be done while these coupons run.`
 
 ## Sold-out items
 A saved item that isn't in the shop still counts whenever a coupon is to start. Its offer can't be seen, so it's judged against its saved floor at the cheapest of its normal offer and every offer that a `start` of this festival meant to give it, each with its own `coupons` setting. A coupon that it couldn't bear is held back, and the run exits with 1, but a left-out offer holds none back. Everything else goes ahead, and a coupon that's already running isn't stopped for it.
@@ -101,12 +101,13 @@ A run works in rounds. Each sends what it safely can, and then reads the shop ag
 - **Only checked changes are sent.** Each request carries just one batch of changes that passed these checks, with their new values. That the bodies' fields have the names above is only tested.
 - **Silence confirms nothing.** A change that was sent is recorded as done or failed only as its own call's answer says, and otherwise counts as possibly live until the shop is read again. Results come only from the body of a 200. Which errors show that a call did nothing, and whether it was repeated, are the HTTP library's word, and only tested.
 - **Late calls are waited for.** After a call that may still land, the program waits over 30 seconds before it reads the shop. If it's cut off before then, the next run waits too, unless it's `status`.
-- **The best sellers go first.** An item is ready for a change if its floor allows that, and any change that has to come first is confirmed. Each batch of items begins with the best seller that's ready. It passes over one that's ready for the same kind of change only if it's full of items that rank higher.
+- **The best sellers go first.** An item is ready for a change if its floor allows that, and any change that has to come first is confirmed. If no coupon is to change, its floor has to allow both its price and its discount before it's ready for either. Each batch of items begins with the best seller that's ready. It passes over one that's ready for the same kind of change only if it's full of items that rank higher.
 - **The festival is the one in the sheets.** `start` aims for the rows' prices, discounts, `coupons` settings and coupons, and uses the rows' floors. Every item in the shop must have a floor, and clear it both at its festival offer with the festival's coupons, and at its normal offer with the normal ones. The prices are only called unsafe if one doesn't. Turning CSV text into rows, which includes finding the columns, is only tested.
 - **The normal prices are kept until the festival is over.** A first `start` saves the live ones before any change is sent. Another during the festival keeps every saved one, and adds only newly listed items. Once it's over, the next `start` replaces them all, even that of an item that `--skip-missing` left unrestored. What was written to the file loads as it was. That the file survives a crash is only tested.
 - **The state folder is the one that `--state` names.** A run locks, loads and saves only there. Without a full path, it doesn't do those, read a sheet or connect to the marketplace. Its message and exit code are only tested.
 - **A plain `end` aims for exactly what was saved:** the prices, discounts, `coupons` settings and coupons. It uses the saved floors, and runs only on the shop that they were saved from. `--skip-missing` skips just the items that were missing both when the run began and at its last reading.
 - **`--only` changes no coupon, and no item that you didn't name.** It aims for exactly the named items' saved offers, though a saved floor can hold a change back. It runs only on the shop that they were saved from, and sends and saves nothing if one of them wasn't saved.
+- **`--only` sends an item's price or its discount only if its floor allows the other too.** That both then go out when every call works is only tested. A call that fails can still leave an item with just one.
 - **`--only` never ends the festival.** Only a plain `end` saves it as over.
 - **A switch is only called complete if the shop shows it.** This is checked on every run: it exits with 0, or saves the festival as over, only if its last reading showed exactly what it aimed for, and the marketplace then counted no more items than were read.
   - For `start`, that's the coupons and every item in the reading, and each clears its floor.

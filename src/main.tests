@@ -1201,7 +1201,7 @@ test "--only doesn't let an item in to coupons that its normal price can't bear"
       {held}
       Items at their normal prices: 0 of 1
       Coupons: big (90.00 off 300.00)
-      The switch isn't complete. Run this again to go on.
+      {floors_are_all}
 
       """
 
@@ -1253,6 +1253,23 @@ test "--only restores a price and a discount that come to exactly the floor" {
   with_marked_down_tea(58_33, () => {
     expect run_command("end --only tea").exit_code == 0
     expect Peers.items == [doorbuster, marked_down_tea]
+  })
+}
+
+test "--only still says to run it again if anything besides a floor is in the way" {
+  with_marked_down_tea(60_00, () => {
+    trouble = each("refused", "ignored", "sold out", "unreadable", "no coupon")
+    run = run_during("end --only tea --only cup", path: "/prices", edit_shop: () => match trouble {
+      "refused" => Peers.locked = ["cup"]
+      "ignored" => Peers.ignored = ["cup"]
+      "sold out" => Peers.sell_out(["cup"])
+      "unreadable" =>
+        set_peer_behavior("market", Behavior { path: "/shop", response: :status(403) })
+      else => Peers.coupons = []
+    })
+
+    expect run.exit_code == 1 and run.stdout.ends_with("Run this again to go on.\n")
+    expect run.stdout.contains(tea_is_held) == (trouble != "no coupon")
   })
 }
 
@@ -1698,6 +1715,7 @@ test "in any festival, --only restores just the named items that can bear its co
 
     expect run.stdout.contains("Items at their normal prices: {bearing.size} of {named.size}\n")
     expect run.exit_code == if bearing == named { 0 } else { 1 }
+    expect run.stdout.ends_with("{floors_are_all}\n") == (bearing != named)
     expect reaches(normal, "end", none)
   })
 }

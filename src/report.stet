@@ -263,6 +263,8 @@ pub fn outcome(ended: Outcome, goal: Goal) -> Text {
   text + line(
     if ended.is_complete() {
       "The switch is complete."
+    } else if goal.scope is :named_items and ended.is_only_held_by_floors() {
+      "The switch isn't complete. The rest can't be done while these coupons run."
     } else {
       "The switch isn't complete. Run this again to go on."
     }

@@ -22,8 +22,14 @@ pub data Outcome {
   interruption: Text? = none,  // what kept the switch from being checked or recorded
 }
 
-pub fn Outcome.is_complete(self) -> Bool {
-  @interruption is none and @missing.is_empty() and @unplanned.is_empty() and @switch.is_complete()
+pub fn Outcome.is_complete(self) -> Bool { @is_all_accounted_for() and @switch.is_complete() }
+
+pub fn Outcome.is_only_held_by_floors(self) -> Bool {
+  @is_all_accounted_for() and schedule.is_only_held_by_floors(@switch)
+}
+
+fn Outcome.is_all_accounted_for(self) -> Bool {
+  @interruption is none and @missing.is_empty() and @unplanned.is_empty()
 }
 
 // Waits until no call that has been made can still take effect.

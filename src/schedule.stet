@@ -71,9 +71,36 @@ fn prerequisite(switch: Switchover, change: Change) -> Change? {
   }
 }
 
+// If no coupon is to change, as with `--only`, no later call can make room for what a floor holds
+// back. So a floor that would hold back an item's price or its discount holds back both.
+fn is_paired(switch: Switchover, change: Change) -> Bool {
+  change is :price(_) | :discount(_) and switchover.are_fixed(switch.coupons)
+}
+
+fn partner_breach(switch: Switchover, change: Change) -> Breach? {
+  if is_paired(switch, change) { switch.next_breach(change) } else { none }
+}
+
+fn floor_hold(switch: Switchover, change: Change) -> Hold? {
+  :too_cheap(try (switch.breach(change) else partner_breach(switch, change)))
+}
+
 pub fn hold(switch: Switchover, change: Change) -> Hold? {
-  if prerequisite(switch, change) is some(first) { return :waits_for(first) }
-  :too_cheap(try switch.breach(change))
+  first = prerequisite(switch, change) else return floor_hold(switch, change)
+  if is_paired(switch, first) and is_paired(switch, change) {
+    floor_hold(switch, first) else :waits_for(first)
+  } else {
+    :waits_for(first)
+  }
+}
+
+// Whether each change that's left is held back by a floor, or waits for one that is.
+pub fn is_only_held_by_floors(switch: Switchover) -> Bool {
+  switch.changes().all(change => match switch.progress(change) {
+    :done => true
+    :waiting => hold(switch, change) is not none
+    :failed(_) | :unconfirmed(_) => false
+  })
 }
 
 // The batch's changes have gone from waiting to unconfirmed, and nothing else has changed.
@@ -116,19 +143,22 @@ spec fn can_finish(item: Item, kind: Kind, coupons: List<CouponSwitch>) -> Bool 
 }
 
 // Whether this kind of call could take the item now: its change is waiting, any that has to come
-// first is confirmed, and its floor allows it.
+// first is confirmed, and its floor allows it, and can't leave it halfway for good.
 spec fn is_ready(item: Item, kind: Kind, coupons: List<CouponSwitch>) -> Bool {
   goes_up = item.to.price > item.from.price
   is_out_if_due = item.to.takes_coupons or item.eligibility is :done
+  can_go_on = not switchover.are_fixed(coupons) or can_finish(item, kind, coupons)
   match kind {
     :set_prices => item.price is :waiting
       and is_out_if_due
       and (goes_up or item.discount is :done)
       and item.can_bear_price(coupons)
+      and can_go_on
     :set_discounts => item.discount is :waiting
       and is_out_if_due
       and (not goes_up or item.price is :done)
       and item.can_bear_discount(coupons)
+      and can_go_on
     :set_eligibility => item.eligibility is :waiting
       and (not item.to.takes_coupons or (item.price is :done and item.discount is :done))
       and item.can_bear_eligibility(coupons)
@@ -337,5 +367,6 @@ fn begin_item(edit switch: Switchover, at: Size, chosen: Kind?) -> Change? {
 fn begin_if_ready(edit switch: Switchover, change: Change) -> Bool {
   switch.progress(change) is :waiting
     and prerequisite(switch, change) is none
+    and partner_breach(switch, change) is none
     and switch.begin(change)
 }

@@ -66,6 +66,16 @@ test "an item's second change waits for its first" {
   expect calls(edit switch, 50) == "" and hold(switch, :price(0)) == :waits_for(:discount(0))
 }
 
+test "if no coupon is to change, a floor that holds back a price or a discount holds back both" {
+  // The discount would take it to 60, and then the price to 50.
+  (floor, lowest) = each((61, 60), (60, 50))
+  var switch = switchover_of([Row { ..cut, floor }, cut], [member], [member])
+  expect calls(edit switch, 50) == "set_discounts 1, set_prices 1"
+
+  held = Hold.too_cheap(Breach { sku: "0", lowest, floor })
+  expect hold(switch, :discount(0)) == held and hold(switch, :price(0)) == held
+}
+
 const doorbuster = Row { ..cut, to: Offer { ..cut.to, takes_coupons: false } }
 const returning = Row { from: doorbuster.to, to: doorbuster.from }
 
@@ -73,6 +83,14 @@ test "an item is left out first, and let in last" {
   var out = switchover_of([doorbuster]), back = switchover_of([returning])
   expect calls(edit out, 50) == "set_eligibility 0, set_discounts 0, set_prices 0"
   expect calls(edit back, 50) == "set_prices 0, set_discounts 0, set_eligibility 0"
+}
+
+test "coupons that stay hold back no price or discount that's sent while its item is left out" {
+  rows = [Row { ..doorbuster, floor: 80 }, Row { ..returning, floor: 80 }]
+  var switch = switchover_of(rows, [member], [member])
+  _ = calls(edit switch, 50)
+  expect switch.changes().filter(change => switch.progress(change) is not :done)
+    == [:eligibility(1)]
 }
 
 test "an item's last change waits for its first, even with none between them" {
@@ -121,7 +139,7 @@ test "with the tightest floors that both ends allow, every change is still made"
   new_terms: List<(u8, u8)>,
   max_size: u8,
 ) {
-  (before, after) = (coupons_of(old_terms), coupons_of(new_terms))
+  (before, after) = (coupons_of(old_terms), coupons_of(each(new_terms, old_terms)))
   rows = offers.map(((from, to)) => {
     floor = min(from.lowest_price(before), to.lowest_price(after))
     Row { from, to, floor }

@@ -393,6 +393,22 @@ pub fn Switchover.breach(self, change: Change) -> Breach? {
   }
 }
 
+// Returns what would hold an item's discount back once this change to its price was confirmed, or
+// the other way round.
+pub fn Switchover.next_breach(self, change: Change) -> Breach? {
+  match change {
+    :price(at) if @items[at].discount is not :done => {
+      halfway = Item { ..@items[at], price: :done }
+      @item_breach(halfway, Item { ..halfway, discount: in_flight })
+    }
+    :discount(at) if @items[at].price is not :done => {
+      halfway = Item { ..@items[at], discount: :done }
+      @item_breach(halfway, Item { ..halfway, price: in_flight })
+    }
+    else => none
+  }
+}
+
 // An item that's already below its floor may still be made dearer, since that's the way back up.
 fn Switchover.item_breach(self, before: Item, after: Item) -> Breach? {
   coupons = running(@coupons)

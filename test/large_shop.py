@@ -112,6 +112,9 @@ bearing = {sku for sku in named if lowest(normal[sku], festival_coupons) >= floo
 assert "Held back" in run("plan-end", *only)
 assert f"normal prices: {len(bearing)} of {len(named)}\n" in run("end", *only, exit_code=1)
 assert {sku for sku in named if shop.items[sku] == normal[sku]} == bearing
+for sku in named:
+    live, *ends = [(items[sku]["price"], items[sku]["discount"]) for items in (shop.items, normal, special)]
+    assert live in ends, sku
 assert is_live({**special, **{sku: shop.items[sku] for sku in named}}, festival_coupons)
 
 run("start", "items.csv", "coupons.csv")
