@@ -94,7 +94,7 @@ The proofs are about what the program reads, sends and saves. They have three li
 A run works in rounds. Each sends what it safely can, and then reads the shop again.
 
 - **The lowest price is exact.** No basket gets an item for less, and some basket gets it for that. With unconfirmed changes, nobody pays less than it, whichever of them are really live.
-- **Each round starts from the shop as it was read.** That reading is newer than the run's last call. It has every running coupon, and as many different items as the marketplace counted when it began. After its last page, the marketplace counted no more than that. Each item is judged at the offer that was listed, against its own floor. The paths that are read, and their JSON, are only tested.
+- **Each round starts from the shop as it was read.** That reading is newer than the run's last call. It has every running coupon, and as many different items as the marketplace counted. After its last page, the marketplace counted again, and had no more than that. Each item is judged at the offer that was listed, against its own floor. The paths that are read, and their JSON, are only tested.
 - **No step breaks a floor.** No step takes an item's lowest price below its floor. One that's already below it, or has none, gets no cheaper. No coupon starts until the old ones are confirmed stopped.
 - **No item gets coupons that it can't bear.** Letting an item in counts as a step, and an item whose setting is unconfirmed is priced as taking coupons. If it's to be left out, that's confirmed before its price or discount is sent. If it's to be let in, those are confirmed first. No floor keeps an item from being left out, and one that's left out holds no coupon back.
 - **Sold-out items count.** No coupon starts if a saved item that's missing could come back below its saved floor, with that coupon and all that may be running. The item is judged at its normal offer and at that of every `start` of this festival, wherever those take coupons. Only `--skip-missing` lets an item off, and only if it was missing when the run began. That the program never leaves an item cheaper than those offers, and holds back no more coupons than it has to, is only tested.
