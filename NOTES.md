@@ -1,32 +1,23 @@
 # Notes
 
-## Open questions
-1. **Should a full-width or no-break space be trimmed too?** Cells are only trimmed of ASCII spaces,
-   and headings are trimmed as cells are. So `coupons` with a full-width space after it counts as
-   another column, and is ignored without a word, though the floors still hold. If such spaces were
-   trimmed, a SKU that ends in one could no longer have a row.
-
 ## Rules that must always hold
 1. No step takes an item below its floor, in whole fen, whatever else is in the buyer's basket and
-   however much of a batch is applied.
-2. A change that wasn't confirmed may or may not be live. So a discount whose removal wasn't
-   confirmed is still running, and what depends on that removal is held back.
+   however much of a batch is applied. So an item that can't bear the coupons never gets them, even
+   for a moment, whichever calls fail, are lost or land late.
+2. A change that wasn't confirmed may or may not be live, and what depends on it is held back. So a
+   discount whose removal wasn't confirmed is still running. An item counts as left out only once
+   the marketplace has confirmed or shown that, and not while a call to let it in is unconfirmed.
 3. My normal prices are saved before anything changes, and no crash or second start overwrites them.
-4. Ending the festival restores exactly the prices, discounts and coupons that were saved, even a
-   price of 0.
+4. Ending the festival restores exactly what was saved: the prices, even one of 0, the discounts,
+   the coupons, and which items take them.
 5. My best sellers switch first.
 6. I'm only told that a switch is complete when the marketplace shows that it is, and after its last
    page counts no more items than were read.
 7. Looking at a plan or the status changes nothing.
 8. Unless I say to skip it, no coupon starts that would put a saved item below its floor when it
    comes back as the program left it.
-9. An item that can't bear the coupons never gets them, even for a moment, whichever calls fail, are
-   lost or land late. It counts as left out only once the marketplace has confirmed or shown that,
-   and not while a call to let it in is unconfirmed.
-10. Ending the festival restores exactly which items take coupons.
-11. `--only` changes no coupon, and no item that I didn't name.
-12. `--only` never ends the festival.
-13. When every call works and nobody else edits the shop, `--only` gives an item both its saved
+9. `--only` changes no coupon and no item that I didn't name, and never ends the festival.
+10. When every call works and nobody else edits the shop, `--only` gives an item both its saved
     price and its saved discount, or changes neither.
 
 ## Other rules
@@ -67,8 +58,8 @@
 - A row for an item that isn't in the shop is named and skipped, and so is its floor. If the item
   was saved earlier, it keeps the floor that it had, and the row's price doesn't count as an offer
   that it could come back at.
-- The sheets' cells are trimmed, so a SKU with a space at either end can't have a row, and `start` is
-  refused.
+- Only ASCII spaces are trimmed from the sheets' cells and headings. A SKU with one at either end
+  can't have a row, so `start` is refused.
 - An item that's listed while `start` is running is named, and the switch isn't complete until
   another `start` has checked and switched it.
 - `end` leaves an item that was listed during the festival as it is. If it takes coupons, none is
