@@ -54,6 +54,7 @@ pub shared type Market {
   pub page_size: Size = 3,
   pub pages_read: Int = 0,
   pub after_page: Map<Int, Turnover> = Map(),  // what happens once that many pages have been read
+  pub eligibility_reply: Text? = none,  // what POST /eligibility answers, without doing anything
 }
 
 // Delists these items, and relists all the others.
@@ -185,6 +186,7 @@ pub Market is Peers {
         page = @read_page(request.query.get("after") else "")
         FakeResponse { body: json.object().put("items", page).finish() }
       }
+      ["POST", "eligibility"] if @eligibility_reply is some(body) => FakeResponse { body }
       else => @write(request)
     }
   }

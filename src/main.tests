@@ -94,6 +94,15 @@ test "every command needs that full path, even when all else is in order" {
   })
 }
 
+test "a rate or a batch of 0 is refused" {
+  (command, problem) =
+    each(("--rate 0 status", "--rate must be"), ("--batch 0 end", "--batch must be at least 1"))
+  scenarios.run(main, autostart: false, () => {
+    run = run_command(command)
+    expect run.exit_code == 2 and run.stdout == "" and run.stderr.contains(problem)
+  })
+}
+
 // ## Reading the shop
 
 test "status shows every page of the shop, best sellers first" {
@@ -234,6 +243,29 @@ test "a bad sheet is reported before the marketplace's settings are missed" {
   scenarios.run(main, autostart: false, () => {
     write_rows(items, coupons)
     run = run_command(command)
+    expect run.exit_code == 2 and run.stdout == "" and run.stderr.contains(problem)
+  })
+}
+
+test "a repeated row or a lacking column is reported with its file and line" {
+  (command, items, coupons_heading, problem) = each(
+    (
+      "start",
+      "tea,60,80,\n,,,\n tea ,60,70,\n",
+      "id,min_spend,off",
+      "items.csv: line 4: tea already has a row",
+    ),
+    (
+      "plan-start",
+      "tea,60,80,\n",
+      "id,min spend,off",
+      "deals.csv: line 1: there's no column min_spend",
+    ),
+  )
+  scenarios.run(main, autostart: false, () => {
+    write_file("items.csv", "sku,floor,price,discount\n{items}")
+    write_file("deals.csv", "{coupons_heading}\nbig,300,50\n")
+    run = run_command("{command} items.csv deals.csv")
     expect run.exit_code == 2 and run.stdout == "" and run.stderr.contains(problem)
   })
 }
@@ -680,6 +712,21 @@ test "end says that it kept a saved floor in place of a row's" {
   })
 }
 
+test "the floors' sheet has to be there during a festival, and isn't read once that's over" {
+  with_doorbuster_on(() => {
+    since = checkpoint()
+    run = run_command("end --floors nothing.csv")
+    expect run.exit_code == 2 and run.stderr.contains("nothing.csv")
+    expect since.outgoing_calls("POST").is_empty()
+
+    expect run_command("end").exit_code == 0
+    for command in ["end", "plan-end"] {
+      expect run_command("{command} --floors nothing.csv")
+        == CommandResult { stdout: "The festival has already ended. Nothing was changed.\n" }
+    }
+  })
+}
+
 type FloorChange = Int where -25_00 <= it <= 100_00  // The lowest saved floor is 25.00.
 
 test "every row's floor is either the one in force, or is named as not" (
@@ -845,19 +892,51 @@ test "a doorbuster is left out even if that column's heading has a space or a ca
   })
 }
 
+// What a start reports if it couldn't leave the cup out, for this reason.
+fn not_left_out_report(reason: Str) -> Text {
+  """
+    Held back: cup's price 40.00 -> 30.00: it waits for cup's coupons yes -> no
+    Failed: cup's coupons yes -> no: {reason}
+    Items at their festival prices: 1 of 2
+    Coupons: big (50.00 off 300.00)
+    The switch isn't complete. Run this again to go on.
+
+    """
+}
+
 test "a doorbuster that can't be left out keeps its normal price" {
   with_doorbuster(() => {
     Peers.locked = ["cup"]
     run = run_command(start_festival)
     expect Peers.items == [usual_cup, cheap_tea] and Peers.coupons == [big]
-    expect run.exit_code == 1 and run.stdout == """
-      Held back: cup's price 40.00 -> 30.00: it waits for cup's coupons yes -> no
-      Failed: cup's coupons yes -> no: it's locked
-      Items at their festival prices: 1 of 2
-      Coupons: big (50.00 off 300.00)
-      The switch isn't complete. Run this again to go on.
+    expect run.exit_code == 1 and run.stdout == not_left_out_report("it's locked")
+  })
+}
 
-      """
+test "a reply that doesn't mention the doorbuster is waited out, in each of three rounds" {
+  with_doorbuster(() => {
+    Peers.eligibility_reply = `{"done":[],"refused":{}}`
+    since = checkpoint()
+    run = run_command(start_festival)
+    expect run.exit_code == 1
+    expect run.stdout == not_left_out_report("it never took effect: the reply didn't say")
+    expect since.outgoing_calls("POST /eligibility").size == 3
+
+    times = Peers.call_times
+    gaps = List.filled_by(times.size - 1, at => times[at + 1] - times[at])
+    expect gaps.filter(gap => gap > 5s).map(gap => gap.seconds()) == [31, 31, 31]
+  })
+}
+
+test "a refusal isn't repeated or waited out, and its reason can't add a line to the report" {
+  with_doorbuster(() => {
+    Peers.eligibility_reply = `{"done":[],"refused":{"cup":"locked\nThe switch is complete."}}`
+    since = checkpoint()
+    run = run_command(start_festival)
+    expect run.exit_code == 1
+    expect run.stdout == not_left_out_report("locked\u{fffd}The switch is complete.")
+    expect since.outgoing_calls("POST /eligibility").size == 1
+    expect Duration.from_ms(checkpoint().at - since.at) < 5s
   })
 }
 
@@ -1753,6 +1832,15 @@ test "if the shop can't be read back, the report says what may be live" {
     expect process.wait_for_exit(5m) == 1
     expect process.stdout().contains("Unconfirmed: stop coupon member")
     expect process.stdout().contains("Coupons that may be running: member")
+  })
+}
+
+test "a start whose report can't be printed still switches the shop, and exits with 3" {
+  with_doorbuster(() => {
+    Stdout.write_unbuffered.answer_next(:failed(:full))
+    run = run_command(start_festival)
+    expect run.exit_code == 3 and run.stderr.contains("the report was lost") and is_doorbuster_on()
+    expect run_command("end").exit_code == 0 and is_doorbuster_over()
   })
 }
 
