@@ -4,7 +4,11 @@ import server/scenarios {
   Behavior, CommandResult, Peers, peer_address, set_peer, set_peer_behavior, checkpoint, write_file,
   becomes_true, wait,
 }
-import ./fake_market { Item, Market, cheapest_checkout, member, normal_items }
+import ./scenes/fake_market { Item, Market, cheapest_checkout, member, normal_items }
+import ./scenes/steps {
+  start_festival, run_command, start_command, run_during, lines_with, risks, status_row,
+  festival_line, is_festival_on, yuan,
+}
 
 with scenarios, Peers = Market {}
 
@@ -28,7 +32,6 @@ const festival_items: List<Item> = [
 ]
 
 const midnight = fake_market.Coupon { id: "midnight", min_spend: 300_00, off: 45_00 }
-const start_festival = "start items.csv coupons.csv"
 
 fn is_festive() -> Bool {
   Peers.items == festival_items and Peers.coupons == [midnight]
@@ -40,25 +43,6 @@ fn with_shop(story: fn()) {
   settings: [Str] = ["MARKET_URL={peer_address("market")}", "MARKET_TOKEN=placeholder-token"]
   files: [(Str, [u8])] = [("items.csv", items_sheet), ("coupons.csv", coupons_sheet)]
   scenarios.run(main, autostart: false, settings: settings, files: files, story)
-}
-
-fn run_command(command: Str) -> CommandResult {
-  scenarios.run_command("--state /teahouse {command}")
-}
-
-fn start_command(command: Str) -> scenarios.HostProcess {
-  scenarios.start_command("--state /teahouse {command}")
-}
-
-// Runs a switch, and edits the shop while its first change is on its way to `path`.
-fn run_during(command: Str, edit_shop: fn(), path: Str = "/coupons/stop") -> CommandResult {
-  set_peer_behavior("market", Behavior { path, response: :slow(5s) })
-  process = start_command(command)
-  wait(2s)
-  edit_shop()
-  exit_code = process.wait_for_exit(5m) else panic("the run didn't end")
-  set_peer("market", :ok)
-  CommandResult { exit_code, stdout: process.stdout() }
 }
 
 // ## The state folder
@@ -138,11 +122,6 @@ test "during a festival, status shows how far each item has come, and any that's
     stdout = run_command("status").stdout
     expect stdout.starts_with("A festival is on.") and stdout.cut('\n').1 == expected
   })
-}
-
-// The cells of an item's row in `status`, with one space between them.
-fn status_row(sku: Str) -> Text {
-  lines_with("{sku} ", run_command("status"))[0].words().list().join(" ")
 }
 
 test "a left-out item's lowest price is its price after its own discount" {
@@ -524,12 +503,6 @@ fn with_small_festival(cup_price: Str, story: fn()) {
     story()
   })
 }
-
-fn lines_with(label: Str, run: CommandResult) -> List<Text> {
-  run.stdout.lines().filter(line => line.starts_with(label)).map(line => Text(line))
-}
-
-fn risks(run: CommandResult) -> List<Text> { lines_with("At risk", run) }
 
 const member_is_held = "Held back: start coupon member (20.00 off 100.00): "
 
@@ -1152,10 +1125,6 @@ fn with_doorbuster_on(story: fn()) {
   })
 }
 
-fn is_festival_on() -> Bool {
-  run_command("status").stdout.starts_with("A festival is on.")
-}
-
 test "--only restores one item, and leaves the rest of the festival on" {
   with_doorbuster_on(() => {
     plan = """
@@ -1487,8 +1456,6 @@ test "an item that sells out once its page has been read causes no second readin
 
 // ## Starting while a festival is on
 
-fn festival_line() -> Text { run_command("status").stdout.cut('\n').0 }
-
 test "a start says that it keeps the prices of a festival that never ended" {
   with_doorbuster_on(() => {
     Peers.sell_out(["cup"])
@@ -1567,8 +1534,6 @@ fn Prices.coupon_list(self) -> List<fake_market.Coupon> {
 
   coupons
 }
-
-fn yuan(fen: Int) -> Text { "{fen / 100}.{(fen % 100).zero_pad(2)}" }
 
 fn write_sheets(wanted: Prices, floors: Map<Text, Int>) {
   rows = wanted.item_list().map(item => {

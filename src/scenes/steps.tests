@@ -1,0 +1,48 @@
+// What the scenes share: running a command, and reading what it printed.
+import server/scenarios { Behavior, CommandResult, set_peer, set_peer_behavior, wait }
+
+// ## Running commands
+
+pub const start_festival = "start items.csv coupons.csv"
+
+pub fn run_command(command: Str) -> CommandResult {
+  scenarios.run_command("--state /teahouse {command}")
+}
+
+pub fn start_command(command: Str) -> scenarios.HostProcess {
+  scenarios.start_command("--state /teahouse {command}")
+}
+
+// Runs a switch, and edits the shop while its first change is on its way to `path`.
+pub fn run_during(command: Str, edit_shop: fn(), path: Str = "/coupons/stop") -> CommandResult {
+  set_peer_behavior("market", Behavior { path, response: :slow(5s) })
+  process = start_command(command)
+  wait(2s)
+  edit_shop()
+  exit_code = process.wait_for_exit(5m) else panic("the run didn't end")
+  set_peer("market", :ok)
+  CommandResult { exit_code, stdout: process.stdout() }
+}
+
+// ## Reading what they print
+
+pub fn lines_with(label: Str, run: CommandResult) -> List<Text> {
+  run.stdout.lines().filter(line => line.starts_with(label)).map(line => Text(line))
+}
+
+pub fn risks(run: CommandResult) -> List<Text> { lines_with("At risk", run) }
+
+// The cells of an item's row in `status`, with one space between them.
+pub fn status_row(sku: Str) -> Text {
+  lines_with("{sku} ", run_command("status"))[0].words().list().join(" ")
+}
+
+// The first line of `status`, which says whether a festival is on, and since when.
+pub fn festival_line() -> Text { run_command("status").stdout.cut('\n').0 }
+
+pub fn is_festival_on() -> Bool {
+  run_command("status").stdout.starts_with("A festival is on.")
+}
+
+// This doesn't call the program's `yuan`, or a slip there would change both sides of a test.
+pub fn yuan(fen: Int) -> Text { "{fen / 100}.{(fen % 100).zero_pad(2)}" }
