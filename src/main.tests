@@ -6,8 +6,8 @@ import server/scenarios {
 }
 import ./scenes/fake_market { Item, Market, cheapest_checkout, member, normal_items }
 import ./scenes/steps {
-  start_festival, run_command, start_command, run_during, lines_with, risks, status_row,
-  festival_line, is_festival_on, yuan,
+  write_sheets, start_festival, run_command, start_command, run_during, lines_with, risks,
+  status_row, festival_line, is_festival_on, yuan,
 }
 
 with scenarios, Peers = Market {}
@@ -59,7 +59,7 @@ test "a run with no full path for its state is refused before it looks for the m
     "--state ../state plan-start items.csv coupons.csv",
   )
   scenarios.run(main, autostart: false, () => {
-    write_rows("tea,60,80,\ncup,30,30,\n")
+    write_sheets("tea,60,80,,\ncup,30,30,,\n")
     expect asks_for_state(scenarios.run_command(command))
   })
 }
@@ -215,12 +215,12 @@ test "a mistake in a sheet is reported with its file and line" {
 test "a bad sheet is reported before the marketplace's settings are missed" {
   command = each(start_festival, "plan-{start_festival}")
   (items, coupons, problem) = each(
-    ("tea,60,0,", "", "items.csv: line 2"),
-    ("tea,60,80,", "big,300,0", "coupons.csv: line 2"),
-    ("tea,60,80,", "big,300,50", "MARKET_URL"),
+    ("tea,60,0,,", "", "items.csv: line 2"),
+    ("tea,60,80,,", "big,300,0", "coupons.csv: line 2"),
+    ("tea,60,80,,", "big,300,50", "MARKET_URL"),
   )
   scenarios.run(main, autostart: false, () => {
-    write_rows(items, coupons)
+    write_sheets(items, coupons)
     run = run_command(command)
     expect run.exit_code == 2 and run.stdout == "" and run.stderr.contains(problem)
   })
@@ -486,11 +486,6 @@ test "a skipped row's floor, which nobody checked, can't keep the saved prices f
 
 // ## Sold-out items
 
-fn write_rows(items: Str, coupons: Str = "") {
-  write_file("items.csv", "sku,floor,price,discount\n{items}")
-  write_file("coupons.csv", "id,min_spend,off\n{coupons}")
-}
-
 const cup_and_tea: List<Item> = [normal_items[0], normal_items[2]]
 
 // Begins after a complete start, in a shop with two items. The festival has no coupons.
@@ -498,7 +493,7 @@ fn with_small_festival(cup_price: Str, story: fn()) {
   with_shop(() => {
     Peers.items = cup_and_tea
     Peers.floors["cup"] = 30_00
-    write_rows("tea,60,80,\ncup,30,{cup_price},")
+    write_sheets("tea,60,80,,\ncup,30,{cup_price},,")
     expect run_command(start_festival).exit_code == 0
     story()
   })
@@ -561,7 +556,7 @@ test "a sold-out item may come back at its floor, but not a fen under it" {
 test "a sold-out item holds back no other change, and no coupon that it can bear" {
   with_small_festival("37.50", () => {
     Peers.sell_out(["cup"])
-    write_rows("tea,60,150,", "large,100,25\nsmall,100,15\nstacked,100,10\nleast,100,5")
+    write_sheets("tea,60,150,,", "large,100,25\nsmall,100,15\nstacked,100,10\nleast,100,5")
     run = run_command(start_festival)
     expect run.exit_code == 1 and Peers.items[0].price == 150_00
     expect Peers.coupons.map(each => each.id) == ["small", "least"]
@@ -571,11 +566,11 @@ test "a sold-out item holds back no other change, and no coupon that it can bear
 test "a sold-out item is judged at the cheapest of every start, and is skipped only when asked" {
   with_small_festival("30", () => {
     Peers.locked = ["cup"]
-    write_rows("tea,60,80,\ncup,30,38,")
+    write_sheets("tea,60,80,,\ncup,30,38,,")
     expect run_command(start_festival).exit_code == 1
 
     _ = Peers.items.remove(0)
-    write_rows("tea,60,80,\ncup,30,38,", "late,200,20")
+    write_sheets("tea,60,80,,\ncup,30,38,,", "late,200,20")
     held = "Held back: start coupon late (20.00 off 200.00): "
       + "cup could sell for 27.00, under its floor of 30.00\n"
     for (command, exit_code) in [("plan-start", 0), ("start", 1), ("start", 1)] {
@@ -640,10 +635,10 @@ test "a free gift needs a floor like any other item, and goes back to a price of
     expect run.stdout.starts_with("{member_is_held}gift could sell for 0.00, and has no floor\n")
 
     Peers.floors["gift"] = 0
-    write_rows("gift,0,,")
+    write_sheets("gift,0,,,")
     expect run_command("end --floors items.csv").exit_code == 0 and Peers.coupons == [member]
 
-    write_rows("tea,60,80,\ncup,30,30,\ngift,0,5,")
+    write_sheets("tea,60,80,,\ncup,30,30,,\ngift,0,5,,")
     expect run_command(start_festival).exit_code == 0 and Peers.items[1].price == 5_00
     expect run_command("end").exit_code == 0 and Peers.items == restored
   })
@@ -659,7 +654,7 @@ test "every command takes any price that the marketplace has, and the end restor
     listed = List.filled_by(2, at => Item { ..cup_and_tea[at], price: prices[at] })
     Peers.items = listed
     Peers.floors = Map.of_pairs([("cup", 0), ("tea", 0)])
-    write_rows("cup,0,5,\ntea,0,,10%")
+    write_sheets("cup,0,5,,\ntea,0,,10%,")
     for command in ["plan-{start_festival}", start_festival, "status", "plan-end"] {
       expect run_command("--rate 1000 {command}").exit_code == 0
     }
@@ -673,7 +668,7 @@ test "every command takes any price that the marketplace has, and the end restor
 
 test "end says that it kept a saved floor in place of a row's" {
   with_small_festival("30", () => {
-    write_rows("tea,90,,\ncup,30,,")
+    write_sheets("tea,90,,,\ncup,30,,,")
     run = run_command("end --floors items.csv")
     expect run.exit_code == 0 and Peers.items == cup_and_tea and run.stdout == """
       Kept: tea's saved floor of 60.00, not 90.00
@@ -713,17 +708,17 @@ test "every row's floor is either the one in force, or is named as not" (
     Peers.items.push(Item { sku: "whisk", price: 10_00 })
     Peers.floors["whisk"] = 8_00
 
-    var rows = "whisk,8,,\n", kept = List<Text>()
+    var rows = "whisk,8,,,\n", kept = List<Text>()
     for at, item in normal_items {
       saved = Peers.floors[item.sku]
       asked = saved + (changes[at] else continue)
-      rows += "{item.sku},{yuan(asked)},,\n"
+      rows += "{item.sku},{yuan(asked)},,,\n"
       if asked != saved {
         kept.push("Kept: {item.sku}'s saved floor of {yuan(saved)}, not {yuan(asked)}")
       }
     }
 
-    write_rows(rows)
+    write_sheets(rows)
     for (command, exit_code) in [("plan-end", 0), ("end", if is_cup_missing { 1 } else { 0 })] {
       run = run_command("--rate 1000 {command} --floors items.csv")
       expect run.exit_code == exit_code and lines_with("Kept", run) == kept
@@ -794,19 +789,15 @@ const usual_tea = Item { sku: "tea", price: 100_00, sold: 9 }
 const doorbuster = Item { ..usual_cup, price: 30_00, coupons: false }
 const cheap_tea = Item { ..usual_tea, price: 80_00 }
 const big = fake_market.Coupon { id: "big", min_spend: 300_00, off: 50_00 }
+const big_row = "big,300,50"
 const doorbuster_rows = "cup,30,30,,no\ntea,60,80,,\n"
-
-fn write_doorbusters(items: Str, coupons: Str = "big,300,50") {
-  write_file("items.csv", "sku,floor,price,discount,coupons\n{items}")
-  write_file("coupons.csv", "id,min_spend,off\n{coupons}")
-}
 
 // Begins before a festival that sells the cup at its floor, and leaves it out of the coupons.
 fn with_doorbuster(story: fn()) {
   with_shop(() => {
     Peers.items = [usual_cup, usual_tea]
     Peers.floors["cup"] = 30_00
-    write_doorbusters(doorbuster_rows)
+    write_sheets(doorbuster_rows, big_row)
     story()
   })
 }
@@ -966,7 +957,7 @@ test "a doorbuster that's let in by hand is shown, and no start is complete unti
 test "a second start keeps the saved setting, and a blank cell goes back to it" {
   with_doorbuster(() => {
     expect run_command(start_festival).exit_code == 0 and run_command(start_festival).exit_code == 0
-    write_doorbusters("cup,30,36,,\ntea,60,80,,no")
+    write_sheets("cup,30,36,,\ntea,60,80,,no", big_row)
     expect run_command(start_festival).exit_code == 0
     expect Peers.items.map(item => item.coupons) == [true, false]
     expect run_command("end").exit_code == 0 and is_doorbuster_over()
@@ -990,16 +981,16 @@ test "a left-out card needs no floor at the end, and is only let in when its row
         "at its festival price, card could sell for 450.00, under its floor of 500.00",
       ),
     ] {
-      write_doorbusters(doorbuster_rows + row)
+      write_sheets(doorbuster_rows + row, big_row)
       run = run_command(start_festival)
       expect run.exit_code == 2 and run.stderr.contains(problem)
     }
 
-    write_doorbusters(doorbuster_rows + "card,500,,,")
+    write_sheets(doorbuster_rows + "card,500,,,", big_row)
     expect run_command(start_festival).exit_code == 0 and not Peers.changed.has("card")
 
     Peers.floors["card"] = 450_00
-    write_doorbusters(doorbuster_rows + "card,450,,,yes")
+    write_sheets(doorbuster_rows + "card,450,,,yes", big_row)
     expect run_command(start_festival).exit_code == 0 and Peers.items[0].coupons
     expect run_command("end").exit_code == 0 and Peers.items == [card, usual_cup, usual_tea]
   })
@@ -1047,7 +1038,7 @@ test "a sold-out doorbuster holds back a coupon that its normal offer couldn't b
   with_doorbuster(() => {
     expect run_command(start_festival).exit_code == 0
     Peers.sell_out(["cup"])
-    write_doorbusters("cup,30,30,,no\ntea,60,90,,", "big,300,50\nlate,200,30")
+    write_sheets("cup,30,30,,no\ntea,60,90,,", "big,300,50\nlate,200,30")
     run = run_command(start_festival)
     expect run.exit_code == 1 and Peers.items[0].price == 90_00 and Peers.coupons == [big]
     expect lines_with("Held back", run) == [
@@ -1060,7 +1051,7 @@ test "a sold-out doorbuster holds back a coupon that its normal offer couldn't b
 test "an earlier left-out offer that's under a later floor is a risk, and holds nothing back" {
   with_doorbuster(() => {
     expect run_command(start_festival).exit_code == 0
-    write_doorbusters("cup,31,31,,no\ntea,60,80,,")
+    write_sheets("cup,31,31,,no\ntea,60,80,,", big_row)
     for _ in 0..2 { expect run_command(start_festival).exit_code == 0 }
 
     Peers.sell_out(["cup"])
@@ -1077,7 +1068,7 @@ const saved_before_eligibility: [u8] = embed "before_eligibility.json"
 test "the earlier offers in a file from before the setting was saved take coupons too" {
   with_small_festival("38", () => {
     write_file("/teahouse/festival.json", saved_before_eligibility)
-    write_doorbusters(doorbuster_rows)
+    write_sheets(doorbuster_rows, big_row)
     if each(true, false) { expect run_command(start_festival).exit_code == 0 }
 
     Peers.sell_out(["cup"])
@@ -1103,7 +1094,7 @@ test "--only is checked before the marketplace's settings are, and only the end 
     ("end --only", "--only"),
   )
   scenarios.run(main, autostart: false, () => {
-    write_doorbusters(doorbuster_rows)
+    write_sheets(doorbuster_rows, big_row)
     run = run_command(command)
     expect run.exit_code == 2 and run.stdout == "" and run.stderr.contains(problem)
   })
@@ -1238,7 +1229,7 @@ test "with nothing saved, or after the festival, --only answers as a plain end d
 
 test "--only doesn't let an item in to coupons that its normal price can't bear" {
   with_doorbuster(() => {
-    write_doorbusters("cup,30,30,,no\ntea,60,,,", "big,300,90")
+    write_sheets("cup,30,30,,no\ntea,60,,,", "big,300,90")
     expect run_command(start_festival).exit_code == 0
 
     held = "Held back: cup's coupons no -> yes: cup could sell for 28.00, under its floor of 30.00"
@@ -1266,7 +1257,7 @@ fn with_marked_down_tea(floor: Int, story: fn()) {
     Peers.items[1] = marked_down_tea
     Peers.coupons = []
     Peers.floors["tea"] = floor
-    write_doorbusters("cup,30,30,,no\ntea,{yuan(floor)},80,none,")
+    write_sheets("cup,30,30,,no\ntea,{yuan(floor)},80,none,", big_row)
     expect run_command(start_festival).exit_code == 0
     story()
   })
@@ -1323,7 +1314,7 @@ test "--only still says to run it again if anything besides a floor is in the wa
 
 test "--only still says that an item that it doesn't name is at risk" {
   with_doorbuster(() => {
-    write_doorbusters("cup,30,30,,no\ntea,65,80,,")
+    write_sheets("cup,30,30,,no\ntea,65,80,,", big_row)
     expect run_command(start_festival).exit_code == 0
     Peers.sell_out(["tea"])
     Peers.coupons.push(member)
@@ -1377,7 +1368,7 @@ const pages_per_reading = 5  // The last is empty.
 fn with_long_listing(story: fn()) {
   with_doorbuster(() => {
     Peers.page_size = 100
-    write_doorbusters(doorbuster_rows + list_more_items(300) + "pot,45,60,,no")
+    write_sheets(doorbuster_rows + list_more_items(300) + "pot,45,60,,no", big_row)
     story()
   })
 }
@@ -1479,7 +1470,7 @@ test "a start says that it keeps the prices of a festival that never ended" {
 test "a start that's refused during a festival prints only its refusal" {
   with_doorbuster_on(() => {
     Peers.items[1].price = 120_00
-    write_doorbusters("cup,30,30,,no")
+    write_sheets("cup,30,30,,no", big_row)
     expect run_command(each(start_festival, "plan-{start_festival}")) == CommandResult {
       exit_code: 2,
       stderr: "price-switch: these prices aren't safe:\n  tea has no row, so it has no floor\n",
@@ -1535,7 +1526,7 @@ fn Prices.coupon_list(self) -> List<fake_market.Coupon> {
   coupons
 }
 
-fn write_sheets(wanted: Prices, floors: Map<Text, Int>) {
+fn write_festival(wanted: Prices, floors: Map<Text, Int>) {
   rows = wanted.item_list().map(item => {
     discount: Text = match item.discount {
       none => "none"
@@ -1548,8 +1539,7 @@ fn write_sheets(wanted: Prices, floors: Map<Text, Int>) {
   })
 
   coupons = wanted.coupon_list().map(each => "{each.id},{yuan(each.min_spend)},{yuan(each.off)}\n")
-  write_file("items.csv", "sku,floor,price,discount,coupons\n" + rows.join(""))
-  write_file("coupons.csv", "id,min_spend,off\n" + coupons.join(""))
+  write_sheets(rows.join(""), coupons.join(""))
 }
 
 fn tightest_floors(normal: Prices, wanted: Prices) -> Map<Text, Int> {
@@ -1591,7 +1581,7 @@ test "any festivals, finished or not, keep the tightest floors and give the firs
     var is_over = false
     for attempt in attempts {
       Peers.floors = tightest_floors(normal, attempt.wanted)
-      write_sheets(attempt.wanted, Peers.floors)
+      write_festival(attempt.wanted, Peers.floors)
       _ = reaches(attempt.wanted, start_festival, attempt.refused)
       is_over = attempt.is_ended and reaches(normal, "end", attempt.refused_at_end)
     }
@@ -1636,7 +1626,7 @@ test "whatever sells out between runs, no coupon starts that it couldn't come ba
     Peers.items = normal.item_list()
     Peers.coupons = normal.coupon_list()
     Peers.floors = tightest_floors(normal, first)
-    write_sheets(first, Peers.floors)
+    write_festival(first, Peers.floors)
     expect reaches(first, start_festival, none)
 
     var meant = normal.item_list() + first.item_list()
@@ -1646,7 +1636,7 @@ test "whatever sells out between runs, no coupon starts that it couldn't come ba
       Peers.locked = if later.refused is some(one) { [one.name] } else { [] }
       if later.wanted is some(wanted) {
         floors = tightest_floors(normal, wanted)
-        write_sheets(wanted, floors)
+        write_festival(wanted, floors)
         for item in Peers.items { Peers.floors[item.sku] = floors[item.sku] }
         meant += wanted.item_list().filter(item => not later.sold_out().has(item.sku))
       }
@@ -1709,7 +1699,7 @@ test "a start names each price that the end would replace, unless the last start
       }
 
       previous = meant
-      write_sheets(next.wanted, Peers.floors)
+      write_festival(next.wanted, Peers.floors)
       for command in ["plan-{start_festival}", start_festival] {
         run = run_command("--rate 1000 {command}")
         expect run.exit_code == 0 and run.stdout.starts_with(notice)
@@ -1738,7 +1728,7 @@ test "in any festival, --only restores just the named items that can bear its co
     Peers.items = usual
     Peers.coupons = normal.coupon_list()
     Peers.floors = tightest_floors(normal, wanted)
-    write_sheets(wanted, Peers.floors)
+    write_festival(wanted, Peers.floors)
     expect reaches(wanted, start_festival, none)
 
     Peers.changed = []
@@ -1828,7 +1818,7 @@ test "a kind of call that keeps failing is given up, and the others go on" {
 
 test "the end restores the shop even if every second request gets a 502" {
   with_doorbuster(() => {
-    write_doorbusters(doorbuster_rows + list_more_items(300))
+    write_sheets(doorbuster_rows + list_more_items(300), big_row)
     expect run_command("--rate 1000 {start_festival}").exit_code == 0
 
     // It has as many pages as a real shop of 10,000 items.
@@ -1847,7 +1837,7 @@ test "every call gets its five tries, at the rate, however many others have fail
 ) {
   set_time_limit(120s)
   with_doorbuster(() => {
-    write_doorbusters(doorbuster_rows + list_more_items(20))
+    write_sheets(doorbuster_rows + list_more_items(20), big_row)
     Peers.page_size = 1
     Peers.gets_502 = flakiness.flat_map(count => List.filled(count, true) + [false])
     process = start_command("--batch 2 {start_festival}")
@@ -2024,7 +2014,7 @@ fn with_swap(story: fn()) {
   with_doorbuster(() => {
     Peers.items.insert(0, gift_card)
     Peers.floors["card"] = 50_00
-    write_doorbusters(doorbuster_rows + "card,50,60,,yes")
+    write_sheets(doorbuster_rows + "card,50,60,,yes", big_row)
     story()
   })
 }

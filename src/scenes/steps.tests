@@ -1,5 +1,11 @@
-// What the scenes share: running a command, and reading what it printed.
-import server/scenarios { Behavior, CommandResult, set_peer, set_peer_behavior, wait }
+// What the scenes share: writing the sheets, running a command, and reading what it printed.
+import server/scenarios { Behavior, CommandResult, set_peer, set_peer_behavior, wait, write_file }
+
+// Writes these rows under each sheet's heading.
+pub fn write_sheets(items: Str, coupons: Str = "") {
+  write_file("items.csv", "sku,floor,price,discount,coupons\n{items}")
+  write_file("coupons.csv", "id,min_spend,off\n{coupons}")
+}
 
 // ## Running commands
 
