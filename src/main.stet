@@ -417,7 +417,7 @@ fn run(options: Options) -> Finished {
   }
 }
 
-fn main() -> u8 {
+pub fn main() -> u8 {
   // `--help` counts as a failure of `cli.read`.
   claim if result == 0 {
     cli.read<Options> failed _

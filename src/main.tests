@@ -5,45 +5,17 @@ import server/scenarios {
   becomes_true, wait,
 }
 import ./scenes/fake_market { Item, Market, cheapest_checkout, member, normal_items }
+import ./scenes/shops {
+  items_sheet, midnight, with_shop, is_festive, is_normal, usual_cup, usual_tea, list_more_items,
+  popular_tea, with_price_cuts_on, doorbuster, cheap_tea, big, big_row, doorbuster_rows,
+  with_doorbuster, with_doorbuster_on, is_doorbuster_on, is_doorbuster_over,
+}
 import ./scenes/steps {
   write_sheets, start_festival, run_command, start_command, run_during, lines_with, risks,
   status_row, festival_line, is_festival_on, yuan,
 }
 
 with scenarios, Peers = Market {}
-
-// Tea's cut would break its floor under the member coupon. Pot's deeper discount would at its
-// normal price, and so would the two coupons together.
-const items_sheet = """
-  sku,floor,price,discount
-  tea,60,80,10%
-  pot,150,260,30%
-  cup,25,35,
-  tray,30,,
-
-  """
-const coupons_sheet = "id,min_spend,off\nmidnight,300,45\n"
-
-const festival_items: List<Item> = [
-  Item { sku: "cup", price: 35_00, sold: 100 },
-  Item { sku: "pot", price: 260_00, discount: :percent_off(30), sold: 500 },
-  Item { sku: "tea", price: 80_00, discount: :percent_off(10), sold: 900 },
-  Item { sku: "tray", price: 60_00, sold: 10 },
-]
-
-const midnight = fake_market.Coupon { id: "midnight", min_spend: 300_00, off: 45_00 }
-
-fn is_festive() -> Bool {
-  Peers.items == festival_items and Peers.coupons == [midnight]
-}
-
-fn is_normal() -> Bool { Peers.items == normal_items and Peers.coupons == [member] }
-
-fn with_shop(story: fn()) {
-  settings: [Str] = ["MARKET_URL={peer_address("market")}", "MARKET_TOKEN=placeholder-token"]
-  files: [(Str, [u8])] = [("items.csv", items_sheet), ("coupons.csv", coupons_sheet)]
-  scenarios.run(main, autostart: false, settings: settings, files: files, story)
-}
 
 // ## The state folder
 
@@ -486,26 +458,13 @@ test "a skipped row's floor, which nobody checked, can't keep the saved prices f
 
 // ## Sold-out items
 
-const cup_and_tea: List<Item> = [normal_items[0], normal_items[2]]
-
-// Begins after a complete start, in a shop with two items. The festival has no coupons.
-fn with_small_festival(cup_price: Str, story: fn()) {
-  with_shop(() => {
-    Peers.items = cup_and_tea
-    Peers.floors["cup"] = 30_00
-    write_sheets("tea,60,80,,\ncup,30,{cup_price},,")
-    expect run_command(start_festival).exit_code == 0
-    story()
-  })
-}
-
 const member_is_held = "Held back: start coupon member (20.00 off 100.00): "
 
 test "a sold-out item holds back a coupon that it couldn't bear, until it's back and restored" {
-  with_small_festival("30", () => {
+  with_price_cuts_on("30", () => {
     cup = Peers.items.remove(0)
     run = run_command("end")
-    expect Peers.coupons.is_empty() and Peers.items == cup_and_tea[1..]
+    expect Peers.coupons.is_empty() and Peers.items == [popular_tea]
     expect run.exit_code == 1 and run.stdout == """
       {member_is_held}cup could sell for 24.00, under its floor of 30.00
       Not in the shop: cup, whose normal price is 40.00, with discount none
@@ -516,13 +475,13 @@ test "a sold-out item holds back a coupon that it couldn't bear, until it's back
       """
 
     Peers.items.insert(0, cup)
-    expect run_command("end").exit_code == 0 and Peers.items == cup_and_tea
+    expect run_command("end").exit_code == 0 and Peers.items == [usual_cup, popular_tea]
     expect Peers.changed.last_items(2) == ["cup", "member"]
   })
 }
 
 test "an end that skips a sold-out item starts the coupon, and says that the item is at risk" {
-  with_small_festival("30", () => {
+  with_price_cuts_on("30", () => {
     _ = Peers.items.remove(0)
     expect run_command("end").exit_code == 1
 
@@ -541,7 +500,7 @@ test "an end that skips a sold-out item starts the coupon, and says that the ite
 
 test "a sold-out item may come back at its floor, but not a fen under it" {
   (price, can_bear) = each(("37.50", true), ("37.49", false))
-  with_small_festival(price, () => {
+  with_price_cuts_on(price, () => {
     Peers.sell_out(["cup"])
     held = "{member_is_held}cup could sell for 29.99, under its floor of 30.00\n"
     plan = run_command("plan-end")
@@ -554,7 +513,7 @@ test "a sold-out item may come back at its floor, but not a fen under it" {
 }
 
 test "a sold-out item holds back no other change, and no coupon that it can bear" {
-  with_small_festival("37.50", () => {
+  with_price_cuts_on("37.50", () => {
     Peers.sell_out(["cup"])
     write_sheets("tea,60,150,,", "large,100,25\nsmall,100,15\nstacked,100,10\nleast,100,5")
     run = run_command(start_festival)
@@ -564,7 +523,7 @@ test "a sold-out item holds back no other change, and no coupon that it can bear
 }
 
 test "a sold-out item is judged at the cheapest of every start, and is skipped only when asked" {
-  with_small_festival("30", () => {
+  with_price_cuts_on("30", () => {
     Peers.locked = ["cup"]
     write_sheets("tea,60,80,,\ncup,30,38,,")
     expect run_command(start_festival).exit_code == 1
@@ -592,7 +551,7 @@ test "a sold-out item is judged at the cheapest of every start, and is skipped o
 
     run = run_command("end")
     expect run.exit_code == 1 and run.stdout.starts_with("{member_is_held}cup could sell for 24.00")
-    expect Peers.coupons.is_empty() and Peers.items == cup_and_tea[1..]
+    expect Peers.coupons.is_empty() and Peers.items == [popular_tea]
   })
 }
 
@@ -605,31 +564,31 @@ test "an item that sells out while the end is running holds its coupon back too"
   })
 }
 
-// The small festival, as the program saved it before it kept `earlier_lows`.
+// The festival of price cuts, as the program saved it before it kept `earlier_lows`.
 const saved_before_lows: [u8] = embed "before_lows.json"
 
 test "a file from before the lows were saved gives a sold-out item the offers that it has" {
-  with_small_festival("30", () => {
+  with_price_cuts_on("30", () => {
     write_file("/teahouse/festival.json", saved_before_lows)
     Peers.sell_out(["cup"])
     if each(true, false) { expect run_command(start_festival).exit_code == 0 }
     expect run_command("end").stdout.starts_with("{member_is_held}cup could sell for 24.00")
 
     Peers.sell_out([])
-    expect run_command("end").exit_code == 0 and Peers.items == cup_and_tea
+    expect run_command("end").exit_code == 0 and Peers.items == [usual_cup, popular_tea]
   })
 }
 
 // ## Free gifts
 
 test "a free gift needs a floor like any other item, and goes back to a price of 0" {
-  with_small_festival("30", () => {
+  with_price_cuts_on("30", () => {
     gift = Item { sku: "gift", price: 0 }
     Peers.items.insert(1, gift)
     shown = run_command("status")
     expect shown.exit_code == 0 and shown.stdout.contains("gift   0.00")
 
-    restored: List<Item> = [cup_and_tea[0], gift, cup_and_tea[1]]
+    restored: List<Item> = [usual_cup, gift, popular_tea]
     run = run_command("end")
     expect run.exit_code == 1 and Peers.items == restored and Peers.coupons.is_empty()
     expect run.stdout.starts_with("{member_is_held}gift could sell for 0.00, and has no floor\n")
@@ -651,7 +610,10 @@ test "every command takes any price that the marketplace has, and the end restor
 ) {
   set_time_limit(120s)
   with_shop(() => {
-    listed = List.filled_by(2, at => Item { ..cup_and_tea[at], price: prices[at] })
+    listed: List<Item> = [
+      Item { ..usual_cup, price: prices[0] },
+      Item { ..popular_tea, price: prices[1] },
+    ]
     Peers.items = listed
     Peers.floors = Map.of_pairs([("cup", 0), ("tea", 0)])
     write_sheets("cup,0,5,,\ntea,0,,10%,")
@@ -667,10 +629,10 @@ test "every command takes any price that the marketplace has, and the end restor
 // ## Floors that are given to the end
 
 test "end says that it kept a saved floor in place of a row's" {
-  with_small_festival("30", () => {
+  with_price_cuts_on("30", () => {
     write_sheets("tea,90,,,\ncup,30,,,")
     run = run_command("end --floors items.csv")
-    expect run.exit_code == 0 and Peers.items == cup_and_tea and run.stdout == """
+    expect run.exit_code == 0 and Peers.items == [usual_cup, popular_tea] and run.stdout == """
       Kept: tea's saved floor of 60.00, not 90.00
       Items at their normal prices: 2 of 2
       Coupons: member (20.00 off 100.00)
@@ -782,32 +744,6 @@ test "a heading with spaces or capitals still names its column" {
     run = run_command("{command} items.csv deals.csv")
     expect run.exit_code == 2 and run.stdout == "" and run.stderr.contains(problem)
   })
-}
-
-const usual_cup = Item { sku: "cup", price: 40_00, sold: 20 }
-const usual_tea = Item { sku: "tea", price: 100_00, sold: 9 }
-const doorbuster = Item { ..usual_cup, price: 30_00, coupons: false }
-const cheap_tea = Item { ..usual_tea, price: 80_00 }
-const big = fake_market.Coupon { id: "big", min_spend: 300_00, off: 50_00 }
-const big_row = "big,300,50"
-const doorbuster_rows = "cup,30,30,,no\ntea,60,80,,\n"
-
-// Begins before a festival that sells the cup at its floor, and leaves it out of the coupons.
-fn with_doorbuster(story: fn()) {
-  with_shop(() => {
-    Peers.items = [usual_cup, usual_tea]
-    Peers.floors["cup"] = 30_00
-    write_sheets(doorbuster_rows, big_row)
-    story()
-  })
-}
-
-fn is_doorbuster_on() -> Bool {
-  Peers.items == [doorbuster, cheap_tea] and Peers.coupons == [big]
-}
-
-fn is_doorbuster_over() -> Bool {
-  Peers.items == [usual_cup, usual_tea] and Peers.coupons == [member]
 }
 
 test "a doorbuster is left out before its price is cut, and let in once that's restored" {
@@ -1009,11 +945,11 @@ test "a plan says when a coupon touches no item" {
 }
 
 test "in a file from before the setting was saved, every offer takes coupons" {
-  with_small_festival("30", () => {
+  with_price_cuts_on("30", () => {
     write_file("/teahouse/festival.json", saved_before_lows)
     Peers.items[0].coupons = false
     expect status_row("tea").ends_with("festival") and status_row("cup").ends_with("neither")
-    expect run_command("end").exit_code == 0 and Peers.items == cup_and_tea
+    expect run_command("end").exit_code == 0 and Peers.items == [usual_cup, popular_tea]
   })
 }
 
@@ -1061,12 +997,12 @@ test "an earlier left-out offer that's under a later floor is a risk, and holds 
   })
 }
 
-// The small festival after a second start raised the cup from 30.00, as the program saved it before
-// any item could be left out.
+// The festival of price cuts after a second start raised the cup from 30.00, as the program saved
+// it before any item could be left out.
 const saved_before_eligibility: [u8] = embed "before_eligibility.json"
 
 test "the earlier offers in a file from before the setting was saved take coupons too" {
-  with_small_festival("38", () => {
+  with_price_cuts_on("38", () => {
     write_file("/teahouse/festival.json", saved_before_eligibility)
     write_sheets(doorbuster_rows, big_row)
     if each(true, false) { expect run_command(start_festival).exit_code == 0 }
@@ -1075,7 +1011,7 @@ test "the earlier offers in a file from before the setting was saved take coupon
     expect run_command("end").stdout.starts_with("{member_is_held}cup could sell for 24.00")
 
     Peers.sell_out([])
-    expect run_command("end").exit_code == 0 and Peers.items == cup_and_tea
+    expect run_command("end").exit_code == 0 and Peers.items == [usual_cup, popular_tea]
   })
 }
 
@@ -1104,15 +1040,6 @@ test "the help names --only" {
   scenarios.run(main, autostart: false, () => {
     run = run_command(each("--help", "end --help", "plan-end --help"))
     expect run.exit_code == 0 and run.stdout.contains("--only")
-  })
-}
-
-// Begins after the doorbuster's festival has started.
-fn with_doorbuster_on(story: fn()) {
-  with_doorbuster(() => {
-    expect run_command(start_festival).exit_code == 0
-    Peers.changed = []
-    story()
   })
 }
 
@@ -1347,19 +1274,6 @@ test "what changes while --only is running isn't undone, even by a second round"
 }
 
 // ## Items that come and go during a reading
-
-// Lists x00000, x00001 and so on, and returns their rows.
-fn list_more_items(count: Int) -> Text {
-  var rows = ""
-  for n in 0..count {
-    sku = "x{n.zero_pad(5)}"
-    Peers.items.push(Item { sku, price: 100_00 })
-    Peers.floors[sku] = 60_00
-    rows += "{sku},60,80,,\n"
-  }
-
-  rows
-}
 
 const new_pot = Item { sku: "pot", price: 50_00 }
 const pages_per_reading = 5  // The last is empty.
