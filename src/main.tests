@@ -11,8 +11,8 @@ import ./scenes/shops {
   with_doorbuster, with_doorbuster_on, is_doorbuster_on, is_doorbuster_over,
 }
 import ./scenes/steps {
-  write_sheets, start_festival, run_command, start_command, run_during, lines_with, risks,
-  status_row, festival_line, is_festival_on, yuan,
+  write_sheets, start_festival, run_command, start_command, run_during, kill_after, lines_with,
+  risks, status_row, festival_line, is_festival_on, yuan,
 }
 
 with scenarios, Peers = Market {}
@@ -1394,11 +1394,7 @@ test "a start that's refused during a festival prints only its refusal" {
 
 test "a start that has waited for a killed run's calls doesn't say that more may land" {
   with_doorbuster(() => {
-    set_peer_behavior("market", Behavior { path: "/prices", response: :stall })
-    process = start_command(start_festival)
-    wait(3s)
-    process.signal(:kill)
-    set_peer("market", :ok)
+    kill_after(3s, start_festival, Behavior { path: "/prices", response: :stall })
 
     expect run_command(start_festival).stdout.starts_with("{festival_line()}\nItems at")
   })
@@ -1764,11 +1760,7 @@ test "every call gets its five tries, at the rate, however many others have fail
 
 test "a call from a killed run can't land behind the next run's back" {
   with_shop(() => {
-    set_peer_behavior("market", Behavior { path: "/coupons/start", response: :slow(25s) })
-    process = start_command(start_festival)
-    wait(2s)
-    process.signal(:kill)
-    set_peer("market", :ok)
+    kill_after(2s, start_festival, Behavior { path: "/coupons/start", response: :slow(25s) })
 
     expect run_command("end").exit_code == 0
     wait(1m)
@@ -1778,11 +1770,7 @@ test "a call from a killed run can't land behind the next run's back" {
 
 test "after a killed run, status warns at once, and every other command waits before it reads" {
   with_shop(() => {
-    set_peer_behavior("market", Behavior { path: "/coupons/start", response: :stall })
-    process = start_command(start_festival)
-    wait(2s)
-    process.signal(:kill)
-    set_peer("market", :ok)
+    kill_after(2s, start_festival, Behavior { path: "/coupons/start", response: :stall })
 
     killed_at = Peers.call_times.last() else panic("the run made no call")
     expect run_command("status").stdout.contains("more changes may land")
@@ -1901,25 +1889,6 @@ test "whatever fails, starting again finishes the switch and keeps the saved pri
   })
 }
 
-test "a flaky marketplace never gets a floor broken, or a false report" {
-  set_time_limit(120s)
-  with_shop(() => {
-    set_peer("market", :flaky(each(30, 60)))
-    simulate(
-      only: [],
-      () => for _ in 0..2 {
-        if run_command("--batch 1 {start_festival}").exit_code == 0 { expect is_festive() }
-        if run_command("--batch 1 end").exit_code == 0 { expect is_normal() }
-      },
-    )
-
-    set_peer("market", :ok)
-    if not is_normal() { expect run_command("end").exit_code == 0 }
-    wait(1m)
-    expect is_normal()
-  })
-}
-
 // The cup is left out for the festival, and the card is let in. Either would break its floor if it
 // took the coupons at its lower price, and the card can't bear the normal coupon at any price.
 const gift_card = Item { sku: "card", price: 50_00, coupons: false, sold: 30 }
@@ -1945,11 +1914,7 @@ fn is_swapped_back() -> Bool {
 test "a killed run's call to let an item in can't land on the next run's doorbuster" {
   with_doorbuster(() => {
     expect run_command(start_festival).exit_code == 0
-    set_peer_behavior("market", Behavior { path: "/eligibility", response: :slow(25s) })
-    process = start_command("end")
-    wait(3s)
-    process.signal(:kill)
-    set_peer("market", :ok)
+    kill_after(3s, "end", Behavior { path: "/eligibility", response: :slow(25s) })
 
     Peers.changed = []
     expect run_command(start_festival).exit_code == 0
@@ -1971,23 +1936,31 @@ test "whatever fails, no item gets coupons that it can't bear, and the end resto
   })
 }
 
+// Starts and ends the festival twice while calls go wrong at random, and then ends it for good.
+fn switch_while_flaky(options: Str, is_on: fn() -> Bool, is_over: fn() -> Bool) {
+  set_peer("market", :flaky(each(30, 60)))
+  simulate(
+    only: [],
+    () => for _ in 0..2 {
+      if run_command("{options} {start_festival}").exit_code == 0 { expect is_on() }
+      if run_command("{options} end").exit_code == 0 { expect is_over() }
+    },
+  )
+
+  set_peer("market", :ok)
+  if not is_over() { expect run_command("end").exit_code == 0 }
+  wait(1m)
+  expect is_over()
+}
+
+test "a flaky marketplace never gets a floor broken, or a false report" {
+  set_time_limit(120s)
+  with_shop(() => switch_while_flaky("--batch 1", is_festive, is_normal))
+}
+
 test "a flaky marketplace never gives an item coupons that it can't bear" {
   set_time_limit(120s)
-  with_swap(() => {
-    set_peer("market", :flaky(each(30, 60)))
-    simulate(
-      only: [],
-      () => for _ in 0..2 {
-        if run_command(start_festival).exit_code == 0 { expect is_swapped() }
-        if run_command("end").exit_code == 0 { expect is_swapped_back() }
-      },
-    )
-
-    set_peer("market", :ok)
-    if not is_swapped_back() { expect run_command("end").exit_code == 0 }
-    wait(1m)
-    expect is_swapped_back()
-  })
+  with_swap(() => switch_while_flaky("", is_swapped, is_swapped_back))
 }
 
 test "whatever fails, --only changes nothing else, and leaves the festival on" {

@@ -30,6 +30,15 @@ pub fn run_during(command: Str, edit_shop: fn(), path: Str = "/coupons/stop") ->
   CommandResult { exit_code, stdout: process.stdout() }
 }
 
+// Kills a switch that the marketplace is holding up, and then has the marketplace work again.
+pub fn kill_after(time: Duration, command: Str, holdup: Behavior) {
+  set_peer_behavior("market", holdup)
+  process = start_command(command)
+  wait(time)
+  process.signal(:kill)
+  set_peer("market", :ok)
+}
+
 // ## Reading what they print
 
 pub fn lines_with(label: Str, run: CommandResult) -> List<Text> {
