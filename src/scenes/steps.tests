@@ -41,6 +41,8 @@ pub fn kill_after(time: Duration, command: Str, holdup: Behavior) {
 
 // ## Reading what they print
 
+pub const member_is_held = "Held back: start coupon member (20.00 off 100.00): "
+
 pub fn lines_with(label: Str, run: CommandResult) -> List<Text> {
   run.stdout.lines().filter(line => line.starts_with(label)).map(line => Text(line))
 }
