@@ -43,6 +43,9 @@ pub fn kill_after(time: Duration, command: Str, holdup: Behavior) {
 
 pub const member_is_held = "Held back: start coupon member (20.00 off 100.00): "
 
+pub const floors_are_all =
+  "The switch isn't complete. The rest can't be done while these coupons run."
+
 pub fn lines_with(label: Str, run: CommandResult) -> List<Text> {
   run.stdout.lines().filter(line => line.starts_with(label)).map(line => Text(line))
 }
