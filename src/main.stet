@@ -49,9 +49,9 @@ data Ending {
 Ending is cli.Cli { only as "--only SKU" }
 Options is cli.Cli { state as "--state FOLDER", command as "COMMAND" }
 
-// Every call that changes the shop, and every save, is made under `Runner.switch`'s claims.
-claim never uses Marketplace.send except [Runner.switch]
-claim never uses state.save except [Runner.switch]
+// Every call that changes the shop, and every save, is made under `Runner.carry_out`'s claims.
+claim never uses Marketplace.send except [Runner.carry_out]
+claim never uses state.save except [Runner.carry_out]
 claim never uses network except [Marketplace.read_shop, Marketplace.send]
 claim never uses files except [files.read, state.lock, state.save]
 
@@ -82,8 +82,8 @@ claim before Marketplace.read_shop(_) {
 
 // A run switches at most once, from the shop that it read. It has locked the folder that it saves
 // in, then loaded that folder's state, and only then read the shop.
-claim before Runner.switch(tool, _, live, _) {
-  Runner.switch never called
+claim before Runner.carry_out(tool, _, live, _) {
+  Runner.carry_out never called
     and state.lock(tool.folder) returned _
     and (after state.lock(_) returned _ { state.load called })
     and last state.load(tool.folder) returned _
@@ -94,7 +94,7 @@ claim before Runner.switch(tool, _, live, _) {
 
 // `start` saves the festival that its sheets describe, built on any that's on, and switches to that
 // festival's prices under its floors.
-claim before Runner.switch(_, planned, live, goal) {
+claim before Runner.carry_out(_, planned, live, goal) {
   last cli.read<Options>(_, _, _, _, _) returned options
     and if options.command is :start(items, coupons, starting) {
       last state.load(_) returned saved
@@ -108,7 +108,7 @@ claim before Runner.switch(_, planned, live, goal) {
 
 // The only other command that switches is `end`. It goes back to the prices that it loaded, which
 // are this shop's, and saves them again as they were.
-claim before Runner.switch(_, planned, live, goal) {
+claim before Runner.carry_out(_, planned, live, goal) {
   last cli.read<Options>(_, _, _, _, _) returned options and match options.command {
     :start(_, _, _) => true
     :end(ending) => last state.load(_) returned some(saved)
@@ -244,8 +244,8 @@ fn prepare(saved: State?, live: Shop, wanted: Sheets) -> Festival {
 
 data Finished { report: Text, is_complete: Bool = true }
 
-fn switch(tool: Runner, planned: Festival, live: Shop, goal: Goal) -> Finished {
-  outcome = tool.switch(planned, live, goal)
+fn carry_out(tool: Runner, planned: Festival, live: Shop, goal: Goal) -> Finished {
+  outcome = tool.carry_out(planned, live, goal)
   Finished { report: report.outcome(outcome, goal), is_complete: outcome.is_complete() }
 }
 
@@ -269,7 +269,7 @@ fn start(tool: Runner, wanted: Sheets, starting: Starting) -> Finished {
   planned = prepare(saved, live, wanted)
   goal = planned.opening(live, starting.skip_missing)
   notice = report.kept_prices(live, saved) + report.skipped_rows(wanted.wishes.keys(), goal)
-  finished = switch(tool, planned, live, goal)
+  finished = carry_out(tool, planned, live, goal)
   Finished { ..finished, report: notice + finished.report }
 }
 
@@ -335,7 +335,7 @@ fn end(tool: Runner, ending: Ending) -> Finished {
   if not saved.is_on() { return already_over }
 
   back = way_back(saved.festival, live, ending)
-  finished = switch(tool, saved.festival, live, back.goal)
+  finished = carry_out(tool, saved.festival, live, back.goal)
   Finished { ..finished, report: back.notice + finished.report }
 }
 
@@ -349,7 +349,7 @@ spec fn has_done(command: Command) -> Bool {
 }
 
 spec fn has_reached_goal() -> Bool {
-  last Runner.switch(_, _, _, goal) returned _
+  last Runner.carry_out(_, _, _, goal) returned _
     and last Marketplace.read_shop(_) returned seen
     and goal.is_shown_by(seen)
 }
@@ -357,7 +357,7 @@ spec fn has_reached_goal() -> Bool {
 // Every item that the shop showed was at its festival offer, and that clears its floor.
 spec fn has_started() -> Bool {
   has_reached_goal()
-    and last Runner.switch(_, planned, _, _) returned _
+    and last Runner.carry_out(_, planned, _, _) returned _
     and last Marketplace.read_shop(_) returned seen
     and planned.is_safe_at_both_ends(seen)
     and every listing in seen.listings { planned.special.offers.get(listing.sku) == listing.offer }

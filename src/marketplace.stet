@@ -77,7 +77,7 @@ pub fn Marketplace.read_shop(self) -> Shop {
     listings = @read_pages()
     if @api.get_json<ShopReply>("/shop").item_count > about.item_count { continue }
 
-    // A coupon would apply to any item that was left out, and nobody would have checked its floor.
+    // A coupon would apply to any item that was missed, and nobody would have checked its floor.
     if listings.size != about.item_count {
       fail error.other("the marketplace listed {listings.size} of {about.item_count} items")
     }

@@ -56,7 +56,7 @@ spec fn is_latest_reading(pictured: Shop, first: Shop) -> Bool {
 }
 
 // Takes the shop from `live` to `goal`. It only fails if nothing has been sent.
-pub fn Runner.switch(self, festival: Festival, live: Shop, goal: Goal) -> Outcome {
+pub fn Runner.carry_out(self, festival: Festival, live: Shop, goal: Goal) -> Outcome {
   // No call is made until the normal prices are on the disk, with a mark that calls may be out.
   claim before Marketplace.send(_, _) {
     last state.save(_, saved) returned _ and saved.phase is :sending
@@ -138,8 +138,8 @@ fn Runner.run_rounds(self, live: Shop, goal: Goal) -> Outcome {
 
   var switch = goal.switchover(live), unplanned = List<Text>(), rounds = 0
   loop {
-    invariant identical(switch.goal.offers, goal.offers)
-    invariant if goal.scope is :named_items { switch.goal.coupons == switch.live.coupons }
+    invariant identical(switch.target.offers, goal.offers)
+    invariant if goal.scope is :named_items { switch.target.coupons == switch.live.coupons }
 
     rounds += 1
     round = @send_all(edit switch)
@@ -174,10 +174,10 @@ fn Runner.send_all(self, edit switch: Switchover) -> Round {
       and is_latest_batch_unsent()
   }
 
-  // If the goal's coupons are the live ones, only the goal's items are changed.
+  // If the target's coupons are the live ones, only the target's items are changed.
   claim before Marketplace.send(_, call) {
-    if (old switch).goal.coupons == (old switch).live.coupons {
-      call.changes_only((old switch).goal.offers.keys())
+    if (old switch).target.coupons == (old switch).live.coupons {
+      call.changes_only((old switch).target.offers.keys())
     }
   }
 
@@ -219,7 +219,7 @@ fn Runner.send_all(self, edit switch: Switchover) -> Round {
     }
 
     call = call_for(switch, batch)
-    proof carries_only_the_goal(call, batch, switch)
+    proof carries_only_the_target(call, batch, switch)
     answer = @market.send(call)
     if answer is :results(_, is_repeat) {
       failures = 0
@@ -299,14 +299,14 @@ spec fn carries(call: Call, batch: Batch, switch: Switchover) -> Bool {
   }
 }
 
-proof fn carries_only_the_goal(call: Call, batch: Batch, switch: Switchover) {
+proof fn carries_only_the_target(call: Call, batch: Batch, switch: Switchover) {
   require carries(call, batch, switch)
   require every change in batch.changes {
     switch.has(change) and switch.progress(change) is :unconfirmed(_)
   }
 
-  claim if switch.goal.coupons == switch.live.coupons {
-    call.changes_only(switch.goal.offers.keys())
+  claim if switch.target.coupons == switch.live.coupons {
+    call.changes_only(switch.target.offers.keys())
   }
 }
 

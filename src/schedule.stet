@@ -177,7 +177,7 @@ spec fn has_item(changes: [Change], at: Int) -> Bool {
 }
 
 // The batch has only items that are ready, and begins with the first of them in the ranking. It
-// leaves out one that's ready for its kind of call only if it's full of those that rank higher.
+// passes over one that's ready for its kind of call only if it's full of those that rank higher.
 spec fn takes_the_best(batch: Batch, switch: Switchover, max_size: Int) -> Bool {
   (every change in batch.changes {
     switch.items.get(change.position()) is some(item) and is_ready(item, batch.kind, switch.coupons)
@@ -214,10 +214,10 @@ pub fn begin_batch(edit switch: Switchover, max_size: BatchSize) -> Batch? {
 
   // So no item goes ahead of a better seller that the same call could have taken.
   claim if result is some(batch) and batch.kind is :set_prices | :set_discounts | :set_eligibility {
-    every at, left_out in old switch.items {
-      if is_ready(left_out, batch.kind, old switch.coupons) and not has_item(batch.changes, at) {
+    every at, passed_over in old switch.items {
+      if is_ready(passed_over, batch.kind, old switch.coupons) and not has_item(batch.changes, at) {
         every change in batch.changes {
-          (old switch.items)[change.position()].sold >= left_out.sold
+          (old switch.items)[change.position()].sold >= passed_over.sold
         }
       }
     }

@@ -6,14 +6,14 @@ data Row { from: Offer, to: Offer, floor: Fen = 0, sold: shop.Count = 0 }
 // The rows' SKUs are their positions.
 fn switchover_of(rows: [Row], before: List<Coupon> = [], after: List<Coupon> = []) -> Switchover {
   var live = Shop { id: "shop", listings: [], coupons: before }
-  var goal = PriceList { offers: Map(), coupons: after }, floors = Map<Text, Fen>()
+  var target = PriceList { offers: Map(), coupons: after }, floors = Map<Text, Fen>()
   for at, row in rows {
     live.listings.push(Listing { sku: "{at}", offer: row.from, sold: row.sold })
-    goal.offers["{at}"] = row.to
+    target.offers["{at}"] = row.to
     floors["{at}"] = row.floor
   }
 
-  Switchover.new(live, goal, floors, [])
+  Switchover.new(live, target, floors, [])
 }
 
 // Confirms every call that can be made, and lists them.

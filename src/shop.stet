@@ -62,7 +62,7 @@ pub spec fn shows(live: Shop, prices: PriceList) -> Bool {
   }
 }
 
-// The same, but leaving out the items that aren't in the shop.
+// The same, but ignoring the items that aren't in the shop.
 pub spec fn agrees(live: Shop, prices: PriceList) -> Bool {
   (every coupon in live.coupons { prices.coupons.has(coupon) })
     and (every coupon in prices.coupons { live.coupons.has(coupon) })

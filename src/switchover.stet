@@ -67,23 +67,25 @@ pub fn Change.position(self) -> Size {
 // An item that a change could make too cheap, and how cheap.
 pub data Breach { sku: Text, lowest: Fen, floor: Fen? }
 
-// `items` has the best sellers first. The last four fields say what it was made from.
+// Every change that takes one reading of the shop to a price list, and how far each has come.
 pub type Switchover {
-  pub readonly items: List<Item>,
+  pub readonly items: List<Item>,  // the best sellers first
   pub readonly coupons: List<CouponSwitch>,
   pub readonly absent: List<AbsentItem>,
+
+  // What it was made from. Only claims read these.
   pub readonly live: ProofOnly<Shop>,
-  pub readonly goal: ProofOnly<PriceList>,
+  pub readonly target: ProofOnly<PriceList>,
   pub readonly floors: ProofOnly<Map<Text, Fen>>,
 }
-  claim pictures_items(@items, @live.listings, @goal.offers, @floors)
-  claim pictures_coupons(@coupons, @live.coupons, @goal.coupons)
+  claim pictures_items(@items, @live.listings, @target.offers, @floors)
+  claim pictures_coupons(@coupons, @live.coupons, @target.coupons)
   claim every each in @coupons { each.was_running or each.should_run }
   claim shop.is_ranked(@items.map(item => item.listing()))
 
-  // There's never a change to send for an item that the goal doesn't list, or a coupon that's
+  // There's never a change to send for an item that the target doesn't list, or a coupon that's
   // right.
-  claim every item in @items { @goal.offers.has(item.sku) or item.is_done() }
+  claim every item in @items { @target.offers.has(item.sku) or item.is_done() }
   claim every each in @coupons {
     each.was_running != each.should_run or each.progress is :done
   }
@@ -123,7 +125,7 @@ spec fn has_new_coupon(coupons: [CouponSwitch]) -> Bool {
 }
 
 pub spec fn Switchover.has_same_plan(self, other: Switchover) -> Bool {
-  @is_made_from(other.live, other.goal, other.floors)
+  @is_made_from(other.live, other.target, other.floors)
     and @absent == other.absent
     and @items.size == other.items.size
     and @coupons.size == other.coupons.size
@@ -142,45 +144,45 @@ spec fn is_safe_step(floor: Fen?, before: Int, after: Int) -> Bool {
 }
 
 // Each of the shop's items is there once, with its own floor, on its way from its live offer to the
-// goal's. One that the goal doesn't list stays as it is.
+// target's. One that the target doesn't list stays as it is.
 pub spec fn pictures_items(
   items: [Item],
   live: [Listing],
-  goal: Map<Text, Offer>,
+  target: Map<Text, Offer>,
   floors: Map<Text, Fen>,
 ) -> Bool {
   opaque
   is_permutation(items.map(item => item.listing()), live) and every item in items {
-    item.floor == floors.get(item.sku) and item.to == (goal.get(item.sku) else item.from)
+    item.floor == floors.get(item.sku) and item.to == (target.get(item.sku) else item.from)
   }
 }
 
-// The live coupons and the goal's are there, and no others, each marked as what it is.
-pub spec fn pictures_coupons(coupons: [CouponSwitch], live: [Coupon], goal: [Coupon]) -> Bool {
+// The live coupons and the target's are there, and no others, each marked as what it is.
+pub spec fn pictures_coupons(coupons: [CouponSwitch], live: [Coupon], target: [Coupon]) -> Bool {
   opaque
-  coupons.map(each => each.coupon) == live + goal.filter(coupon => not live.has(coupon))
+  coupons.map(each => each.coupon) == live + target.filter(coupon => not live.has(coupon))
     and every each in coupons {
-      each.was_running == live.has(each.coupon) and each.should_run == goal.has(each.coupon)
+      each.was_running == live.has(each.coupon) and each.should_run == target.has(each.coupon)
     }
 }
 
 pub spec fn Switchover.is_made_from(
   self,
   live: Shop,
-  goal: PriceList,
+  target: PriceList,
   floors: Map<Text, Fen>,
 ) -> Bool {
-  identical(@live, live) and identical(@goal, goal) and identical(@floors, floors)
+  identical(@live, live) and identical(@target, target) and identical(@floors, floors)
 }
 
 pub fn Switchover.new(
   live: Shop,
-  goal: PriceList,
+  target: PriceList,
   floors: Map<Text, Fen>,
   absent: [AbsentItem],
 ) -> Switchover {
-  claim result.is_made_from(live, goal, floors) and result.absent == absent
-  claim if result.is_complete() { shop.agrees(live, goal) }
+  claim result.is_made_from(live, target, floors) and result.absent == absent
+  claim if result.is_complete() { shop.agrees(live, target) }
 
   // Nothing counts as done unless it's right already, and nothing has been sent.
   claim every item in result.items {
@@ -201,7 +203,7 @@ pub fn Switchover.new(
 
   ranked = live.best_sellers_first()
   items = ranked.map(listing => {
-    (from, to) = (listing.offer, goal.offers.get(listing.sku) else listing.offer)
+    (from, to) = (listing.offer, target.offers.get(listing.sku) else listing.offer)
     Item {
       sku: listing.sku,
       sold: listing.sold,
@@ -214,9 +216,9 @@ pub fn Switchover.new(
     }
   })
 
-  all_coupons = live.coupons + goal.coupons.filter(coupon => not live.coupons.has(coupon))
+  all_coupons = live.coupons + target.coupons.filter(coupon => not live.coupons.has(coupon))
   coupons = all_coupons.map(coupon => {
-    (was_running, should_run) = (live.coupons.has(coupon), goal.coupons.has(coupon))
+    (was_running, should_run) = (live.coupons.has(coupon), target.coupons.has(coupon))
     progress = first_progress(was_running == should_run)
     CouponSwitch { coupon, was_running, should_run, progress }
   })
@@ -229,7 +231,7 @@ pub fn Switchover.new(
     coupons,
     absent,
     live: proof_only(live),
-    goal: proof_only(goal),
+    target: proof_only(target),
     floors: proof_only(floors),
   }
 }

@@ -114,8 +114,8 @@ proof fn still_pictures(before: Switchover, items: [Item], coupons: [CouponSwitc
     each == CouponSwitch { ..before.coupons[at], progress: each.progress }
   }
 
-  claim pictures_items(items, before.live.listings, before.goal.offers, before.floors)
-  claim pictures_coupons(coupons, before.live.coupons, before.goal.coupons)
+  claim pictures_items(items, before.live.listings, before.target.offers, before.floors)
+  claim pictures_coupons(coupons, before.live.coupons, before.target.coupons)
   claim shop.is_ranked(items.map(item => item.listing()))
 
   prove items.map(item => item.listing()) == before.items.map(item => item.listing())
