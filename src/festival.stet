@@ -3,7 +3,7 @@ import json { Json }
 import ./pricing { Coupon, Fen, Offer }
 import ./sheets { Wish }
 import ./shop { PriceList, Shop }
-import ./switchover { AbsentItem, Lows, Switchover }
+import ./switchover { MissingItem, Lows, Switchover }
 
 pub type Festival {
   pub readonly shop_id: Text,
@@ -404,8 +404,9 @@ pub fn Festival.closing_only(self, skus: [Text]) -> Goal {
   Goal { season: :normal, scope: :named_items, offers, floors: @floors, lows: @lows() }
 }
 
-// Returns the items that have a price here, but aren't in the shop and can't be skipped.
-pub fn Goal.missing_from(self, live: Shop) -> List<Text> {
+// Returns the missing items that the switch can't finish without: those that have a price here, and
+// can't be skipped.
+pub fn Goal.awaited_in(self, live: Shop) -> List<Text> {
   claim every sku, _ in @offers { live.lists(sku) or @skippable.has(sku) or result.has(sku) }
   claim every sku in result { @offers.has(sku) and not live.lists(sku) }
 
@@ -425,11 +426,11 @@ pub fn Goal.unplanned_in(self, live: Shop) -> List<Text> {
 }
 
 // Whether these are just the saved items that aren't in the shop, each with its own floor and lows.
-pub spec fn Goal.has_absent(self, absent: [AbsentItem], live: Shop) -> Bool {
+pub spec fn Goal.has_missing(self, missing: [MissingItem], live: Shop) -> Bool {
   (every sku, _ in @lows {
-    live.lists(sku) or any item in absent { item.sku == sku }
+    live.lists(sku) or any item in missing { item.sku == sku }
   })
-    and every item in absent {
+    and every item in missing {
       not live.lists(item.sku)
         and item.floor == @floors.get(item.sku)
         and @lows.get(item.sku) == item.lows
@@ -437,19 +438,24 @@ pub spec fn Goal.has_absent(self, absent: [AbsentItem], live: Shop) -> Bool {
     }
 }
 
-fn Goal.absent_from(self, live: Shop) -> List<AbsentItem> {
-  claim @has_absent(result, live)
+fn Goal.missing_from(self, live: Shop) -> List<MissingItem> {
+  claim @has_missing(result, live)
 
   listed = live.price_list().offers
-  var absent = List<AbsentItem>()
+  var missing = List<MissingItem>()
   for sku, lows in @lows {
     if listed.has(sku) { continue }
-    absent.push(AbsentItem { sku, floor: @floors.get(sku), lows, is_skipped: @skippable.has(sku) })
+    missing.push(MissingItem {
+      sku,
+      floor: @floors.get(sku),
+      lows,
+      is_skipped: @skippable.has(sku),
+    })
   }
 
-  absent
+  missing
 }
 
 pub fn Goal.switchover(self, live: Shop) -> Switchover {
-  Switchover.new(live, @prices_for(live), @floors, @absent_from(live))
+  Switchover.new(live, @prices_for(live), @floors, @missing_from(live))
 }

@@ -182,7 +182,7 @@ pub fn rehearse(live: Shop, goal: Goal, batch_size: BatchSize) -> Text {
     }
   }
 
-  text += unfinished(switch) + missing(goal.missing_from(live), goal) + at_risk(switch)
+  text += unfinished(switch) + not_in_the_shop(goal.awaited_in(live), goal) + at_risk(switch)
   text + line("That's {count.with_noun("call", "calls")}. Nothing was changed.")
 }
 
@@ -231,7 +231,7 @@ fn unfinished(switch: Switchover) -> Text {
   text
 }
 
-fn missing(skus: [Text], goal: Goal) -> Text {
+fn not_in_the_shop(skus: [Text], goal: Goal) -> Text {
   lines = skus.map(sku => {
     offer = goal.offers[sku]
     line(
@@ -244,7 +244,7 @@ fn missing(skus: [Text], goal: Goal) -> Text {
 
 pub fn outcome(ended: Outcome, goal: Goal) -> Text {
   switch = ended.switch
-  var text = unfinished(switch) + missing(ended.missing, goal) + at_risk(switch)
+  var text = unfinished(switch) + not_in_the_shop(ended.awaited, goal) + at_risk(switch)
   for sku in ended.unplanned {
     text += line("Listed during this run: {sku}, whose price wasn't checked or switched")
   }

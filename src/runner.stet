@@ -17,7 +17,7 @@ pub data Runner { market: Marketplace, folder: Path, batch_size: BatchSize }
 // How a switch ended.
 pub data Outcome {
   switch: Switchover,
-  missing: List<Text> = [],    // the goal's items that aren't in the shop
+  awaited: List<Text> = [],    // the missing items that the switch can't finish without
   unplanned: List<Text> = [],  // the shop's items that were listed too late to get a festival price
   interruption: Text? = none,  // what kept the switch from being checked or recorded
 }
@@ -29,7 +29,7 @@ pub fn Outcome.is_only_held_by_floors(self) -> Bool {
 }
 
 fn Outcome.is_all_accounted_for(self) -> Bool {
-  @interruption is none and @missing.is_empty() and @unplanned.is_empty()
+  @interruption is none and @awaited.is_empty() and @unplanned.is_empty()
 }
 
 // Waits until no call that has been made can still take effect.
@@ -70,10 +70,10 @@ pub fn Runner.carry_out(self, festival: Festival, live: Shop, goal: Goal) -> Out
 
   // Every round is guarded by a new picture, made under the goal's floors from a reading that no
   // call has outdated.
-  claim before Switchover.new(pictured, prices, floors, absent) {
+  claim before Switchover.new(pictured, prices, floors, missing) {
     identical(prices, goal.prices_for(pictured))
       and identical(floors, goal.floors)
-      and goal.has_absent(absent, pictured)
+      and goal.has_missing(missing, pictured)
       and is_latest_reading(pictured, live)
   }
 
@@ -151,11 +151,11 @@ fn Runner.run_rounds(self, live: Shop, goal: Goal) -> Outcome {
     }
 
     fresh = goal.switchover(after)
-    missing = goal.missing_from(after)
+    awaited = goal.awaited_in(after)
     unplanned = goal.unplanned_in(after)
-    if fresh.is_complete() { return Outcome { switch: fresh, missing, unplanned } }
+    if fresh.is_complete() { return Outcome { switch: fresh, awaited, unplanned } }
     if not round.had_trouble() or rounds == max_rounds {
-      return Outcome { switch: found_after(switch, fresh), missing, unplanned }
+      return Outcome { switch: found_after(switch, fresh), awaited, unplanned }
     }
 
     switch = fresh

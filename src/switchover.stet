@@ -41,15 +41,15 @@ pub spec fn Item.listing(self) -> Listing { Listing { sku: @sku, offer: @from, s
 pub data Lows { with_coupons: Fen? = none, left_out: Fen? = none }
 
 // A saved item that isn't in the shop. It may come back at either of its `lows`.
-pub data AbsentItem { sku: Text, floor: Fen?, lows: Lows, is_skipped: Bool }
+pub data MissingItem { sku: Text, floor: Fen?, lows: Lows, is_skipped: Bool }
 
-pub spec fn AbsentItem.can_bear(self, coupons: List<CouponSwitch>) -> Bool {
+pub spec fn MissingItem.can_bear(self, coupons: List<CouponSwitch>) -> Bool {
   if @lows.with_coupons is some(low) {
     @floor is some(floor) and pricing.lowest_price(low, running(coupons)) >= floor
   }
 }
 
-pub spec fn AbsentItem.clears_floor(self, coupons: List<CouponSwitch>) -> Bool {
+pub spec fn MissingItem.clears_floor(self, coupons: List<CouponSwitch>) -> Bool {
   @can_bear(coupons) and if @lows.left_out is some(low) { @floor is some(floor) and low >= floor }
 }
 
@@ -71,7 +71,7 @@ pub data Breach { sku: Text, lowest: Fen, floor: Fen? }
 pub type Switchover {
   pub readonly items: List<Item>,  // the best sellers first
   pub readonly coupons: List<CouponSwitch>,
-  pub readonly absent: List<AbsentItem>,
+  pub readonly missing: List<MissingItem>,
 
   // What it was made from. Only claims read these.
   pub readonly live: ProofOnly<Shop>,
@@ -100,9 +100,9 @@ pub type Switchover {
     )
   }
 
-  // Once a coupon's start may be live, every absent item can come back, unless it's skipped.
+  // Once a coupon's start may be live, every missing item can come back, unless it's skipped.
   claim if has_new_coupon(@coupons) {
-    every item in @absent { item.is_skipped or item.can_bear(@coupons) }
+    every item in @missing { item.is_skipped or item.can_bear(@coupons) }
   }
 
   // No step takes an item below its floor. One that's already there, or has none, gets no cheaper.
@@ -126,7 +126,7 @@ spec fn has_new_coupon(coupons: [CouponSwitch]) -> Bool {
 
 pub spec fn Switchover.has_same_plan(self, other: Switchover) -> Bool {
   @is_made_from(other.live, other.target, other.floors)
-    and @absent == other.absent
+    and @missing == other.missing
     and @items.size == other.items.size
     and @coupons.size == other.coupons.size
     and (every at, item in @items { item.has_same_plan(other.items[at]) })
@@ -179,9 +179,9 @@ pub fn Switchover.new(
   live: Shop,
   target: PriceList,
   floors: Map<Text, Fen>,
-  absent: [AbsentItem],
+  missing: [MissingItem],
 ) -> Switchover {
-  claim result.is_made_from(live, target, floors) and result.absent == absent
+  claim result.is_made_from(live, target, floors) and result.missing == missing
   claim if result.is_complete() { shop.agrees(live, target) }
 
   // Nothing counts as done unless it's right already, and nothing has been sent.
@@ -229,7 +229,7 @@ pub fn Switchover.new(
   Switchover {
     items,
     coupons,
-    absent,
+    missing,
     live: proof_only(live),
     target: proof_only(target),
     floors: proof_only(floors),
@@ -424,7 +424,7 @@ fn Switchover.new_coupon_breach(self, at: Size) -> Breach? {
   coupons = running(after)
 
   // These come first, since no call in this switchover can get one out of the way.
-  for item in @absent {
+  for item in @missing {
     if not item.is_skipped and item.breach(coupons) is some(breach) { return breach }
   }
 
@@ -440,16 +440,16 @@ fn Item.breach(self, coupons: [Coupon]) -> Breach? {
   floor_breach(@sku, @lowest_price(coupons), @floor)
 }
 
-fn AbsentItem.price_under(self, coupons: [Coupon]) -> Fen? {
+fn MissingItem.price_under(self, coupons: [Coupon]) -> Fen? {
   pricing.lowest_price(try @lows.with_coupons, coupons)
 }
 
 // A left-out offer holds no coupon back, even if it's below the floor.
-fn AbsentItem.breach(self, coupons: [Coupon]) -> Breach? {
+fn MissingItem.breach(self, coupons: [Coupon]) -> Breach? {
   floor_breach(@sku, try @price_under(coupons), @floor)
 }
 
-fn AbsentItem.risk(self, coupons: [Coupon]) -> Breach? {
+fn MissingItem.risk(self, coupons: [Coupon]) -> Breach? {
   floor_breach(@sku, try pricing.lower(@price_under(coupons), @lows.left_out), @floor)
 }
 
@@ -458,18 +458,18 @@ fn floor_breach(sku: Str, lowest: Fen, floor: Fen?) -> Breach? {
   Breach { sku, lowest, floor }
 }
 
-// Returns the absent items, skipped or not, that could come back below their floors.
+// Returns the missing items, skipped or not, that could come back below their floors.
 pub fn Switchover.at_risk(self) -> List<Breach> {
-  claim every item in @absent {
+  claim every item in @missing {
     item.clears_floor(@coupons) or any breach in result { breach.sku == item.sku }
   }
 
   claim every breach in result {
-    any item in @absent { item.sku == breach.sku and not item.clears_floor(@coupons) }
+    any item in @missing { item.sku == breach.sku and not item.clears_floor(@coupons) }
   }
 
   coupons = running(@coupons)
-  @absent.filter_map(item => item.risk(coupons))
+  @missing.filter_map(item => item.risk(coupons))
 }
 
 // Marks a change as unconfirmed, so that it may be sent. Returns false if that wouldn't be safe.
@@ -493,7 +493,7 @@ pub fn Switchover.begin(edit self, change: Change) -> Bool {
   // A coupon is only held back for an item that may take it.
   claim if change is :coupon(_) and (old self).breach(change) is some(breach) {
     (any item in old @items { item.sku == breach.sku and item.may_take_coupons() })
-      or any item in @absent {
+      or any item in @missing {
         item.sku == breach.sku and item.lows.with_coupons is not none
       }
   }
@@ -517,7 +517,7 @@ pub fn Switchover.record(edit self, change: Change, outcome: Progress) {
   spec before = self
   set_progress(edit @items, edit @coupons, change, outcome)
   proof knowing_more_costs_more(before, @items, @coupons)
-  proof absent_items_bear_fewer(@absent, before.coupons, @coupons)
+  proof missing_items_bear_fewer(@missing, before.coupons, @coupons)
   proof still_pictures(before, @items, @coupons)
 }
 

@@ -2,7 +2,7 @@ const old_coupon = Coupon { id: "old", min_spend: 0, off: 30 }
 const new_coupon = Coupon { id: "new", min_spend: 0, off: 20 }
 
 // A shop with one item and the old coupon, on its way to the new coupon.
-fn one_item(from: Offer, to: Offer, floor: Fen?, absent: List<AbsentItem> = []) -> Switchover {
+fn one_item(from: Offer, to: Offer, floor: Fen?, missing: List<MissingItem> = []) -> Switchover {
   listing = shop.Listing { sku: "tea", offer: from, sold: 0 }
   live = Shop { id: "shop", listings: [listing], coupons: [old_coupon] }
   var floors = Map<Text, Fen>()
@@ -11,7 +11,7 @@ fn one_item(from: Offer, to: Offer, floor: Fen?, absent: List<AbsentItem> = []) 
     live,
     PriceList { offers: Map.of_pairs([("tea", to)]), coupons: [new_coupon] },
     floors,
-    absent,
+    missing,
   )
 }
 
@@ -53,8 +53,8 @@ test "no coupon starts while an item has no floor" {
   expect switch.breach(:coupon(1)) == Breach { sku: "tea", lowest: 50, floor: none }
 }
 
-test "an absent item has to bear a new coupon along with any that may still be running" {
-  cup = AbsentItem { sku: "cup", floor: 60, lows: Lows { with_coupons: 80 }, is_skipped: false }
+test "a missing item has to bear a new coupon along with any that may still be running" {
+  cup = MissingItem { sku: "cup", floor: 60, lows: Lows { with_coupons: 80 }, is_skipped: false }
   var switch = one_item(Offer { price: 100 }, Offer { price: 100 }, 0, [cup])
   expect switch.begin(:coupon(0))
   expect switch.breach(:coupon(1)) == Breach { sku: "cup", lowest: 30, floor: 60 }
@@ -100,14 +100,14 @@ test "an item that's below its floor is let in only if that makes it no cheaper"
   expect switch.begin(:eligibility(0))
 }
 
-test "an absent item's left-out offer holds no coupon back, but can put it at risk" {
+test "a missing item's left-out offer holds no coupon back, but can put it at risk" {
   (lows, held_at, risk): (Lows, Fen?, Fen) = each(
     (Lows { left_out: 59 }, none, 59),
     (Lows { with_coupons: 110, left_out: 59 }, none, 59),
     (Lows { with_coupons: 109, left_out: 40 }, 59, 40),
     (Lows { with_coupons: 80, left_out: 59 }, 30, 50),
   )
-  cup = AbsentItem { sku: "cup", floor: 60, lows, is_skipped: false }
+  cup = MissingItem { sku: "cup", floor: 60, lows, is_skipped: false }
   switch = one_item(Offer { price: 100 }, Offer { price: 100 }, 0, [cup])
   expect switch.breach(:coupon(1))?.lowest == held_at
   expect switch.at_risk() == [Breach { sku: "cup", lowest: risk, floor: 60 }]

@@ -66,13 +66,13 @@ proof fn fewer_coupons_cost_more(
   }
 }
 
-proof fn absent_items_bear_fewer(
-  absent: [AbsentItem],
+proof fn missing_items_bear_fewer(
+  missing: [MissingItem],
   before: List<CouponSwitch>,
   after: List<CouponSwitch>,
 ) {
   require runs_no_more(after, before)
-  claim every item in absent {
+  claim every item in missing {
     if item.can_bear(before) { item.can_bear(after) }
   } by {
     if item.lows.with_coupons is some(low) {
