@@ -92,7 +92,7 @@ pub fn Runner.carry_out(self, festival: Festival, live: Shop, goal: Goal) -> Out
 
   // So its batches are chosen by the rule that no floor can leave an item halfway.
   claim before schedule.begin_batch(so_far, _) {
-    if goal.scope is :named_items { switchover.are_fixed(so_far.coupons) }
+    if goal.scope is :named_items { switchover.changes_no_coupon(so_far.coupons) }
   }
 
   // While a call may still land, the shop isn't read, and that mark stays on the disk.

@@ -41,24 +41,28 @@ pub proof fn halfway_is_no_cheaper(from: Offer, to: Offer) {
   claim halfway.sale_price() >= min(from.sale_price(), to.sale_price())
 }
 
-// An item is left out before its price or discount changes, and is let in after both have.
-fn item_order(item: Item, at: Size) -> [Change; 3] {
-  match (item.to.takes_coupons, is_price_first(item.from, item.to)) {
-    (false, true) => [:eligibility(at), :price(at), :discount(at)]
-    (false, false) => [:eligibility(at), :discount(at), :price(at)]
-    (true, true) => [:price(at), :discount(at), :eligibility(at)]
-    (true, false) => [:discount(at), :price(at), :eligibility(at)]
+fn is_yet_to_be_left_out(item: Item) -> Bool {
+  not item.to.takes_coupons and item.eligibility is not :done
+}
+
+// Returns the first of the item's changes that isn't done. An item is left out before its price or
+// discount changes, and is let in after both have.
+fn next_change(item: Item, at: Size) -> Change? {
+  if is_yet_to_be_left_out(item) { return :eligibility(at) }
+  match (item.price is :done, item.discount is :done) {
+    (false, false) => if is_price_first(item.from, item.to) { :price(at) } else { :discount(at) }
+    (false, true) => :price(at)
+    (true, false) => :discount(at)
+    (true, true) => if item.eligibility is :done { none } else { :eligibility(at) }
   }
 }
 
-// Returns the first change that has to be confirmed before this one, and hasn't been.
+// Returns the first change that has to be confirmed before this waiting one, and hasn't been.
 fn prerequisite(switch: Switchover, change: Change) -> Change? {
   match change {
     :price(at) | :discount(at) | :eligibility(at) => {
-      [first, second, _] = item_order(switch.items[at], at)
-      if change == first { return none }
-      if switch.progress(first) is not :done { return first }
-      if change == second or switch.progress(second) is :done { none } else { second }
+      next = next_change(switch.items[at], at)
+      if next == change { none } else { next }
     }
     // A new coupon never stacks on an old one, even where the floors would allow it. That would use
     // up the margin that the items' own changes need. An id is also free again by then.
@@ -71,27 +75,41 @@ fn prerequisite(switch: Switchover, change: Change) -> Change? {
   }
 }
 
-// If no coupon is to change, as with `--only`, no later call can make room for what a floor holds
-// back. So a floor that would hold back an item's price or its discount holds back both.
-fn is_paired(switch: Switchover, change: Change) -> Bool {
-  change is :price(_) | :discount(_) and switchover.are_fixed(switch.coupons)
-}
+// An item's price and discount go as a pair in any switch that changes no coupon, since no later
+// call could make room for the second. That's every `end --only`, and also a `start` or a plain
+// `end` whose coupons are right already.
+//
+// If the change is one of a pair whose turn has come, this returns what holds both back: the breach
+// of the first, or else that of the second once the first is done.
+fn pair_breach(switch: Switchover, change: Change) -> Breach? {
+  :price(at) | :discount(at) = change else return none
+  item = switch.items[at]
+  if item.price is :done or item.discount is :done or is_yet_to_be_left_out(item) { return none }
+  if not switchover.changes_no_coupon(switch.coupons) { return none }
 
-fn partner_breach(switch: Switchover, change: Change) -> Breach? {
-  if is_paired(switch, change) { switch.next_breach(change) } else { none }
-}
-
-fn floor_hold(switch: Switchover, change: Change) -> Hold? {
-  :too_cheap(try (switch.breach(change) else partner_breach(switch, change)))
-}
-
-pub fn hold(switch: Switchover, change: Change) -> Hold? {
-  first = prerequisite(switch, change) else return floor_hold(switch, change)
-  if is_paired(switch, first) and is_paired(switch, change) {
-    floor_hold(switch, first) else :waits_for(first)
+  coupons = switchover.running(switch.coupons)
+  if is_price_first(item.from, item.to) {
+    item.price_breach(coupons) else Item { ..item, price: :done }.discount_breach(coupons)
   } else {
-    :waits_for(first)
+    item.discount_breach(coupons) else Item { ..item, discount: :done }.price_breach(coupons)
   }
+}
+
+// Returns the schedule's own reason to keep a waiting change back, before the guard is asked.
+fn schedule_hold(switch: Switchover, change: Change) -> Hold? {
+  if pair_breach(switch, change) is some(breach) { return :too_cheap(breach) }
+  :waits_for(try prerequisite(switch, change))
+}
+
+// Returns why `begin_if_ready` wouldn't begin this waiting change, or none if it would.
+pub fn hold(switch: Switchover, change: Change) -> Hold? {
+  schedule_hold(switch, change) else :too_cheap(try switch.breach(change))
+}
+
+fn begin_if_ready(edit switch: Switchover, change: Change) -> Bool {
+  switch.progress(change) is :waiting
+    and schedule_hold(switch, change) is none
+    and switch.begin(change)
 }
 
 // Whether each change that's left is held back by a floor, or waits for one that is.
@@ -147,7 +165,7 @@ spec fn can_finish(item: Item, kind: Kind, coupons: List<CouponSwitch>) -> Bool 
 spec fn is_ready(item: Item, kind: Kind, coupons: List<CouponSwitch>) -> Bool {
   goes_up = item.to.price > item.from.price
   is_out_if_due = item.to.takes_coupons or item.eligibility is :done
-  can_go_on = not switchover.are_fixed(coupons) or can_finish(item, kind, coupons)
+  can_go_on = not switchover.changes_no_coupon(coupons) or can_finish(item, kind, coupons)
   match kind {
     :set_prices => item.price is :waiting
       and is_out_if_due
@@ -223,8 +241,8 @@ pub fn begin_batch(edit switch: Switchover, max_size: BatchSize) -> Batch? {
     }
   }
 
-  // If no coupon is to change, as with `--only`, no floor can leave an item halfway.
-  claim if result is some(batch) and switchover.are_fixed(old switch.coupons) {
+  // In any switch that changes no coupon, no floor can leave an item halfway.
+  claim if result is some(batch) and switchover.changes_no_coupon(old switch.coupons) {
     every change in batch.changes {
       if (old switch.items).get(change.position()) is some(item) {
         can_finish(item, batch.kind, old switch.coupons)
@@ -352,21 +370,7 @@ fn begin_item(edit switch: Switchover, at: Size, chosen: Kind?) -> Change? {
     result is none
   }
 
-  if chosen is none | some(:set_prices) and begin_if_ready(edit switch, :price(at)) {
-    :price(at)
-  } else if chosen is none | some(:set_discounts) and begin_if_ready(edit switch, :discount(at)) {
-    :discount(at)
-  } else if chosen is none | some(:set_eligibility)
-      and begin_if_ready(edit switch, :eligibility(at)) {
-    :eligibility(at)
-  } else {
-    none
-  }
-}
-
-fn begin_if_ready(edit switch: Switchover, change: Change) -> Bool {
-  switch.progress(change) is :waiting
-    and prerequisite(switch, change) is none
-    and partner_breach(switch, change) is none
-    and switch.begin(change)
+  change = try next_change(switch.items[at], at)
+  if chosen is some(kind) and kind != kind_of(switch, change) { return none }
+  if begin_if_ready(edit switch, change) { change } else { none }
 }

@@ -246,11 +246,13 @@ fn CouponSwitch.may_run(self) -> Bool {
 
 // Returns every coupon that may be running.
 pub fn running(coupons: [CouponSwitch]) -> List<Coupon> {
-  coupons.filter(each => each.may_run()).map(each => each.coupon)
+  claim result == coupons.filter(each => each.may_run()).map(each => each.coupon)
+
+  // Every step's check calls this, and `filter` would copy each coupon a second time.
+  coupons.filter_map(each => if each.may_run() { each.coupon } else { none })
 }
 
-// Whether no coupon is to start or stop.
-pub fn are_fixed(coupons: [CouponSwitch]) -> Bool {
+pub fn changes_no_coupon(coupons: [CouponSwitch]) -> Bool {
   coupons.all(each => each.was_running == each.should_run)
 }
 
@@ -388,34 +390,29 @@ pub spec fn Item.can_bear_eligibility(self, coupons: List<CouponSwitch>) -> Bool
 // Returns an item that sending this change could take below its floor, or none if it's safe.
 pub fn Switchover.breach(self, change: Change) -> Breach? {
   match change {
-    :price(at) => @item_breach(@items[at], Item { ..@items[at], price: in_flight })
-    :discount(at) => @item_breach(@items[at], Item { ..@items[at], discount: in_flight })
-    :eligibility(at) => @item_breach(@items[at], Item { ..@items[at], eligibility: in_flight })
+    :price(at) => @items[at].price_breach(running(@coupons))
+    :discount(at) => @items[at].discount_breach(running(@coupons))
+    :eligibility(at) => @items[at].eligibility_breach(running(@coupons))
     :coupon(at) => if @coupons[at].may_run() { none } else { @new_coupon_breach(at) }
   }
 }
 
-// Returns what would hold an item's discount back once this change to its price was confirmed, or
-// the other way round.
-pub fn Switchover.next_breach(self, change: Change) -> Breach? {
-  match change {
-    :price(at) if @items[at].discount is not :done => {
-      halfway = Item { ..@items[at], price: :done }
-      @item_breach(halfway, Item { ..halfway, discount: in_flight })
-    }
-    :discount(at) if @items[at].price is not :done => {
-      halfway = Item { ..@items[at], discount: :done }
-      @item_breach(halfway, Item { ..halfway, price: in_flight })
-    }
-    else => none
-  }
+pub fn Item.price_breach(self, coupons: [Coupon]) -> Breach? {
+  @step_breach(Item { ..self, price: in_flight }, coupons)
+}
+
+pub fn Item.discount_breach(self, coupons: [Coupon]) -> Breach? {
+  @step_breach(Item { ..self, discount: in_flight }, coupons)
+}
+
+fn Item.eligibility_breach(self, coupons: [Coupon]) -> Breach? {
+  @step_breach(Item { ..self, eligibility: in_flight }, coupons)
 }
 
 // An item that's already below its floor may still be made dearer, since that's the way back up.
-fn Switchover.item_breach(self, before: Item, after: Item) -> Breach? {
-  coupons = running(@coupons)
+fn Item.step_breach(self, after: Item, coupons: [Coupon]) -> Breach? {
   breach = try after.breach(coupons)
-  if breach.lowest < before.lowest_price(coupons) { breach } else { none }
+  if breach.lowest < @lowest_price(coupons) { breach } else { none }
 }
 
 fn Switchover.new_coupon_breach(self, at: Size) -> Breach? {
