@@ -4,7 +4,8 @@
 // MARKET_URL says where the marketplace is, and MARKET_TOKEN is the shop's token.
 import cli
 import io
-import ./festival { Festival, Goal }
+import ./festival { Festival }
+import ./goals { Goal }
 import ./marketplace { CallsPerSecond, Marketplace }
 import ./pricing { Coupon }
 import ./report
@@ -254,7 +255,7 @@ fn plan_start(tool: Runner, wanted: Sheets, starting: Starting) -> Finished {
 
   saved = load_if_on(tool)
   live = read_settled_shop(tool, saved)
-  goal = prepare(saved, live, wanted).opening(live, starting.skip_missing)
+  goal = Goal.opening(prepare(saved, live, wanted), live, starting.skip_missing)
   notice = report.kept_prices(live, saved) + report.skipped_rows(wanted.wishes.keys(), goal)
   Finished { report: notice + report.rehearse(live, goal, tool.batch_size) }
 }
@@ -267,7 +268,7 @@ fn start(tool: Runner, wanted: Sheets, starting: Starting) -> Finished {
   saved = load_if_on(tool)
   live = read_settled_shop(tool, saved)
   planned = prepare(saved, live, wanted)
-  goal = planned.opening(live, starting.skip_missing)
+  goal = Goal.opening(planned, live, starting.skip_missing)
   notice = report.kept_prices(live, saved) + report.skipped_rows(wanted.wishes.keys(), goal)
   finished = carry_out(tool, planned, live, goal)
   Finished { ..finished, report: notice + finished.report }
@@ -302,7 +303,7 @@ fn way_back(planned: Festival, live: Shop, ending: Ending) -> WayBack {
   }
 
   if not ending.only.is_empty() {
-    goal = planned.closing_only(ending.only) catch e {
+    goal = Goal.closing_only(planned, ending.only) catch e {
       fail Refusal { lines: e.skus.map(sku => report.line("{sku} has no saved price")).join("") }
     }
 
@@ -310,7 +311,7 @@ fn way_back(planned: Festival, live: Shop, ending: Ending) -> WayBack {
   }
 
   wishes = if ending.floors is some(file) { read_wishes(file) } else { Map<Text, Wish>() }
-  goal = planned.closing(live, ending.skip_missing, wishes)
+  goal = Goal.closing(planned, live, ending.skip_missing, wishes)
   WayBack { goal, notice: report.kept_floors(wishes, goal) }
 }
 

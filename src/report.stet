@@ -1,7 +1,8 @@
 // The text that the merchant reads. Amounts are in yuan, as they are in the sheets.
 import printf
 import unicode
-import ./festival { Festival, Goal, Objection }
+import ./festival { Festival, Objection }
+import ./goals { Goal }
 import ./pricing { Coupon, Discount, Fen, Offer, yuan }
 import ./runner { Outcome }
 import ./schedule { BatchSize }

@@ -1,5 +1,6 @@
 // Carries out a switch: makes the calls, and reads back what they did.
-import ./festival { Festival, Goal }
+import ./festival { Festival }
+import ./goals { Goal }
 import ./marketplace { Call, Marketplace, NewDiscount, NewEligibility, NewPrice }
 import ./schedule { Batch, BatchSize, Kind }
 import ./shop { Shop }
