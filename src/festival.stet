@@ -1,9 +1,8 @@
 // A festival's prices, the normal ones that it goes back to, and the floors that hold for both.
 import json { Json }
-import ./pricing { Coupon, Fen, Offer }
+import ./pricing { Coupon, Fen, Lows, Offer }
 import ./sheets { Wish }
 import ./shop { PriceList, Shop }
-import ./switchover { Lows }
 
 pub type Festival {
   pub readonly shop_id: Text,
@@ -12,10 +11,10 @@ pub type Festival {
   pub readonly normal: PriceList,
   pub readonly special: PriceList,
 
-  // Each item's lowest sale price before the latest start, which replaced `special`: first among
-  // its offers that took coupons, and then among those that didn't. Older files lack these.
-  pub readonly earlier_lows: Map<Text, Fen> = Map(),
-  pub readonly earlier_left_out_lows: Map<Text, Fen> = Map(),
+  // Each item's `Lows` before the latest start replaced `special`, as the file has them: a map of
+  // `with_coupons` and one of `left_out`. Older files lack these. Other code goes through `lows`.
+  earlier_lows: Map<Text, Fen> = Map(),
+  earlier_left_out_lows: Map<Text, Fen> = Map(),
 }
 
 pub Festival is Json
@@ -38,63 +37,64 @@ pub fn Festival.new(live: Shop, now: Moment) -> Festival {
 // it.
 pub fn Festival.lows(self) -> Map<Text, Lows> {
   claim every sku: Text { result.has(sku) == @normal.offers.has(sku) }
-  claim every sku, lows in result {
-    @is_lowest(sku, true, lows.with_coupons) and @is_lowest(sku, false, lows.left_out)
+  claim every sku, lows in result { @are_lowest(sku, lows) }
+
+  var by_sku = Map<Text, Lows>()
+  for sku, usual in @normal.offers { by_sku[sku] = @lows_of(sku, usual) }
+  by_sku
+}
+
+fn Festival.lows_of(self, sku: Text, usual: Offer) -> Lows {
+  var lows = Lows {
+    with_coupons: @earlier_lows.get(sku),
+    left_out: @earlier_left_out_lows.get(sku),
   }
 
-  var lows = Map<Text, Lows>()
-  for sku, _ in @normal.offers {
-    lows[sku] = Lows { with_coupons: @low(sku, true), left_out: @low(sku, false) }
-  }
-
+  lows.include(usual)
+  if @special.offers.get(sku) is some(offer) { lows.include(offer) }
   lows
 }
 
-// Returns one side of `lows`, as it's saved.
-fn Festival.lows_with(self, takes_coupons: Bool) -> Map<Text, Fen> {
-  claim every sku, _ in @normal.offers { @is_lowest(sku, takes_coupons, result.get(sku)) }
-
-  var lows = Map<Text, Fen>()
-  for sku, _ in @normal.offers {
-    if @low(sku, takes_coupons) is some(low) { lows[sku] = low }
+// Returns the two maps that the file keeps these in.
+fn as_saved(by_sku: Map<Text, Lows>) -> (Map<Text, Fen>, Map<Text, Fen>) {
+  claim every sku: Text {
+    result.0.get(sku) == by_sku.get(sku)?.with_coupons
+      and result.1.get(sku) == by_sku.get(sku)?.left_out
   }
 
-  lows
+  var with_coupons = Map<Text, Fen>(), left_out = Map<Text, Fen>()
+  for sku, lows in by_sku {
+    if lows.with_coupons is some(low) { with_coupons[sku] = low }
+    if lows.left_out is some(low) { left_out[sku] = low }
+  }
+
+  (with_coupons, left_out)
 }
 
-fn Festival.low(self, sku: Text, takes_coupons: Bool) -> Fen? {
-  claim @is_lowest(sku, takes_coupons, result)
-
-  var low = if takes_coupons { @earlier_lows.get(sku) } else { @earlier_left_out_lows.get(sku) }
-  if @normal.offers.get(sku) is some(usual) and usual.takes_coupons == takes_coupons {
-    low = pricing.lower(low, usual.sale_price())
-  }
-
-  if @special.offers.get(sku) is some(offer) and offer.takes_coupons == takes_coupons {
-    low = pricing.lower(low, offer.sale_price())
-  }
-
-  low
+// Whether each side of `lows` is the least of the item's sale prices on that side.
+spec fn Festival.are_lowest(self, sku: Text, lows: Lows) -> Bool {
+  (usual, special) = (on_its_side(@normal.offers.get(sku)), on_its_side(@special.offers.get(sku)))
+  is_least(lows.with_coupons, [usual.with_coupons, special.with_coupons, @earlier_lows.get(sku)])
+    and is_least(lows.left_out, [usual.left_out, special.left_out, @earlier_left_out_lows.get(sku)])
 }
 
-spec fn sale_price_if(known: Offer?, takes_coupons: Bool) -> Fen? {
-  if known is some(offer) and offer.takes_coupons == takes_coupons {
-    offer.sale_price()
-  } else {
-    none
-  }
+spec fn on_its_side(known: Offer?) -> Lows {
+  offer = known else return Lows {}
+  price = offer.sale_price()
+  if offer.takes_coupons { Lows { with_coupons: price } } else { Lows { left_out: price } }
 }
 
-// Whether `low` is the least of the item's sale prices with this setting, or none if it has none.
-spec fn Festival.is_lowest(self, sku: Text, takes_coupons: Bool, low: Fen?) -> Bool {
-  prices = [
-    sale_price_if(@normal.offers.get(sku), takes_coupons),
-    sale_price_if(@special.offers.get(sku), takes_coupons),
-    if takes_coupons { @earlier_lows.get(sku) } else { @earlier_left_out_lows.get(sku) },
-  ]
-
+// `low` may only be none if all of the prices are.
+spec fn is_least(low: Fen?, prices: [Fen?; 3]) -> Bool {
   prices.has(low) and every known in prices {
     if known is some(price) { low is some(least) and least <= price }
+  }
+}
+
+spec fn Festival.has_earlier_lows(self, by_sku: Map<Text, Lows>) -> Bool {
+  every sku: Text {
+    @earlier_lows.get(sku) == by_sku.get(sku)?.with_coupons
+      and @earlier_left_out_lows.get(sku) == by_sku.get(sku)?.left_out
   }
 }
 
@@ -170,22 +170,15 @@ pub fn Festival.with_sheets(
   }
 
   if not objections.is_empty() { fail Unsafe { objections } }
-  Festival {
-    ..self,
-    floors,
-    normal,
-    special,
-    earlier_lows: @lows_with(true),
-    earlier_left_out_lows: @lows_with(false),
-  }
+  (earlier_lows, earlier_left_out_lows) = as_saved(@lows())
+  Festival { ..self, floors, normal, special, earlier_lows, earlier_left_out_lows }
 }
 
 // Whether this has all of `earlier`'s normal prices, and adds only live offers to them. An item
 // that's no longer in the shop keeps its floor too, and no item's lowest price is forgotten.
 pub spec fn Festival.builds_on(self, earlier: Festival, live: Shop) -> Bool {
   @shop_id == earlier.shop_id
-    and identical(@earlier_lows, earlier.lows_with(true))
-    and identical(@earlier_left_out_lows, earlier.lows_with(false))
+    and @has_earlier_lows(earlier.lows())
     and @normal.coupons == earlier.normal.coupons
     and (every sku, offer in earlier.normal.offers { @normal.offers.get(sku) == offer })
     and (every sku, offer in @normal.offers {

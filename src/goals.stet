@@ -1,9 +1,9 @@
 // Where one run takes the shop: to a festival's prices, or back to some or all of the normal ones.
 import ./festival { Festival, Season }
-import ./pricing { Coupon, Fen, Offer }
+import ./pricing { Coupon, Fen, Lows, Offer }
 import ./sheets { Wish }
 import ./shop { PriceList, Shop }
-import ./switchover { Lows, MissingItem, Switchover }
+import ./switchover { MissingItem, Switchover }
 
 // How much of the shop a switch is about.
 pub type Scope =

@@ -44,6 +44,15 @@ pub fn Offer.sale_price(self) -> Fen {
   }
 }
 
+// An item's lowest sale price among its offers that take coupons, and among those that don't. Each
+// is none if it has no such offer.
+pub data Lows { with_coupons: Fen? = none, left_out: Fen? = none }
+
+pub fn Lows.include(edit self, offer: Offer) {
+  edit low = if offer.takes_coupons { @with_coupons } else { @left_out }
+  low = lower(low, offer.sale_price())
+}
+
 // Returns the least that a buyer can pay for an item at this offer, while these coupons run.
 pub fn Offer.lowest_price(self, coupons: [Coupon]) -> Fen {
   claim every basket: Fen {

@@ -4,7 +4,7 @@
 // the old one or the new one. That's also why a repeated call that arrives late can do no harm.
 part proofs/switchover
 
-import ./pricing { Coupon, Fen, Offer }
+import ./pricing { Coupon, Fen, Lows, Offer }
 import ./shop { Listing, PriceList, Shop }
 
 // How far one change has come. What doesn't have to change is `done` from the start.
@@ -35,10 +35,6 @@ pub data Item {
 
 // The item as it was read from the marketplace.
 pub spec fn Item.listing(self) -> Listing { Listing { sku: @sku, offer: @from, sold: @sold } }
-
-// An item's lowest sale price among its offers that take coupons, and among those that don't. Each
-// is none if it has no such offer.
-pub data Lows { with_coupons: Fen? = none, left_out: Fen? = none }
 
 // A saved item that isn't in the shop. It may come back at either of its `lows`.
 pub data MissingItem { sku: Text, floor: Fen?, lows: Lows, is_skipped: Bool }
