@@ -187,7 +187,7 @@ fn read_shop(tool: Runner, saved: State?) -> Shop {
   live
 }
 
-fn prepare(saved: State?, live: Shop, wanted: Sheets) -> Festival {
+fn festival_for(saved: State?, live: Shop, wanted: Sheets) -> Festival {
   proved require live.has_no_repeats()
   proved require if saved is some(earlier) {
     earlier.phase is not :over and earlier.festival.shop_id == live.id
@@ -210,19 +210,35 @@ fn prepare(saved: State?, live: Shop, wanted: Sheets) -> Festival {
 
 data Finished { report: Text, is_complete: Bool = true }
 
-fn carry_out(tool: Runner, planned: Festival, live: Shop, goal: Goal) -> Finished {
-  outcome = tool.carry_out(planned, live, goal)
-  Finished { report: report.outcome(outcome, goal), is_complete: outcome.is_complete() }
+// A switch that's ready to be rehearsed or carried out. `notice` is the report's opening lines.
+data Prepared { festival: Festival, live: Shop, goal: Goal, notice: Text }
+
+fn rehearse(tool: Runner, prepared: Prepared) -> Finished {
+  calls = report.rehearse(prepared.live, prepared.goal, tool.batch_size)
+  Finished { report: prepared.notice + calls }
+}
+
+fn carry_out(tool: Runner, prepared: Prepared) -> Finished {
+  outcome = tool.carry_out(prepared.festival, prepared.live, prepared.goal)
+  Finished {
+    report: prepared.notice + report.outcome(outcome, prepared.goal),
+    is_complete: outcome.is_complete(),
+  }
+}
+
+fn prepare_start(tool: Runner, wanted: Sheets, starting: Starting) -> Prepared {
+  saved = load_if_on(tool)
+  live = read_settled_shop(tool, saved)
+  planned = festival_for(saved, live, wanted)
+  goal = Goal.opening(planned, live, starting.skip_missing)
+  notice = report.kept_prices(live, saved) + report.skipped_rows(wanted.wishes.keys(), goal)
+  Prepared { festival: planned, live, goal, notice }
 }
 
 fn plan_start(tool: Runner, wanted: Sheets, starting: Starting) -> Finished {
   claim Marketplace.send never called and state.save never called
 
-  saved = load_if_on(tool)
-  live = read_settled_shop(tool, saved)
-  goal = Goal.opening(prepare(saved, live, wanted), live, starting.skip_missing)
-  notice = report.kept_prices(live, saved) + report.skipped_rows(wanted.wishes.keys(), goal)
-  Finished { report: notice + report.rehearse(live, goal, tool.batch_size) }
+  rehearse(tool, prepare_start(tool, wanted, starting))
 }
 
 fn start(tool: Runner, wanted: Sheets, starting: Starting) -> Finished {
@@ -230,13 +246,7 @@ fn start(tool: Runner, wanted: Sheets, starting: Starting) -> Finished {
   claim if succeeds and result.is_complete { has_started() }
 
   _lock = lock(tool)
-  saved = load_if_on(tool)
-  live = read_settled_shop(tool, saved)
-  planned = prepare(saved, live, wanted)
-  goal = Goal.opening(planned, live, starting.skip_missing)
-  notice = report.kept_prices(live, saved) + report.skipped_rows(wanted.wishes.keys(), goal)
-  finished = carry_out(tool, planned, live, goal)
-  Finished { ..finished, report: notice + finished.report }
+  carry_out(tool, prepare_start(tool, wanted, starting))
 }
 
 fn status(tool: Runner) -> Finished {
@@ -251,13 +261,17 @@ fn load_to_end(tool: Runner) -> State {
   state.load(tool.folder) else fail refusal("no prices were saved in the state folder")
 }
 
-// Only true once the shop has been read, since the ended festival may be another shop's.
 const already_over = Finished { report: "The festival has already ended. Nothing was changed.\n" }
 
-// `notice` names the rows of `--floors` that the goal doesn't follow.
-data WayBack { goal: Goal, notice: Text }
+// Returns none if the festival is over. The shop is read even then, since that festival may have
+// been another shop's.
+fn prepare_end(tool: Runner, ending: Ending) -> Prepared? {
+  saved = load_to_end(tool)
+  live = read_settled_shop(tool, saved)
+  if saved.is_on() { way_back(saved.festival, live, ending) } else { none }
+}
 
-fn way_back(planned: Festival, live: Shop, ending: Ending) -> WayBack {
+fn way_back(take planned: Festival, take live: Shop, ending: Ending) -> Prepared {
   claim if succeeds { is_way_back(result.goal, planned, live, ending) }
   claim if succeeds {
     match ending.floors {
@@ -272,23 +286,20 @@ fn way_back(planned: Festival, live: Shop, ending: Ending) -> WayBack {
       fail Refusal { lines: e.skus.map(sku => report.line("{sku} has no saved price")).join("") }
     }
 
-    return WayBack { goal, notice: "" }
+    return Prepared { festival: planned, live, goal, notice: "" }
   }
 
   wishes = if ending.floors is some(file) { read_wishes(file) } else { Map<Text, Wish>() }
   goal = Goal.closing(planned, live, ending.skip_missing, wishes)
-  WayBack { goal, notice: report.kept_floors(wishes, goal) }
+  notice = report.kept_floors(wishes, goal)
+  Prepared { festival: planned, live, goal, notice }
 }
 
 fn plan_end(tool: Runner, ending: Ending) -> Finished {
   claim Marketplace.send never called and state.save never called
 
-  saved = load_to_end(tool)
-  live = read_settled_shop(tool, saved)
-  if not saved.is_on() { return already_over }
-
-  back = way_back(saved.festival, live, ending)
-  Finished { report: back.notice + report.rehearse(live, back.goal, tool.batch_size) }
+  prepared = prepare_end(tool, ending) else return already_over
+  rehearse(tool, prepared)
 }
 
 fn end(tool: Runner, ending: Ending) -> Finished {
@@ -296,13 +307,8 @@ fn end(tool: Runner, ending: Ending) -> Finished {
   claim if succeeds and result.is_complete { has_ended(ending) }
 
   _lock = lock(tool)
-  saved = load_to_end(tool)
-  live = read_settled_shop(tool, saved)
-  if not saved.is_on() { return already_over }
-
-  back = way_back(saved.festival, live, ending)
-  finished = carry_out(tool, saved.festival, live, back.goal)
-  Finished { ..finished, report: back.notice + finished.report }
+  prepared = prepare_end(tool, ending) else return already_over
+  carry_out(tool, prepared)
 }
 
 // What an exit code of 0 means.
