@@ -1,7 +1,7 @@
 // Carries out a switch: makes the calls, and reads back what they did.
 import ./festival { Festival }
 import ./goals { Goal }
-import ./marketplace { Call, Marketplace, NewDiscount, NewEligibility, NewPrice }
+import ./marketplace { Answer, Call, Marketplace, NewDiscount, NewEligibility, NewPrice }
 import ./schedule { Batch, BatchSize, Kind }
 import ./shop { Shop }
 import ./state { State }
@@ -163,9 +163,27 @@ fn Runner.run_rounds(self, live: Shop, goal: Goal) -> Outcome {
   }
 }
 
-data Round { may_land_late: Bool = false, had_failed_call: Bool = false }
+// How a round's calls have gone so far.
+data Round {
+  may_land_late: Bool = false,
+  had_failed_call: Bool = false,
+  failures_in_a_row: Map<Kind, Int> = Map(),
+}
 
 fn Round.had_trouble(self) -> Bool { @may_land_late or @had_failed_call }
+
+fn Round.has_given_up(self, kind: Kind) -> Bool {
+  @failures_in_a_row.get(kind) == max_failures_in_a_row
+}
+
+fn Round.count_call(edit self, kind: Kind, answer: Answer) {
+  if answer is :results(_, _) {
+    @failures_in_a_row[kind] = 0
+  } else {
+    @failures_in_a_row.increment(kind)
+    @had_failed_call = true
+  }
+}
 
 fn Runner.send_all(self, edit switch: Switchover) -> Round {
   // A call carries just the changes that have passed the guard, and no batch gets a second call.
@@ -201,55 +219,60 @@ fn Runner.send_all(self, edit switch: Switchover) -> Round {
   claim result.may_land_late
     or every Marketplace.send(_, call) returned answer { answer.is_final(call) }
 
-  var round = Round {}, failures_in_a_row = Map<Kind, Int>()
+  var round = Round {}
   while schedule.begin_batch(edit switch, @batch_size) is some(batch) {
     invariant switch.has_same_plan(old switch)
     invariant remembers_batches(switch)
     invariant round.may_land_late
       or every Marketplace.send(_, sent) returned reply { reply.is_final(sent) }
 
-    edit failures = failures_in_a_row.get_or_insert(batch.kind, 0)
-    if failures == max_failures_in_a_row {
-      for change in batch.changes {
-        invariant remembers_batches(switch)
-
-        switch.record(change, :failed("the calls before it kept failing"))
-      }
-
+    if round.has_given_up(batch.kind) {
+      record_given_up(edit switch, batch)
       continue
     }
 
     call = call_for(switch, batch)
     proof carries_only_the_target(call, batch, switch)
     answer = @market.send(call)
-    if answer is :results(_, is_repeat) {
-      failures = 0
-      if is_repeat { round.may_land_late = true }
-    } else {
-      failures += 1
-      round.had_failed_call = true
-    }
+    record_answer(edit switch, batch, answer)
+    log_progress(switch, batch)
 
-    spec begun = switch
-    spec was_late = round.may_land_late
-    for at, change in batch.changes {
-      invariant switch.has_same_plan(begun)
-      invariant remembers_batches(switch)
-      invariant if was_late { round.may_land_late }
-      invariant round.may_land_late or every n in 0..at {
-        answer.outcome(begun.id_of(batch.changes[n])) is not :unconfirmed(_)
-      }
-
-      outcome = answer.outcome(switch.id_of(change))
-      if outcome is :unconfirmed(_) { round.may_land_late = true }
-      switch.record(change, outcome)
-    }
-
-    done = batch.changes.count(change => switch.progress(change) is :done)
-    Log.line("{batch.kind.title}: {done} of {batch.changes.size} confirmed")
+    round.count_call(batch.kind, answer)
+    if may_land_late(switch, batch, answer) { round.may_land_late = true }
   }
 
   round
+}
+
+fn record_given_up(edit switch: Switchover, batch: Batch) {
+  claim switch.differs_only_in(batch.changes, old switch)
+  claim every change in batch.changes {
+    switch.has(change) and switch.progress(change) is :failed(_)
+  }
+
+  for change in batch.changes {
+    switch.record(change, :failed("the calls before it kept failing"))
+  }
+}
+
+fn record_answer(edit switch: Switchover, batch: Batch, answer: Answer) {
+  claim switch.differs_only_in(batch.changes, old switch)
+  claim every change in batch.changes {
+    switch.has(change) and switch.progress(change) == answer.outcome((old switch).id_of(change))
+  }
+
+  for change in batch.changes { switch.record(change, answer.outcome(switch.id_of(change))) }
+}
+
+fn log_progress(switch: Switchover, batch: Batch) {
+  done = batch.changes.count(change => switch.progress(change) is :done)
+  Log.line("{batch.kind.title}: {done} of {batch.changes.size} confirmed")
+}
+
+// Whether the call whose answer was just recorded, or an earlier try of it, may still take effect.
+fn may_land_late(switch: Switchover, batch: Batch, answer: Answer) -> Bool {
+  (answer is :results(_, is_repeat) and is_repeat)
+    or batch.changes.any(change => switch.progress(change) is :unconfirmed(_))
 }
 
 spec fn remembers_batches(switch: Switchover) -> Bool {
