@@ -26,6 +26,10 @@ pub fn Goal.ends_festival(self) -> Bool { @season is :normal and @scope is :whol
 
 pub fn Goal.covers(self, sku: Text) -> Bool { @scope is :whole_shop(_) or @offers.has(sku) }
 
+// Whether the item needs a price here, but has none. A festival needs one for every item, while its
+// end leaves a new item as it is.
+pub fn Goal.is_unplanned(self, sku: Text) -> Bool { @season is :festival and not @offers.has(sku) }
+
 // ## Making a goal
 
 spec fn Goal.takes_shop_to(self, prices: PriceList) -> Bool {
@@ -159,15 +163,12 @@ pub fn Goal.awaited_in(self, live: Shop) -> List<Text> {
   @offers.keys().filter(sku => not listed.has(sku) and not @skippable.has(sku))
 }
 
-// Returns the items that are in the shop, and need a price here but have none. A festival needs one
-// for every item, while its end leaves a new item as it is.
 pub fn Goal.unplanned_in(self, live: Shop) -> List<Text> {
   claim if result.is_empty() and @season is :festival {
     every listing in live.listings { @offers.has(listing.sku) }
   }
 
-  if @season is :normal { return [] }
-  live.listings.filter(listing => not @offers.has(listing.sku)).map(listing => listing.sku)
+  live.listings.filter(listing => @is_unplanned(listing.sku)).map(listing => listing.sku)
 }
 
 // Whether these are just the saved items that aren't in the shop, each with its own floor and lows.

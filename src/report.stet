@@ -4,7 +4,7 @@ import unicode
 import ./festival { Festival, Objection }
 import ./goals { Goal }
 import ./pricing { Coupon, Discount, Fen, Offer, yuan }
-import ./runner { Outcome }
+import ./runner { Outcome, Verdict }
 import ./schedule { BatchSize }
 import ./sheets { Wish }
 import ./shop { Listing, Shop }
@@ -252,22 +252,19 @@ pub fn outcome(ended: Outcome, goal: Goal) -> Text {
 
   if ended.interruption is some(why) { text += line("Interrupted: {why}") }
 
-  // An unplanned item has no change to make, so the switchover counts it as done.
-  done = switch.items.count(item => goal.covers(item.sku) and item.is_done()) - ended.unplanned.size
-  total = switch.items.count(item => goal.covers(item.sku))
+  tally = ended.tally(goal)
+  text += line("Items at their {goal.season.name} prices: {tally.done} of {tally.total}")
+  text + line(running_text(switch)) + line(verdict_text(ended.verdict(goal)))
+}
+
+fn running_text(switch: Switchover) -> Text {
   is_sure = switch.coupons.all(each => each.progress is not :unconfirmed(_))
   coupons = coupons_text(switchover.running(switch.coupons))
-  text += line("Items at their {goal.season.name} prices: {done} of {total}")
-  text += line(
-    if is_sure { "Coupons: {coupons}" } else { "Coupons that may be running: {coupons}" }
-  )
-  text + line(
-    if ended.is_complete() {
-      "The switch is complete."
-    } else if goal.scope is :named_items and ended.is_only_held_by_floors() {
-      "The switch isn't complete. The rest can't be done while these coupons run."
-    } else {
-      "The switch isn't complete. Run this again to go on."
-    }
-  )
+  if is_sure { "Coupons: {coupons}" } else { "Coupons that may be running: {coupons}" }
+}
+
+table verdict_text(verdict: Verdict) -> Str {
+  :complete   => "The switch is complete."
+  :blocked    => "The switch isn't complete. The rest can't be done while these coupons run."
+  :unfinished => "The switch isn't complete. Run this again to go on."
 }

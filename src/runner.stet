@@ -25,12 +25,35 @@ pub data Outcome {
 
 pub fn Outcome.is_complete(self) -> Bool { @is_all_accounted_for() and @switch.is_complete() }
 
-pub fn Outcome.is_only_held_by_floors(self) -> Bool {
-  @is_all_accounted_for() and schedule.is_only_held_by_floors(@switch)
-}
-
 fn Outcome.is_all_accounted_for(self) -> Bool {
   @interruption is none and @awaited.is_empty() and @unplanned.is_empty()
+}
+
+pub type Verdict =
+  | complete
+  | blocked  // Only floors are in the way, under coupons that this switch can't stop.
+  | unfinished
+
+pub fn Outcome.verdict(self, goal: Goal) -> Verdict {
+  if @is_complete() { return :complete }
+  is_blocked = goal.scope is :named_items
+    and @is_all_accounted_for()
+    and schedule.is_only_held_by_floors(@switch)
+  if is_blocked { :blocked } else { :unfinished }
+}
+
+// How many of the shop's items a goal covers, and how many of those are at its offers.
+pub data Tally { done: Int, total: Int }
+
+pub fn Outcome.tally(self, goal: Goal) -> Tally {
+  var tally = Tally { done: 0, total: 0 }
+  for item in @switch.items {
+    if not goal.covers(item.sku) { continue }
+    tally.total += 1
+    if item.is_done() and not goal.is_unplanned(item.sku) { tally.done += 1 }
+  }
+
+  tally
 }
 
 // Waits until no call that has been made can still take effect.
