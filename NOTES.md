@@ -49,8 +49,8 @@
   three in all. A change that's simply refused doesn't cause one.
 - Any call that ends without results counts toward the three in a row that block their kind. Each
   round counts afresh.
-- The wait for calls that may still land is 31 seconds. In its place, `status` says that more
-  changes may land.
+- The wait after a round with an unconfirmed or repeated call, or a run that was cut off, is 31
+  seconds. In its place, `status` says that more changes may land.
 
 ### Refusals
 - A run without a full path for `--state` reads no sheet. `start` and `plan-start` report a bad
@@ -59,7 +59,7 @@
   A column that's ignored may be repeated.
 - A SKU with an ASCII space at either end can't have a row, so `start` is refused.
 - A second `start` or `end` is refused while one is running. So are saved prices that are damaged or
-  belong to another shop, and a listing that repeats an item or a coupon.
+  belong to another shop, and a listing that lacks an item, or repeats an item or a coupon.
 
 ### Starting
 - A row for an item that isn't in the shop is named and skipped, and so is its floor. If the item
@@ -99,5 +99,5 @@
   that's in the way, the report ends with `The rest can't be done while these coupons run.`
 
 ### Older saved files
-- A file from before earlier offers were kept has only the normal ones and those of its last
-  `start`. In one from before items could be left out, every offer takes coupons.
+- In a file from before items could be left out, every offer takes coupons.
+- One that an earlier version saved in ./price-switch-state opens with that folder's full path.

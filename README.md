@@ -54,12 +54,12 @@ A floor has to hold against the cleverest buyer. Here tea costs 72.00 after its 
 ### 3. While the festival is on
 `status` shows what's live, whether each item takes coupons, and its lowest price.
 
-To change the festival, edit the sheets and run `start` again. It keeps the saved prices, and says so. A `Kept` line names each item whose live price was neither its saved one nor the previous `start`'s, in case you meant that as its new normal price.
+To change the festival, edit the sheets and run `start` again. It keeps the saved prices, says so, and saves any newly listed item as it is. A `Kept` line names each item whose live price was neither its saved one nor the previous `start`'s, in case you meant that as its new normal price.
 
 To end a doorbuster early, run `end --only SKU`, and repeat the option for more items. They get their saved price, discount and `coupons` setting back. Everything else stays as it is, and the festival stays on, so a later `start` applies its sheets to them again. A change that would break a floor under the running coupons is held back. If that's an item's price or its discount, both are.
 
 ### 4. End
-`plan-end` lists the calls, and takes the same options as `end`. `end` restores the saved prices, discounts and coupons, and which items take coupons. That undoes any changes that you made to them by hand. The festival is over once a plain `end`, without `--only`, is complete.
+`plan-end` lists the calls, and takes the same options as `end`. `end` restores the saved prices, discounts and coupons, and which items take coupons. That undoes any changes that you made to them by hand, and stops any other coupon. The festival is over once a plain `end`, without `--only`, is complete.
 
 An item that was listed after the last `start` is left as it is. If it takes coupons, none is restored until it has a floor, which `end --floors ITEMS` can give.
 
@@ -77,6 +77,7 @@ Nothing has been tried against a real marketplace. The program assumes that an i
 - The program never saw it, because it was sold out before the first `start`, was listed after the shop was read, or came as another went during a reading.
 - It was skipped, or was made cheaper or let in to the coupons by hand.
 - Its floor came from `end --floors`. That stops counting if the item sells out.
+- It comes back at an earlier `start`'s offer, and your prices were saved by a version that kept only the last one's.
 - Someone starts a coupon during the closing reading, which isn't noticed.
 
 **Some things aren't restored or named.**
@@ -86,7 +87,7 @@ Nothing has been tried against a real marketplace. The program assumes that an i
 
 **A switch can stop partway.**
 - A refused price can leave an item dearer than either offer, and replacing a coupon can leave none running.
-- Three rejected calls in a row block the rest of their kind, such as all later prices. That happens each time that they're rejected, so running again doesn't get past them.
+- Three rejected calls in a row block the rest of their kind, such as all later prices. That happens each time that they're rejected, even in a later run.
 - An item that sells out during a reading, before its page is read, stops the run. So does a shop that grows during three readings in a row.
 - A festival can't be ended if a saved coupon has expired. To begin afresh, set the shop's prices, discounts and coupons as you normally want them, and use a new state folder from then on.
 
@@ -103,14 +104,14 @@ The proofs are about what the program reads, sends and saves, within the limits 
 - **Changes go in a safe order.** No coupon starts until the old ones are confirmed stopped. An item is confirmed left out before its price or discount is sent, and is let in only once both are confirmed. No floor keeps an item from being left out, and one that's left out holds no coupon back.
 - **Missing items count.** No coupon starts that would put one below its saved floor, at its normal offer or that of any `start` of this festival, unless `--skip-missing` lets it off.
 - **Only checked changes are sent,** and they're checked against the latest reading of the shop. A reading has every coupon that the marketplace listed, and as many different items as it counted. A second count, after the last page, was no higher.
-- **Silence confirms nothing.** A change without a clear answer counts as possibly live. After a call that may still land, the program waits over 30 seconds before it reads the shop. If it's cut off, the next run waits, unless it's `status`.
-- **The best sellers go first.** Each batch of items begins with the best seller that's ready for a change. It passes over one that's ready for the same kind of change only if it's full of items that rank higher.
-- **`start` aims for what the sheets say,** under their floors. It calls the prices unsafe exactly when an item has no floor, or would break it during the festival or after.
+- **Silence confirms nothing.** A change without a clear answer counts as possibly live until the shop is read again. After a call that may still land, the program waits over 30 seconds before it reads the shop. If it's cut off, the next run waits, unless it's `status`.
+- **The best sellers go first.** An item is ready for a change if its floor allows that, and its earlier changes are confirmed. If no coupon is to change, its floor has to allow both its price and its discount. Each batch of items begins with the best seller that's ready. It passes over one that's ready for the same kind of change only if it's full of items that rank higher.
+- **`start` aims for what the sheets say,** under their floors. It calls the prices unsafe exactly when an item in the shop has no floor, or would break it during the festival or after.
 - **The normal prices are saved before any change is sent,** and no `start` replaces them until the festival is over. They're kept only in the folder that `--state` names, and load as they were written.
 - **A plain `end` aims for exactly what was saved,** under the saved floors, and only on the shop that it was saved from.
 - **`--only` aims for exactly the named items' saved offers.** It changes no coupon and no other item, and never ends the festival. It sends an item's price or its discount only if the floor allows the other too, though a failed call can still leave it with just one.
 - **Plans and `status` send no change and save nothing,** and a run that exits with 2 has sent no change.
-- **A switch is only called complete if the shop shows it.** This is checked on every run: its last reading has to show all that it aimed for. After `start`, every item in that reading clears its floor. `end` doesn't promise that, since a change by hand or a new listing may have put one below it. If the festival is already over, `end` checks only that it was this shop's.
+- **A switch is only called complete if the shop shows it.** This is checked on every run: its last reading has to show all that it aimed for, apart from skipped items. After `start`, every item in that reading clears its floor. `end` doesn't promise that, since a change by hand or a new listing may have put one below it. If the festival is already over, `end` checks only that it was this shop's.
 
 ## What's only tested
 - A switch finishes when every call works, and a new coupon starts as early as it can.
